@@ -9,6 +9,8 @@ import server/members_sql
 pub type Role = staff | operator | admin
 pub Role is Json
 
+pub type Admin = http.Staff<Text>
+
 pub const accounts = members_sql.Accounts { options: members.Options { lifetime: 168h } }
 
 pub fn sign_in(request: http.SignInRequest) -> auth.SignIn<Text> {

@@ -1,14 +1,75 @@
-// People's accounts and sessions.
-import server/http { Anyone, NoLimit, Request, Response }
+// People's accounts and sessions. The first admin comes from the settings, and adds the others.
+import json { Json }
+import server/account { Password }
+import server/db { Tx }
+import server/http { Anyone, NoLimit, Request, Response, SignedIn }
 import server/members
+import server/members_sql
 import server/verbs { Verbs }
-import ./access { accounts }
+import ./access { Admin, Role, accounts }
 
 pub fn add_routes(edit router: http.Router<Text>) {
-  router.with(members.slow, group => group.write("POST /login", log_in))
+  router.with(members.slow, group => {
+    group.write("POST /login", log_in)
+    group.write("POST /password", change_password)
+    group.change_after("POST /accounts", hash_password, add_account)
+  })
+
+  router.write("POST /logout", log_out)
+  router.read("GET /accounts", list_accounts)
+  router.change("DELETE /accounts/:id", remove_account)
 }
 
 // The library slows down whoever guesses passwords.
 fn log_in(_: Anyone<NoLimit>, request: Request) -> Response {
   members.log_in_by_name(request, accounts)
+}
+
+fn log_out(caller: SignedIn<Text>, request: Request) -> Response {
+  members.log_out(request, caller, accounts)
+}
+
+data PasswordChange is Json { password: Password, new_password: Password }
+
+// This ends all of the caller's sessions, and the reply has the token of a new one.
+fn change_password(caller: SignedIn<Text>, request: Request, change: PasswordChange) -> Response {
+  members.new_password(
+    request,
+    caller,
+    change.password,
+    change.new_password,
+    accounts,
+    (_, member) => member.to_response(),
+  )
+}
+
+data NewAccount is Json { name: Text, password: Text, role: Role }
+data Account is Json { id: Text, name: Text, role: Role }
+
+data HashedAccount { name: Text, password: members.PasswordHash, role: Role }
+
+// Hashing is slow, so it's done before the transaction.
+fn hash_password(_: Admin, take _key: http.CallKey, new: NewAccount) -> HashedAccount {
+  password = members.hash_password(new.password, accounts)
+  HashedAccount { name: new.name, password, role: new.role }
+}
+
+fn add_account(admin: Admin, edit tx: Tx, new: HashedAccount) -> Response {
+  member = members.add_account(edit tx, new.name, new.password, accounts)
+  members.set_role(edit tx, member.id, Int(new.role), members.as_staff(admin), accounts)
+  http.json(201, json.encode(Account { id: member.id, name: member.name, role: new.role }))
+}
+
+data Accounts is Json { items: List<Account> }
+
+fn list_accounts(_: Admin) -> Accounts {
+  Accounts {
+    items: members_sql.list().items.map(member => {
+      Account { id: member.id, name: member.name, role: Role.all[member.role] }
+    }),
+  }
+}
+
+fn remove_account(admin: Admin, edit tx: Tx, id: Str) {
+  members.remove_account(edit tx, id, members.as_staff(admin), accounts)
 }

@@ -1,5 +1,5 @@
 import server/scenarios
-import ./desk { password_of, try_password, with_server }
+import ./desk { hire, logged_in, password_of, try_password, with_server }
 
 with scenarios
 
@@ -7,5 +7,37 @@ test "the first admin logs in with the password from the settings" {
   with_server(() => {
     expect try_password("root", password_of("root")).status() == 200
     expect try_password("root", "a wrong guess").status() == 401
+  })
+}
+
+test "only an admin adds, lists and removes accounts" {
+  with_server(() => {
+    (root, olga) = (logged_in("root"), hire("olga", "operator"))
+    listed = root.get("/accounts")
+    expect listed.int_at("items.size") == 2 and listed.text_at("items.1.role") == "operator"
+    path = "/accounts/{listed.text_at("items.1.id")}"
+
+    expect desk.add_account(olga, "sam", "staff").status() == 403
+    expect olga.get("/accounts").status() == 403 and olga.delete(path).status() == 403
+    expect desk.add_account(root, "olga", "staff").status() == 409
+
+    expect root.delete(path).status() == 204
+    expect olga.post("/logout", "").status() == 401
+    expect root.delete("/accounts/{listed.text_at("items.0.id")}").status() == 403
+  })
+}
+
+test "logging out or changing a password ends the session" {
+  with_server(() => {
+    sam = hire("sam", "staff")
+    expect sam.post("/logout", "").status() == 204
+    expect sam.post("/logout", "").status() == 401
+
+    again = logged_in("sam")
+    change = `{"password":"the password of sam","new_password":"one that only sam knows"}`
+    expect again.post("/password", change).status() == 200
+    expect again.post("/logout", "").status() == 401
+    expect try_password("sam", password_of("sam")).status() == 401
+    expect try_password("sam", "one that only sam knows").status() == 200
   })
 }

@@ -21,3 +21,13 @@ pub fn try_password(name: Str, password: Str) -> Reply {
 pub fn logged_in(name: Str) -> TestClient {
   as_user(name).with_login(try_password(name, password_of(name)))
 }
+
+pub fn add_account(by: TestClient, name: Str, role: Str) -> Reply {
+  body = json.object().put("name", name).put("password", password_of(name)).put("role", role)
+  by.post("/accounts", body.finish())
+}
+
+pub fn hire(name: Str, role: Str) -> TestClient {
+  expect add_account(logged_in("root"), name, role).status() == 201
+  logged_in(name)
+}
