@@ -1,18 +1,48 @@
-// Who is calling, and which rows they may reach.
+// Who is calling, and which rows they may reach. A statement takes each table from one of these
+// functions.
 import json { Json }
+import sql
+import server/api_keys_sql
 import server/auth
 import server/http
 import server/members
 import server/members_sql
+import server/row_ids
+import server/tables
+import server/verbs
+
+// ## Callers
 
 // In order of rank, since the library knows a role by its number. Each includes those before it.
 pub type Role = staff | operator | admin
 pub Role is Json
 
+// Anyone with an account. A collector's key isn't let in where a route doesn't list its kind.
+pub type Person = http.SignedIn<Text>
+pub type Operator = verbs.HasRole<Text, 1>
 pub type Admin = http.Staff<Text>
+
+expect Int(Role.operator) == 1
 
 pub const accounts = members_sql.Accounts { options: members.Options { lifetime: 168h } }
 
+// A bearer token is a person's session or a collector's key.
 pub fn sign_in(request: http.SignInRequest) -> auth.SignIn<Text> {
-  members_sql.identify_caller(request, accounts)
+  by_session = members_sql.identify_caller(request, accounts)
+  if by_session is not :unknown { return by_session }
+  api_keys_sql.by_api_key(request.bearer(), members_sql.account_of)
 }
+
+// ## Tables
+// Everyone with an account works on the same network, so they may read all of it.
+
+pub type Terminals {}
+Terminals is tables.Shared { name = "terminal" }
+
+pub Terminals is row_ids.Table {
+  Key = Int
+  fn column() -> row_ids.Column { Terminals.whole().ids_in("id") }
+}
+
+pub fn terminals() -> sql.Rows<Terminals> { Terminals.rows().read_only() }
+pub fn terminals_for(_: Operator) -> sql.Writable<Terminals, sql.Everyone> { Terminals.rows() }

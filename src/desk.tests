@@ -31,3 +31,17 @@ pub fn hire(name: Str, role: Str) -> TestClient {
   expect add_account(logged_in("root"), name, role).status() == 201
   logged_in(name)
 }
+
+pub fn add_terminal(operator: TestClient, name: Str) -> Int {
+  operator.post("/terminals", json.object().put("name", name).finish()).int_at("id")
+}
+
+// Asks for a key with the password of the person who has this name.
+pub fn add_key(by: TestClient, name: Str, terminal: Int) -> Reply {
+  body = json.object().put("label", "collector").put("password", password_of(name))
+  by.post("/terminals/{terminal}/keys", body.finish())
+}
+
+pub fn with_key(added: Reply) -> TestClient {
+  as_user("collector").with_header("authorization", "Bearer {added.text_at("key")}")
+}
