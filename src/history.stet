@@ -1,0 +1,62 @@
+// A unit's recent frames, in order of sequence number however they arrived.
+import json { Json }
+
+// Any JSON reader holds a number up to this exactly.
+const max_exact = (1 << 53) - 1
+
+pub type Sequence = Int where 0 <= it <= max_exact
+
+// How far from its granted time a burst came. It's negative if the burst was early.
+pub type Offset = Int where -max_exact <= it <= max_exact
+
+pub data Frame { sequence: Sequence, offset_ns: Offset }
+pub Frame is Json { is_saved = true }
+
+// `frames` has every frame that was reported after `forgotten_through`. One from before that is
+// ignored, or it could be counted as a neighbor of frames that it's nowhere near.
+pub type History {
+  pub readonly frames: List<Frame> = [],
+  pub readonly forgotten_through: Sequence? = none,
+}
+  // The frames are in order, so none is there twice.
+  claim every i in 1..@frames.size { @frames[i - 1].sequence < @frames[i].sequence }
+
+pub History is Json { is_saved = true }
+
+pub fn History.new() -> History { History {} }
+
+// Returns false, and changes nothing, if the frame is a repeat or is too old.
+pub fn History.add(edit self, frame: Frame) -> Bool {
+  claim result
+    == (frame.sequence > (old @forgotten_through else -1)
+      and not (old @frames).any(held => held.sequence == frame.sequence))
+  claim if result { is_permutation(@frames, old @frames + [frame]) } else { @frames == old @frames }
+  claim @forgotten_through == old @forgotten_through
+
+  if @forgotten_through is some(forgotten) and frame.sequence <= forgotten { return false }
+  at = @frames.partition_point(held => held.sequence < frame.sequence)
+  if @frames.get(at) is some(next) and next.sequence == frame.sequence { return false }
+  @frames.insert(at, frame)
+  true
+}
+
+// Adds the frames, and returns how many were new. Of two with one number, the first is kept.
+pub fn History.add_all(edit self, reported: [Frame]) -> Int {
+  var added = 0
+
+  // Sorted, each goes near the end, so few have to be moved.
+  for frame in reported.sorted_by(frame => frame.sequence) {
+    if @add(frame) { added += 1 }
+  }
+
+  added
+}
+
+pub fn History.keep_last(edit self, count: Size) {
+  claim @frames == (old @frames).last_items(count)
+
+  if @frames.size <= count { return }
+  excess = @frames.size - count
+  @forgotten_through = @frames[excess - 1].sequence
+  @frames.remove_range(0, excess)
+}
