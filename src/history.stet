@@ -2,7 +2,7 @@
 import json { Json }
 
 // Any JSON reader holds a number up to this exactly.
-const max_exact = (1 << 53) - 1
+pub const max_exact = (1 << 53) - 1
 
 pub type Sequence = Int where 0 <= it <= max_exact
 

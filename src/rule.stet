@@ -1,0 +1,96 @@
+// The rogue rule: when a unit trips it, and when the unit has recovered.
+import json { Json }
+import sql { Row }
+import ./history { Frame }
+
+pub type Tolerance = Int where 0 <= it <= history.max_exact
+
+// A unit's last M frames are read and saved with each upload, so M needs a limit.
+pub type FrameCount = Int where 1 <= it <= 1_000
+
+pub data Rule { tolerance_ns: Tolerance, n: FrameCount, m: FrameCount }
+  where n <= m, "n can't be more than m"
+
+pub Rule is Json, Row
+
+pub fn Rule.is_outside(self, frame: Frame) -> Bool { frame.offset_ns.abs() > @tolerance_ns }
+
+// ## The rule in the spec's words
+// Each of these is about the moment when `frames[end - 1]` was the unit's latest frame.
+
+pub spec fn is_in_window(rule: Rule, frame: Frame) -> Bool {
+  -rule.tolerance_ns <= frame.offset_ns <= rule.tolerance_ns
+}
+
+pub spec fn has_n_bad_of_last_m(rule: Rule, frames: [Frame], end: Int) -> Bool {
+  0 <= end <= frames.size
+    and frames[max(end - rule.m, 0)..end].count(frame => not is_in_window(rule, frame)) >= rule.n
+}
+
+pub spec fn has_m_in_window(rule: Rule, frames: [Frame], end: Int) -> Bool {
+  rule.m <= end <= frames.size and every i in end - rule.m..end { is_in_window(rule, frames[i]) }
+}
+
+// ## Judging frames
+
+// A point at which a unit became rogue, or stopped being so.
+pub data Turn { is_rogue: Bool, end: Size }
+
+pub spec fn is_rogue_after(was_rogue: Bool, turns: [Turn]) -> Bool {
+  if turns.size == 0 { was_rogue } else { turns[turns.size - 1].is_rogue }
+}
+
+// Whether a unit is rogue once these are its frames. Between tripping and recovering, it stays as
+// it was.
+fn Rule.judge(self, frames: [Frame], end: Size, was_rogue: Bool) -> Bool {
+  require end <= frames.size
+  claim result
+    == if was_rogue {
+      not has_m_in_window(self, frames, end)
+    } else {
+      has_n_bad_of_last_m(self, frames, end)
+    }
+
+  claim if has_n_bad_of_last_m(self, frames, end) { result }
+  claim if has_m_in_window(self, frames, end) { not result }
+
+  window = frames[max(end - @m, 0)..end]
+  bad = window.count(frame => @is_outside(frame))
+  if was_rogue { bad > 0 or window.size < @m } else { bad >= @n }
+}
+
+// Judges the unit at each frame from `frames[first_end - 1]` on, so that a trip in the middle of an
+// upload isn't missed.
+pub fn Rule.turns(self, frames: [Frame], first_end: Size, was_rogue: Bool) -> List<Turn> {
+  require first_end <= frames.size
+
+  // A unit trips only on N bad frames of its last M, and recovers only on M good ones in a row.
+  claim every turn in result {
+    first_end <= turn.end
+      and if turn.is_rogue {
+        has_n_bad_of_last_m(self, frames, turn.end)
+      } else {
+        has_m_in_window(self, frames, turn.end)
+      }
+  }
+
+  // Trips and recoveries take turns, so one spell of bad frames is one incident.
+  claim every i, turn in result { turn.is_rogue != is_rogue_after(was_rogue, result[..i]) }
+
+  // A unit that's jamming its tree now is never left alone, and a healthy one isn't left accused.
+  claim if has_n_bad_of_last_m(self, frames, frames.size) { is_rogue_after(was_rogue, result) }
+  claim if has_m_in_window(self, frames, frames.size) { not is_rogue_after(was_rogue, result) }
+
+  // A unit that has always kept to its window is never blamed.
+  claim if frames.all(frame => is_in_window(self, frame)) { not result.any(turn => turn.is_rogue) }
+
+  var turns = List<Turn>(), is_rogue = was_rogue
+  for end in first_end..frames.size + 1 {
+    if @judge(frames, end, is_rogue) != is_rogue {
+      is_rogue = not is_rogue
+      turns.push(Turn { is_rogue, end })
+    }
+  }
+
+  turns
+}
