@@ -46,3 +46,18 @@ pub Terminals is row_ids.Table {
 
 pub fn terminals() -> sql.Rows<Terminals> { Terminals.rows().read_only() }
 pub fn terminals_for(_: Operator) -> sql.Writable<Terminals, sql.Everyone> { Terminals.rows() }
+
+pub type Trees {}
+
+Trees is tables.Shared {
+  name = "tree"
+  fixed = ["terminal_id", "port"]
+}
+
+pub Trees is row_ids.Table {
+  Key = Int
+  fn column() -> row_ids.Column { Trees.whole().ids_in("id") }
+}
+
+pub fn trees() -> sql.Rows<Trees> { Trees.rows().read_only() }
+pub fn trees_for(_: Operator) -> sql.Writable<Trees, sql.Everyone> { Trees.rows() }

@@ -20,5 +20,20 @@ pub Migrations is db.Schema {
       "create_terminal",
       "create table terminal (id bigserial primary key, name text not null unique)",
     ),
+    db.step(
+      "create_tree",
+      """
+        create table tree (
+          id bigserial primary key,
+          terminal_id bigint not null references terminal,
+          port text not null,
+          tolerance_ns bigint not null check (tolerance_ns >= 0),
+          n bigint not null,
+          m bigint not null,
+          mailing_list text[] not null,
+          check (1 <= n and n <= m),
+          unique (terminal_id, port))
+        """,
+    ),
   ]
 }

@@ -45,3 +45,11 @@ pub fn add_key(by: TestClient, name: Str, terminal: Int) -> Reply {
 pub fn with_key(added: Reply) -> TestClient {
   as_user("collector").with_header("authorization", "Bearer {added.text_at("key")}")
 }
+
+// The tree's rule is 2 of 3 frames, with a tolerance of 100 ns.
+pub fn add_tree(by: TestClient, terminal: Int, port: Str) -> Reply {
+  rule = json.object().put("tolerance_ns", 100).put("n", 2).put("m", 3)
+  list: List<Text> = ["noc@example.com"]
+  body = json.object().put("terminal_id", terminal).put("port", port).object("rule", rule)
+  by.post("/trees", body.put("mailing_list", list).finish())
+}

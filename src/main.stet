@@ -15,10 +15,12 @@ import ./access { Role }
 import ./accounts
 import ./database
 import ./terminals
+import ./trees
 
 fn add_routes(edit router: http.Router<Text>) {
   accounts.add_routes(edit router)
   terminals.add_routes(edit router)
+  trees.add_routes(edit router)
   router.health("/healthz", () => true)
 }
 
