@@ -4,6 +4,7 @@ import json { Json }
 import sql
 import server/api_keys_sql
 import server/auth
+import server/db
 import server/http
 import server/members
 import server/members_sql
@@ -23,6 +24,14 @@ pub type Operator = verbs.HasRole<Text, 1>
 pub type Admin = http.Staff<Text>
 
 expect Int(Role.operator) == 1
+
+pub type Collector { terminal_id: Int }
+
+// Fails unless the caller has a terminal's key. Revoking that then waits for the transaction.
+pub fn admit_collector(edit tx: db.Tx, caller: http.SignedIn<Text>) -> Collector {
+  device = api_keys_sql.lock_device(edit tx, caller)
+  Collector { terminal_id: device.to_int() else panic("keys are only made for terminals' ids") }
+}
 
 pub const accounts = members_sql.Accounts { options: members.Options { lifetime: 168h } }
 
@@ -61,3 +70,16 @@ pub Trees is row_ids.Table {
 
 pub fn trees() -> sql.Rows<Trees> { Trees.rows().read_only() }
 pub fn trees_for(_: Operator) -> sql.Writable<Trees, sql.Everyone> { Trees.rows() }
+
+pub fn trees_of(collector: Collector) -> sql.Writable<Trees, sql.Everyone> {
+  Trees.rows().where("terminal_id = {collector.terminal_id}")
+}
+
+pub type Units {}
+
+Units is tables.Shared {
+  name = "unit"
+  fixed = ["tree_id", "name"]
+}
+
+pub fn units() -> sql.Writable<Units, sql.Everyone> { Units.rows() }

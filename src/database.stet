@@ -35,5 +35,16 @@ pub Migrations is db.Schema {
           unique (terminal_id, port))
         """,
     ),
+    db.step(
+      "create_unit",
+      """
+        create table unit (
+          tree_id bigint not null references tree,
+          name text not null,
+          history text not null,
+          reported_at timestamptz not null,
+          primary key (tree_id, name))
+        """,
+    ),
   ]
 }

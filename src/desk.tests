@@ -1,6 +1,6 @@
 // Helpers for the scenes, which run the real server beside an empty database, on a simulated
 // network and clock.
-import json
+import json { Json }
 import server/db { Schema }
 import server/scenarios { Reply, TestClient, anonymous, as_user }
 import server/test_db
@@ -52,4 +52,30 @@ pub fn add_tree(by: TestClient, terminal: Int, port: Str) -> Reply {
   list: List<Text> = ["noc@example.com"]
   body = json.object().put("terminal_id", terminal).put("port", port).object("rule", rule)
   by.post("/trees", body.put("mailing_list", list).finish())
+}
+
+pub data Desk { operator: TestClient, staff: TestClient, collector: TestClient }
+
+// Runs a scene with the terminal olt-1, a key for it, and a tree on its port 0/1.
+pub fn with_desk(scene: fn(Desk)) {
+  with_server(() => {
+    operator = hire("olga", "operator")
+    terminal = add_terminal(operator, "olt-1")
+    expect add_tree(operator, terminal, "0/1").status() == 201
+    collector = with_key(add_key(operator, "olga", terminal))
+    scene(Desk { operator, staff: hire("sam", "staff"), collector })
+  })
+}
+
+data Report is Json { unit: Text, sequence: Int, offset_ns: Int }
+
+// Reports a frame on port 0/1 for each character, numbered from `first`. A "." is on time, and an
+// "x" is late by 500 ns plus its number.
+pub fn report(by: TestClient, unit: Str, first: Int, picture: Str) -> Reply {
+  reports = List.filled_by(picture.size, i => {
+    sequence = first + i
+    Report { unit, sequence, offset_ns: if picture[i] == 'x' { 500 + sequence } else { 0 } }
+  })
+
+  by.post("/reports", json.object().put("port", "0/1").put("reports", reports).finish())
 }

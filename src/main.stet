@@ -16,11 +16,15 @@ import ./accounts
 import ./database
 import ./terminals
 import ./trees
+import ./reports
+import ./units
 
 fn add_routes(edit router: http.Router<Text>) {
   accounts.add_routes(edit router)
   terminals.add_routes(edit router)
   trees.add_routes(edit router)
+  reports.add_routes(edit router)
+  units.add_routes(edit router)
   router.health("/healthz", () => true)
 }
 

@@ -1,0 +1,66 @@
+import tasks
+import server/scenarios { anonymous }
+import ./desk { with_desk }
+
+with scenarios
+
+test "a unit's last M frames are kept in order, and a repeat counts once" {
+  with_desk(at => {
+    expect desk.report(at.collector, "a/1", 5, "..").body == `{"added":2,"ignored":0}`
+    expect desk.report(at.collector, "a/1", 3, ".x.").body == `{"added":2,"ignored":1}`
+    expect at.staff.get("/trees/1/units").text_at("items.0.name") == "a/1"
+    expect at.staff.get("/trees/1/units/a%2F1").json_at("frames")
+      == `[{"sequence":4,"offset_ns":504},{"sequence":5,"offset_ns":0},{"sequence":6,"offset_ns":0}]`
+    expect at.staff.get("/trees/1/units/b").status() == 404
+    expect at.staff.get("/trees/2/units").status() == 404
+  })
+}
+
+test "only a live key of the tree's own terminal can report on it" {
+  with_desk(at => {
+    other_terminal = desk.add_terminal(at.operator, "olt-2")
+    other = desk.with_key(desk.add_key(at.operator, "olga", other_terminal))
+    expect desk.report(other, "a", 1, "xx").status() == 404
+    expect desk.report(anonymous(), "a", 1, "xx").status() == 401
+    expect desk.report(at.operator, "a", 1, "xx").status() == 401
+
+    // A port with the same name on another terminal is another tree.
+    _ = desk.add_tree(at.operator, other_terminal, "0/1")
+    expect desk.report(other, "a", 1, "xx").status() == 200
+
+    key = at.operator.get("/terminals/1/keys").text_at("items.0.id")
+    expect at.operator.delete("/terminals/1/keys/{key}").status() == 204
+    expect desk.report(at.collector, "a", 1, "xx").status() == 401
+    expect at.staff.get("/trees/1/units").int_at("items.size") == 0
+  })
+}
+
+test "an upload with a bad report saves nothing" {
+  with_desk(at => {
+    good: Str = `{"unit":"a","sequence":1,"offset_ns":0}`
+    refused: List<Str> = [
+      `{"unit":"a","sequence":-1,"offset_ns":0}`,
+      `{"unit":"a","sequence":2,"offset_ns":-9223372036854775808}`,
+      `{"unit":"a","sequence":2}`,
+      `{"unit":"","sequence":2,"offset_ns":0}`,
+      `{"unit":"a\nb","sequence":2,"offset_ns":0}`,
+    ]
+
+    for report in refused {
+      body = "\{\"port\":\"0/1\",\"reports\":[{good},{report}]}"
+      expect at.collector.post("/reports", body).status() == 400
+    }
+
+    expect at.staff.get("/trees/1/units").int_at("items.size") == 0
+  })
+}
+
+test "uploads that come at once lose no frame" {
+  with_desk(at => {
+    simulate(only: [], () => {
+      _ = tasks.map_index(3, i => desk.report(at.collector, "a", i, "."))
+    })
+
+    expect at.staff.get("/trees/1/units/a").int_at("frames.size") == 3
+  })
+}

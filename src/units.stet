@@ -1,0 +1,32 @@
+// What the desk knows of each unit. A unit appears with its first report.
+import error
+import json { Json }
+import sql { Row }
+import server/db { Page, Tx }
+import server/http
+import server/owned
+import server/verbs { Verbs }
+import ./access { Person }
+import ./history { Frame, History }
+
+pub fn add_routes(edit router: http.Router<Text>) {
+  router.query("GET /trees/:id/units", list_units)
+  router.read("GET /trees/:id/units/:name*", show_frames)
+}
+
+data Unit is Json, Row { name: Text, reported_at: Moment }
+
+fn list_units(_: Person, edit tx: Tx, id: Int, paging: owned.Wanted<100>) -> Page<Unit> {
+  tree = error.found(tx.one<Int>("select id from {access.trees()} where id = {id}"))
+  tx.page<Unit>(access.units().where("tree_id = {tree}"), "name", paging.page())
+}
+
+data Frames is Json { frames: List<Frame> }
+
+fn show_frames(_: Person, id: Int, name: http.WithSlashes) -> Frames {
+  saved = db.one<json.AsText<History>>(
+    "select history from {access.units()} where tree_id = {id} and name = {name.text}"
+  )
+
+  Frames { frames: error.found(saved).value.frames }
+}
