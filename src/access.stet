@@ -83,3 +83,12 @@ Units is tables.Shared {
 }
 
 pub fn units() -> sql.Writable<Units, sql.Everyone> { Units.rows() }
+
+pub type Incidents {}
+
+Incidents is tables.Shared {
+  name = "incident"
+  fixed = ["tree_id", "unit"]
+}
+
+pub fn incidents() -> sql.Writable<Incidents, sql.Everyone> { Incidents.rows() }

@@ -46,5 +46,34 @@ pub Migrations is db.Schema {
           primary key (tree_id, name))
         """,
     ),
+    db.step(
+      "create_incident",
+      """
+        create table incident (
+          id bigserial primary key,
+          tree_id bigint not null references tree,
+          unit text not null,
+          status text not null check (status in ('open', 'recovered', 'closed')),
+          opened_at timestamptz not null,
+          tolerance_ns bigint not null,
+          n bigint not null,
+          m bigint not null,
+          tripped_from bigint not null,
+          tripped_through bigint not null,
+          bad_frames bigint not null check (bad_frames between n and m),
+          worst_frames jsonb not null,
+          recovered_at timestamptz,
+          recovered_from bigint,
+          recovered_through bigint,
+          constraint open_until_recovered check (
+            num_nulls(recovered_at, recovered_from, recovered_through)
+              = case status when 'open' then 3 else 0 end));
+        create unique index one_open_incident on incident (tree_id, unit) where status = 'open';
+        create index incident_by_status on incident (status, id);
+        create index incident_by_tree on incident (tree_id, id);
+        create index incident_by_unit on incident (unit, id);
+        alter table unit add column latest_incident bigint references incident
+        """,
+    ),
   ]
 }

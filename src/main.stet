@@ -18,6 +18,7 @@ import ./terminals
 import ./trees
 import ./reports
 import ./units
+import ./incidents
 
 fn add_routes(edit router: http.Router<Text>) {
   accounts.add_routes(edit router)
@@ -25,6 +26,7 @@ fn add_routes(edit router: http.Router<Text>) {
   trees.add_routes(edit router)
   reports.add_routes(edit router)
   units.add_routes(edit router)
+  incidents.add_routes(edit router)
   router.health("/healthz", () => true)
 }
 

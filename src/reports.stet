@@ -7,8 +7,10 @@ import server/http
 import server/verbs { Verbs }
 import ./access
 import ./history { Frame, History, Offset, Sequence }
+import ./incidents
 import ./names { Name }
 import ./rule { Rule }
+import ./watch
 
 const max_reports = 10_000
 
@@ -27,7 +29,8 @@ type Reports = List<Report> where it.size <= max_reports, "can't have over 10,00
 data Upload is Json { port: Name, reports: Reports }
 
 // `ignored` counts repeats, and frames from before those that a unit's history still has.
-data Receipt is Json { added: Int, ignored: Int }
+// `opened` has the ids of new incidents.
+data Receipt is Json { added: Int = 0, ignored: Int = 0, opened: List<Int> = [] }
 
 data Tree is Row { id: Int, rule: Rule }
 
@@ -39,30 +42,48 @@ fn upload(caller: http.SignedIn<Text>, edit tx: Tx, sent: Upload) -> Receipt {
   tree = tx.one<Tree>("select * from {trees} where port = {sent.port} for update")
     else fail error.not_found("This terminal has no tree on that port.")
 
-  var added = 0
-  for unit, reports in by_unit {
+  var receipt = Receipt {}
+  for name, reports in by_unit {
     frames = reports.map(report => Frame { sequence: report.sequence, offset_ns: report.offset_ns })
-    added += record_frames(edit tx, tree, unit, frames)
+    record_frames(edit tx, tree, name, frames, edit receipt)
   }
 
-  Receipt { added, ignored: sent.reports.size - added }
+  receipt
 }
 
-// Returns how many of the frames were new. The tree has to be locked.
-fn record_frames(edit tx: Tx, tree: Tree, unit: Str, frames: [Frame]) -> Int {
-  saved = tx.one<json.AsText<History>>(
-    "select history from {access.units()} where tree_id = {tree.id} and name = {unit}"
-  )
+data Unit is Row { history: json.AsText<History>, latest_incident: Int? }
 
-  var held = saved?.value else History()
-  added = held.add_all(frames)
-  held.keep_last(tree.rule.m)
+// The tree has to be locked.
+fn record_frames(edit tx: Tx, tree: Tree, name: Str, frames: [Frame], edit receipt: Receipt) {
+  var unit = tx.one<Unit>(
+    "select * from {access.units()} where tree_id = {tree.id} and name = {name}"
+  ) else Unit { history: json.AsText(History()), latest_incident: none }
+
+  standing = incidents.standing(edit tx, unit.latest_incident)
+  seen = watch.observe(edit unit.history.value, tree.rule, standing, frames)
+  receipt.added += seen.added
+  receipt.ignored += frames.size - seen.added
+
+  for finding in seen.findings {
+    match finding {
+      :tripped(trip) => {
+        id = incidents.open(edit tx, tree.id, name, tree.rule, trip)
+        unit.latest_incident = id
+        receipt.opened.push(id)
+      }
+      :recovered(run) => incidents.mark_recovered(edit tx, unit.incident(), run)
+      :recovery_undone => incidents.undo_recovery(edit tx, unit.incident())
+    }
+  }
+
   tx.execute("""
-    insert into {access.units()} (tree_id, name, history, reported_at)
-    values ({tree.id}, {unit}, {json.AsText(held)}, now())
-    on conflict (tree_id, name) do update
-    set history = excluded.history, reported_at = excluded.reported_at
+    insert into {access.units()} (tree_id, name, history, latest_incident, reported_at)
+    values ({tree.id}, {name}, {unit.history}, {unit.latest_incident}, now())
+    on conflict (tree_id, name) do update set history = excluded.history,
+      latest_incident = excluded.latest_incident, reported_at = excluded.reported_at
     """)
+}
 
-  added
+fn Unit.incident(self) -> Int {
+  @latest_incident else panic("only a unit that has tripped recovers")
 }

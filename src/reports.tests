@@ -6,8 +6,8 @@ with scenarios
 
 test "a unit's last M frames are kept in order, and a repeat counts once" {
   with_desk(at => {
-    expect desk.report(at.collector, "a/1", 5, "..").body == `{"added":2,"ignored":0}`
-    expect desk.report(at.collector, "a/1", 3, ".x.").body == `{"added":2,"ignored":1}`
+    expect desk.report(at.collector, "a/1", 5, "..").body == `{"added":2,"ignored":0,"opened":[]}`
+    expect desk.report(at.collector, "a/1", 3, ".x.").body == `{"added":2,"ignored":1,"opened":[]}`
     expect at.staff.get("/trees/1/units").text_at("items.0.name") == "a/1"
     expect at.staff.get("/trees/1/units/a%2F1").json_at("frames")
       == `[{"sequence":4,"offset_ns":504},{"sequence":5,"offset_ns":0},{"sequence":6,"offset_ns":0}]`

@@ -1,0 +1,120 @@
+// Incidents. Uploads open them and mark them as recovered.
+import error
+import json { Json }
+import sql { Row }
+import server/db { Page, Tx }
+import server/http
+import server/owned
+import server/row
+import server/verbs { Verbs }
+import ./access { Person }
+import ./history { Frame, Sequence }
+import ./rule { Rule }
+import ./watch { Span, Standing, Trip }
+
+pub fn add_routes(edit router: http.Router<Text>) {
+  router.read("GET /incidents", list_incidents)
+  router.read("GET /incidents/:id", show_incident)
+}
+
+type Status = open | recovered | closed
+Status is Json
+Status is Row
+
+// ## What uploads do
+// The incident's tree has to be locked for each of these.
+
+data Progress is Row {
+  id: Int,
+  status: Status,
+  recovered_from: Sequence?,
+  recovered_through: Sequence?,
+}
+
+// Where a unit stands, given its latest incident.
+pub fn standing(edit tx: Tx, latest: Int?) -> Standing {
+  id = latest else return :clear
+  progress = row.required(tx.find<Progress>(access.incidents(), id))
+  match progress.status {
+    :open => :rogue
+    :closed => :clear
+    :recovered => :recovered(Span {
+      first: row.required(progress.recovered_from),
+      last: row.required(progress.recovered_through),
+    })
+  }
+}
+
+// Returns the new incident's id.
+pub fn open(edit tx: Tx, tree_id: Int, unit: Str, rule: Rule, trip: Trip) -> Int {
+  row.required(tx.execute_one<Int>("""
+    insert into {access.incidents()} (tree_id, unit, status, opened_at, tolerance_ns, n, m,
+      tripped_from, tripped_through, bad_frames, worst_frames)
+    values ({tree_id}, {unit}, 'open', now(), {rule.tolerance_ns}, {rule.n}, {rule.m},
+      {trip.span.first}, {trip.span.last}, {trip.bad_frames}, {json.AsText(trip.worst)})
+    returning id
+    """))
+}
+
+pub fn mark_recovered(edit tx: Tx, id: Int, run: Span) {
+  tx.must_change("""
+    update {access.incidents()} set status = 'recovered', recovered_at = now(),
+      recovered_from = {run.first}, recovered_through = {run.last}
+    where id = {id}
+    """)
+}
+
+pub fn undo_recovery(edit tx: Tx, id: Int) {
+  tx.must_change("""
+    update {access.incidents()} set status = 'open', recovered_at = null,
+      recovered_from = null, recovered_through = null
+    where id = {id}
+    """)
+}
+
+// ## Reading
+
+// `rule` is as it was at the trip.
+pub data Incident {
+  id: Int,
+  terminal: Text,
+  port: Text,
+  tree_id: Int,
+  unit: Text,
+  status: Status,
+  opened_at: Moment,
+  rule: Rule,
+  tripped_from: Sequence,
+  tripped_through: Sequence,
+  bad_frames: Int,
+  worst_frames: json.AsText<List<Frame>>,
+  recovered_at: Moment?,
+  recovered_from: Sequence?,
+  recovered_through: Sequence?,
+}
+
+Incident is Json { writes_null = true }
+Incident is Row
+
+fn described() -> sql.Rows<Incident> {
+  """
+    select incident.*, terminal.name as terminal, tree.port
+    from {access.incidents()}
+    join {access.trees()} on tree.id = incident.tree_id
+    join {access.terminals()} on terminal.id = tree.terminal_id
+    """
+}
+
+data Filter is http.Query { status: Status? = none, tree_id: Int? = none, unit: Text? = none }
+
+fn list_incidents(_: Person, filter: Filter, paging: owned.Wanted<100>) -> Page<Incident> {
+  var rows = described()
+  if filter.status is some(status) { rows = rows.where("status = {status}") }
+  if filter.tree_id is some(tree_id) { rows = rows.where("tree_id = {tree_id}") }
+  if filter.unit is some(unit) { rows = rows.where("unit = {unit}") }
+  db.page<Incident>(rows, "id desc", paging.page())
+}
+
+fn show_incident(_: Person, id: Int) -> Incident {
+  error.found(db.one<Incident>("select * from {described()} where id = {id}"))
+}
