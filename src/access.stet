@@ -1,5 +1,6 @@
 // Who is calling, and which rows they may reach. A statement takes each table from one of these
 // functions.
+import error
 import json { Json }
 import sql
 import server/api_keys_sql
@@ -75,6 +76,12 @@ pub fn trees_of(collector: Collector) -> sql.Writable<Trees, sql.Everyone> {
   Trees.rows().where("terminal_id = {collector.terminal_id}")
 }
 
+// Whatever changes a tree's units or incidents takes turns by this lock. Fails with 404 if there's
+// no such tree.
+pub fn lock_tree(edit tx: db.Tx, id: Int) {
+  _ = error.found(tx.one<Int>("select id from {Trees.rows()} where id = {id} for update"))
+}
+
 pub type Units {}
 
 Units is tables.Shared {
@@ -92,3 +99,9 @@ Incidents is tables.Shared {
 }
 
 pub fn incidents() -> sql.Writable<Incidents, sql.Everyone> { Incidents.rows() }
+
+// Records keep a person's name and not their id, since they outlast the account.
+pub fn name_of(edit tx: db.Tx, person: Person) -> Text {
+  tx.find<members_sql.MemberName>(members_sql.member_names(), person.id)?.name
+    else fail error.new(401, "This account has been removed.")
+}

@@ -1,6 +1,7 @@
 // The tables.
 import server/api_keys_sql
 import server/db
+import server/db_rules
 import server/idempotency_sql
 import server/members_sql
 import server/session_sql
@@ -74,6 +75,20 @@ pub Migrations is db.Schema {
         create index incident_by_unit on incident (unit, id);
         alter table unit add column latest_incident bigint references incident
         """,
+    ),
+    db.step(
+      "add_incident_closing",
+      """
+        alter table incident add column closed_at timestamptz, add column closed_by text,
+          add constraint closed_by_someone check (
+            num_nonnulls(closed_at, closed_by) = case status when 'closed' then 2 else 0 end)
+        """,
+    ),
+    db_rules.on_update("closed_is_final", "incident", "old.status <> 'closed'"),
+    db_rules.on_update(
+      "closes_after_recovery",
+      "incident",
+      "new.status <> 'closed' or old.status = 'recovered'",
     ),
   ]
 }

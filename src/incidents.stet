@@ -1,4 +1,4 @@
-// Incidents. Uploads open them and mark them as recovered.
+// Incidents. Uploads open them and mark them as recovered, and staff close them.
 import error
 import json { Json }
 import sql { Row }
@@ -15,6 +15,7 @@ import ./watch { Span, Standing, Trip }
 pub fn add_routes(edit router: http.Router<Text>) {
   router.read("GET /incidents", list_incidents)
   router.read("GET /incidents/:id", show_incident)
+  router.change("POST /incidents/:id/close", close)
 }
 
 type Status = open | recovered | closed
@@ -72,6 +73,28 @@ pub fn undo_recovery(edit tx: Tx, id: Int) {
     """)
 }
 
+// ## Closing
+
+// Closing a closed incident changes nothing, so it's safe to retry.
+fn close(person: Person, edit tx: Tx, id: Int) {
+  // With the tree locked, no upload can undo the recovery before this commits.
+  tree_id = error.found(tx.one<Int>("select tree_id from {access.incidents()} where id = {id}"))
+  access.lock_tree(edit tx, tree_id)
+
+  match row.required(tx.find<Progress>(access.incidents(), id)).status {
+    :open =>
+      fail error.conflict("The unit hasn't sent M in-window frames in a row.", code: "still_rogue")
+    :closed => {}
+    :recovered => {
+      name = access.name_of(edit tx, person)
+      tx.must_change("""
+        update {access.incidents()} set status = 'closed', closed_at = now(), closed_by = {name}
+        where id = {id}
+        """)
+    }
+  }
+}
+
 // ## Reading
 
 // `rule` is as it was at the trip.
@@ -91,6 +114,8 @@ pub data Incident {
   recovered_at: Moment?,
   recovered_from: Sequence?,
   recovered_through: Sequence?,
+  closed_at: Moment?,
+  closed_by: Text?,
 }
 
 Incident is Json { writes_null = true }

@@ -1,5 +1,6 @@
 import tasks
 import server/scenarios
+import server/test_db
 import ./desk { Desk, report, with_desk }
 
 with scenarios
@@ -68,5 +69,76 @@ test "bad frames that are uploaded at once open one incident between them" {
     })
 
     expect statuses(at) == ["open"]
+  })
+}
+
+fn try_close(at: Desk, id: Int) -> Int { at.staff.post("/incidents/{id}/close", "").status() }
+
+test "an incident closes only after M in-window frames in a row" {
+  with_desk(at => {
+    expect try_close(at, 1) == 404
+    _ = report(at.collector, "a", 1, "xx..x..")
+    _ = report(at.collector, "a", 7, ".")  // a repeat
+    _ = report(at.collector, "b", 8, "...")
+    expect try_close(at, 1) == 409
+
+    _ = report(at.collector, "a", 8, ".")
+    expect at.collector.post("/incidents/1/close", "").status() == 401
+    expect try_close(at, 1) == 204
+    expect at.operator.post("/incidents/1/close", "").status() == 204
+    expect statuses(at) == ["closed"] and at.staff.get("/incidents/1").text_at("closed_by") == "sam"
+  })
+}
+
+test "a trip after closing opens a new incident, and leaves the closed one as it was" {
+  with_desk(at => {
+    _ = report(at.collector, "a", 1, "xx.")
+    _ = report(at.collector, "a", 5, "..")
+    expect try_close(at, 1) == 204
+    closed = at.staff.get("/incidents/1").body
+
+    // a retry of the first trip
+    expect report(at.collector, "a", 1, "xx").json_at("opened") == "[]"
+    expect report(at.collector, "a", 4, "x").json_at("opened") == "[]"
+    expect report(at.collector, "a", 7, "xx").json_at("opened") == "[2]"
+    expect statuses(at) == ["closed", "open"] and at.staff.get("/incidents/1").body == closed
+  })
+}
+
+test "when a close races a late bad frame, whichever is first decides" {
+  with_desk(at => {
+    _ = report(at.collector, "a", 1, "xx.")
+    _ = report(at.collector, "a", 5, "..")
+    (closing, upload) = simulate(only: [], () => {
+      tasks.all(() => try_close(at, 1), () => report(at.collector, "a", 4, "x").status())
+    })
+
+    expect upload == 200 and (closing == 204 or closing == 409)
+    expect statuses(at) == [if closing == 204 { "closed" } else { "open" }]
+  })
+}
+
+test "the database refuses to reopen an incident, close one early, or have two open" {
+  with_desk(at => {
+    _ = report(at.collector, "a", 1, "xx...xx...xx")
+    expect try_close(at, 1) == 204
+    with db.Pool = db.new_pool(), db.Db = test_db.of_scene() {
+      expect db.transaction(tx => tx.execute("""
+        update {access.incidents()} set status = 'recovered', closed_at = null, closed_by = null
+        where id = 1
+        """)) fails e
+        and "{e}".contains("closed_is_final")
+
+      expect db.transaction(tx => tx.execute("""
+        update {access.incidents()} set status = 'closed', closed_at = now(), closed_by = 'x',
+          recovered_at = now(), recovered_from = 1, recovered_through = 3
+        where id = 3
+        """)) fails e
+        and "{e}".contains("closes_after_recovery")
+
+      expect db.transaction(tx => undo_recovery(edit tx, 2)) fails error.Error { status: 409, .. }
+    }
+
+    expect statuses(at) == ["closed", "recovered", "open"]
   })
 }
