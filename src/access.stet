@@ -100,6 +100,16 @@ Incidents is tables.Shared {
 
 pub fn incidents() -> sql.Writable<Incidents, sql.Everyone> { Incidents.rows() }
 
+pub type Notes {}
+Notes is tables.Shared { name = "note" }
+
+pub Notes is row_ids.Table {
+  Key = Int
+  fn column() -> row_ids.Column { Notes.whole().ids_in("id") }
+}
+
+pub fn notes() -> sql.Writable<Notes, sql.Everyone> { Notes.rows() }
+
 // Records keep a person's name and not their id, since they outlast the account.
 pub fn name_of(edit tx: db.Tx, person: Person) -> Text {
   tx.find<members_sql.MemberName>(members_sql.member_names(), person.id)?.name

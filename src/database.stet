@@ -90,5 +90,17 @@ pub Migrations is db.Schema {
       "incident",
       "new.status <> 'closed' or old.status = 'recovered'",
     ),
+    db.step(
+      "create_note",
+      """
+        create table note (
+          id bigserial primary key,
+          incident_id bigint not null references incident,
+          author text not null,
+          text text not null,
+          written_at timestamptz not null);
+        create index note_by_incident on note (incident_id, id)
+        """,
+    ),
   ]
 }

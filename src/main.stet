@@ -19,6 +19,7 @@ import ./trees
 import ./reports
 import ./units
 import ./incidents
+import ./notes
 
 fn add_routes(edit router: http.Router<Text>) {
   accounts.add_routes(edit router)
@@ -27,6 +28,7 @@ fn add_routes(edit router: http.Router<Text>) {
   reports.add_routes(edit router)
   units.add_routes(edit router)
   incidents.add_routes(edit router)
+  notes.add_routes(edit router)
   router.health("/healthz", () => true)
 }
 
