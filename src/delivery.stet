@@ -1,0 +1,90 @@
+// How far an incident's one mail has got, and what may happen to it next.
+//
+// A relay only delivers a mail once it has the line that completes it. A try saves a mark just
+// before it sends that line, and only that try can take the mark back, on learning that the mail
+// wasn't accepted. So after a crash or a timeout the mark stays, and no other try gets that far.
+import json { Json }
+import sql { Row }
+
+// The waits between a mail's tries. After one try more than these, it has failed.
+const waits = [10s, 30s, 1m, 5m, 15m, 30m, 1h]
+
+const max_tries = waits.size + 1
+
+// `:unconfirmed` is the mark: the mail may have gone. `:failed` means that it certainly didn't.
+pub type Status = pending | unconfirmed | sent | partly_sent | failed
+
+pub Status is Json
+pub Status is Row
+
+// What a try learned. After `:deferred` or `:refused`, the relay has the mail for nobody.
+pub type Outcome = accepted | partly_accepted | deferred | refused | unknown
+
+// `tries` only goes up, so it also tells the current try from any earlier one.
+pub type Delivery {
+  pub readonly status: Status = :pending,
+  pub readonly tries: Size = 0,
+  pub readonly tries_left: Int where 0 <= it <= max_tries = max_tries,
+  pub readonly due_at: Moment?,
+}
+
+pub Delivery is Row
+
+pub fn Delivery.new(now: Moment) -> Delivery { Delivery { due_at: now } }
+
+pub spec fn may_have_gone(delivery: Delivery) -> Bool {
+  delivery.status is :unconfirmed | :sent | :partly_sent
+}
+
+// Returns the number of a new try, or none if there are to be no more.
+pub fn Delivery.begin_try(edit self) -> Size? {
+  claim (result is not none) == (old @status is :pending and old @tries_left > 0)
+  claim if result is some(number) {
+    number == @tries == old @tries + 1 and @tries_left == old @tries_left - 1
+  }
+
+  claim may_have_gone(self) == may_have_gone(old self)
+
+  if @status is :pending and @tries_left == 0 { @status = :failed }
+  if @status is not :pending {
+    @due_at = none
+    return none
+  }
+
+  @tries += 1
+  @tries_left -= 1
+  @tries
+}
+
+// Returns whether this try may complete the mail. If so, save the delivery before it does.
+pub fn Delivery.mark(edit self, try_number: Size) -> Bool {
+  claim result == (old @status is :pending and try_number == old @tries)
+  claim if result { not may_have_gone(old self) and may_have_gone(self) } else { self == old self }
+  claim @tries == old @tries and @tries_left == old @tries_left
+
+  if @status is not :pending or try_number != @tries { return false }
+  @status = :unconfirmed
+  true
+}
+
+pub fn Delivery.end_try(edit self, try_number: Size, outcome: Outcome, now: Moment) {
+  // Only the current try can take the mark back, and only if it knows that nobody got the mail.
+  claim if may_have_gone(old self) and not may_have_gone(self) {
+    old @status is :unconfirmed and try_number == old @tries and outcome is :deferred | :refused
+  }
+
+  // A mail that's still to go is never left without a time for its next try.
+  claim if @status is :pending and self != old self { @due_at is not none }
+  claim @tries == old @tries and @tries_left == old @tries_left
+
+  if try_number != @tries or @status is not :pending | :unconfirmed { return }
+  @status = match outcome {
+    :accepted => :sent
+    :partly_accepted => :partly_sent
+    :unknown => :unconfirmed
+    :refused => :failed
+    :deferred => if @tries_left > 0 { :pending } else { :failed }
+  }
+
+  @due_at = if @status is :pending { now + waits[waits.size - @tries_left] } else { none }
+}
