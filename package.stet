@@ -3,8 +3,12 @@ stet 55 sha384:26ddffcae810c9e652173bd82c143449b901fbec22662ef3d37be99e9c436ea6b
 // All that this program may access. If its code needs more, stet check says what to add.
 limits src/main.stet
   may listen on ($HOST or 127.0.0.1):($PORT or 8080)
-  may connect to $DATABASE_URL
+  may connect to $DATABASE_URL, $SMTP
 
   // One file says which rows a statement can reach. Plain SQL can reach any (stet doc POSTGRES).
   only src/access may use server/tables
   nobody may use db.unchecked
+
+  // These would send a mail without first saving the mark that stops a second one.
+  only src/alerts may use server/mail
+  nobody may use mail.send, mail.send_with, mail.try_send, mail.try_send_smtp

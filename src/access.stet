@@ -100,6 +100,11 @@ Incidents is tables.Shared {
 
 pub fn incidents() -> sql.Writable<Incidents, sql.Everyone> { Incidents.rows() }
 
+pub type Alerts {}
+Alerts is tables.Shared { name = "alert" }
+
+pub fn alerts() -> sql.Writable<Alerts, sql.Everyone> { Alerts.rows() }
+
 pub type Notes {}
 Notes is tables.Shared { name = "note" }
 

@@ -1,4 +1,5 @@
 // People's accounts and sessions. The first admin comes from the settings, and adds the others.
+import backoff
 import json { Json }
 import server/account { Password }
 import server/db { Tx }
@@ -18,6 +19,16 @@ pub fn add_routes(edit router: http.Router<Text>) {
   router.write("POST /logout", log_out)
   router.read("GET /accounts", list_accounts)
   router.change("DELETE /accounts/:id", remove_account)
+}
+
+// Adding them twice does nothing, so this waits out a database that drops its connections at
+// startup.
+pub fn add_first_admin() {
+  backoff.retry(
+    () => members.add_admin_from_env("ADMIN_NAME", "ADMIN_PASSWORD", accounts, Int(Role.admin)),
+    e => 502 <= e.status <= 504,
+    max_attempts: 10,
+  )
 }
 
 // The library slows down whoever guesses passwords.

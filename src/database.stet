@@ -3,6 +3,7 @@ import server/api_keys_sql
 import server/db
 import server/db_rules
 import server/idempotency_sql
+import server/jobs_sql
 import server/members_sql
 import server/session_sql
 
@@ -100,6 +101,20 @@ pub Migrations is db.Schema {
           text text not null,
           written_at timestamptz not null);
         create index note_by_incident on note (incident_id, id)
+        """,
+    ),
+    jobs_sql.create_calls_table,
+    db.step(
+      "create_alert",
+      """
+        create table alert (
+          id bigint primary key references incident,
+          status text not null,
+          tries bigint not null,
+          tries_left bigint not null,
+          due_at timestamptz);
+        create index alert_by_due_time on alert (due_at, id) where due_at is not null;
+        create index alert_by_status on alert (status, id)
         """,
     ),
   ]

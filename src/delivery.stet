@@ -88,3 +88,14 @@ pub fn Delivery.end_try(edit self, try_number: Size, outcome: Outcome, now: Mome
 
   @due_at = if @status is :pending { now + waits[waits.size - @tries_left] } else { none }
 }
+
+// Gives a mail that has failed a fresh set of tries. Returns false for any other.
+pub fn Delivery.retry(edit self, now: Moment) -> Bool {
+  claim result == (old @status is :failed)
+  claim if result { @status is :pending and @due_at == now } else { self == old self }
+  claim @tries == old @tries
+
+  if @status is not :failed { return false }
+  self = Delivery { tries: @tries, due_at: now }
+  true
+}

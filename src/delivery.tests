@@ -33,6 +33,7 @@ test "however tries overlap, the relay takes the mail at most once" (seed: u32) 
   var rng = random.new(seed), delivery = Delivery(start), tries = List<Try>()
   for _ in 0..60 {
     if tries.is_empty() or rng.below(4) == 0 {
+      _ = delivery.retry(start)
       if delivery.begin_try() is some(number) { tries.push(Try { number }) }
       continue
     }

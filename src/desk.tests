@@ -2,13 +2,18 @@
 // network and clock.
 import json { Json }
 import server/db { Schema }
-import server/scenarios { Reply, TestClient, anonymous, as_user }
+import server/scenarios { Reply, TestClient, anonymous, as_user, mail_relay_address }
 import server/test_db
 import ./database
 import ./main
 
 pub fn with_server(scene: fn()) {
-  settings = ["ADMIN_NAME=root", "ADMIN_PASSWORD={password_of("root")}"]
+  settings = [
+    "ADMIN_NAME=root",
+    "ADMIN_PASSWORD={password_of("root")}",
+    "SMTP={mail_relay_address("smtp")}",
+    "MAIL_FROM=desk@example.com",
+  ]
   test_db.run(main.main, database.Migrations.steps, settings: settings.map(it => it[..]), scene)
 }
 

@@ -8,13 +8,14 @@ import server/owned
 import server/row
 import server/verbs { Verbs }
 import ./access { Person }
+import ./delivery
 import ./history { Frame, Sequence }
 import ./rule { Rule }
 import ./watch { Span, Standing, Trip }
 
 pub fn add_routes(edit router: http.Router<Text>) {
   router.read("GET /incidents", list_incidents)
-  router.read("GET /incidents/:id", show_incident)
+  router.query("GET /incidents/:id", show_incident)
   router.change("POST /incidents/:id/close", close)
 }
 
@@ -116,6 +117,8 @@ pub data Incident {
   recovered_through: Sequence?,
   closed_at: Moment?,
   closed_by: Text?,
+  mail: delivery.Status,
+  mail_tries: Int,
 }
 
 Incident is Json { writes_null = true }
@@ -123,23 +126,31 @@ Incident is Row
 
 fn described() -> sql.Rows<Incident> {
   """
-    select incident.*, terminal.name as terminal, tree.port
+    select incident.*, terminal.name as terminal, tree.port,
+      alert.status as mail, alert.tries as mail_tries
     from {access.incidents()}
+    join {access.alerts()} on alert.id = incident.id
     join {access.trees()} on tree.id = incident.tree_id
     join {access.terminals()} on terminal.id = tree.terminal_id
     """
 }
 
-data Filter is http.Query { status: Status? = none, tree_id: Int? = none, unit: Text? = none }
+pub fn find(edit tx: Tx, id: Int) -> Incident? { tx.find<Incident>(described(), id) }
+
+data Filter is http.Query {
+  status: Status? = none,
+  tree_id: Int? = none,
+  unit: Text? = none,
+  mail: delivery.Status? = none,
+}
 
 fn list_incidents(_: Person, filter: Filter, paging: owned.Wanted<100>) -> Page<Incident> {
   var rows = described()
   if filter.status is some(status) { rows = rows.where("status = {status}") }
   if filter.tree_id is some(tree_id) { rows = rows.where("tree_id = {tree_id}") }
   if filter.unit is some(unit) { rows = rows.where("unit = {unit}") }
+  if filter.mail is some(mail) { rows = rows.where("mail = {mail}") }
   db.page<Incident>(rows, "id desc", paging.page())
 }
 
-fn show_incident(_: Person, id: Int) -> Incident {
-  error.found(db.one<Incident>("select * from {described()} where id = {id}"))
-}
+fn show_incident(_: Person, edit tx: Tx, id: Int) -> Incident { error.found(find(edit tx, id)) }

@@ -1,5 +1,5 @@
 import tasks
-import server/scenarios
+import server/scenarios { wait }
 import server/test_db
 import ./desk { Desk, report, with_desk }
 
@@ -95,6 +95,7 @@ test "a trip after closing opens a new incident, and leaves the closed one as it
     _ = report(at.collector, "a", 1, "xx.")
     _ = report(at.collector, "a", 5, "..")
     expect try_close(at, 1) == 204
+    wait(5s)  // for its mail to go
     closed = at.staff.get("/incidents/1").body
 
     // a retry of the first trip

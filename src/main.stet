@@ -8,11 +8,11 @@ import server/account
 import server/config
 import server/db { Db }
 import server/http
-import server/members
 import server/session { Sessions }
 import server/session_sql
 import ./access { Role }
 import ./accounts
+import ./alerts { Mailer }
 import ./database
 import ./terminals
 import ./trees
@@ -21,7 +21,9 @@ import ./units
 import ./incidents
 import ./notes
 
-fn add_routes(edit router: http.Router<Text>) {
+fn add_routes(edit router: http.Router<Text>, mailer: Mailer) {
+  from mailer
+
   accounts.add_routes(edit router)
   terminals.add_routes(edit router)
   trees.add_routes(edit router)
@@ -29,6 +31,8 @@ fn add_routes(edit router: http.Router<Text>) {
   units.add_routes(edit router)
   incidents.add_routes(edit router)
   notes.add_routes(edit router)
+  alerts.add_routes(edit router)
+  router.background(() => alerts.run(mailer))
   router.health("/healthz", () => true)
 }
 
@@ -40,6 +44,7 @@ fn main() {
 
   // Check the settings first, since a migration can't be undone.
   http_config.validate(host)
+  mailer = Mailer.from_settings()
   session.bearer_only()
   account.reserve_hash_memory()
 
@@ -47,13 +52,18 @@ fn main() {
   // serializable transactions would keep conflicting.
   var opened = db.open_from_settings(db.all_read_committed())
   opened.migrate<database.Migrations>()
-  with Db = opened, Sessions = session_sql.in_db() {
-    members.add_admin_from_env("ADMIN_NAME", "ADMIN_PASSWORD", access.accounts, Int(Role.admin))
-  }
+  with Db = opened, Sessions = session_sql.in_db() { accounts.add_first_admin() }
 
   cores.each(config.core_count(port), _ => {
     with Db = opened, Sessions = session_sql.in_db() {
-      http.serve(host, port, http_config, access.sign_in, http.json_errors, add_routes)
+      http.serve(
+        host,
+        port,
+        http_config,
+        access.sign_in,
+        http.json_errors,
+        router => add_routes(edit router, mailer),
+      )
     }
   })
 }

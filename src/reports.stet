@@ -6,6 +6,7 @@ import server/db { Tx }
 import server/http
 import server/verbs { Verbs }
 import ./access
+import ./alerts
 import ./history { Frame, History, Offset, Sequence }
 import ./incidents
 import ./names { Name }
@@ -68,6 +69,7 @@ fn record_frames(edit tx: Tx, tree: Tree, name: Str, frames: [Frame], edit recei
     match finding {
       :tripped(trip) => {
         id = incidents.open(edit tx, tree.id, name, tree.rule, trip)
+        alerts.add(edit tx, id)
         unit.latest_incident = id
         receipt.opened.push(id)
       }

@@ -1,0 +1,148 @@
+import server/scenarios {
+  becomes_true, checkpoint, kill, last_as_reply, move_clock, set_peer, start, wait,
+}
+import server/test_db
+import ./desk { Desk, report, with_desk }
+
+with scenarios
+
+fn mail_status(at: Desk, id: Int) -> Text { at.staff.get("/incidents/{id}").text_at("mail") }
+
+test "an incident mails everyone on the list once, with the unit, its port and the worst offsets" {
+  with_desk(at => {
+    _ = at.operator.patch("/trees/1", `{"mailing_list":["a@example.com","b@example.com"]}`)
+    since = checkpoint()
+    _ = report(at.collector, "ALCL0001", 1, "x.x")
+    expect becomes_true(5s, () => mail_status(at, 1) == "sent")
+
+    sent = last_as_reply(since.outgoing_calls("MAIL a@example.com"))
+    expect sent.header("subject") == "Rogue ONU ALCL0001 on olt-1 port 0/1 (incident 1)"
+    expect sent.body.lines().last_items(6) == [
+      "Of its frames from 1 to 3, 2 were off by more than 100 ns.",
+      "The tree's rule is 2 of the last 3.",
+      "",
+      "Worst offsets:",
+      "  503 ns in frame 3",
+      "  501 ns in frame 1",
+    ]
+
+    _ = report(at.collector, "ALCL0001", 4, "xxx...")
+    expect at.staff.post("/incidents/1/close", "").status() == 204
+    wait(1m)
+    for name in ["a", "b"] {
+      expect since.outgoing_calls("MAIL {name}@example.com").size == 1
+    }
+
+    _ = report(at.collector, "ALCL0001", 10, "xx")
+    expect becomes_true(5s, () => mail_status(at, 2) == "sent")
+    expect since.outgoing_calls("MAIL a@example.com").size == 2
+  })
+}
+
+test "a mail waits out a relay that's down and a restart" {
+  with_desk(at => {
+    since = checkpoint()
+    set_peer("smtp", :down)
+    _ = report(at.collector, "a", 1, "xx")
+    wait(15s)
+    expect mail_status(at, 1) == "pending"
+
+    kill()
+    set_peer("smtp", :ok)
+    start([])
+    expect becomes_true(1m, () => mail_status(at, 1) == "sent")
+    expect since.outgoing_calls("MAIL").size == 1
+  })
+}
+
+test "a mail that the relay took isn't sent again if the server dies before the answer" {
+  with_desk(at => {
+    since = checkpoint()
+    set_peer("smtp", :stall)
+    _ = report(at.collector, "a", 1, "xx")
+    expect becomes_true(5s, () => since.outgoing_calls("MAIL").size == 1)
+
+    kill()
+    set_peer("smtp", :ok)
+    start([])
+    wait(2m)
+    expect mail_status(at, 1) == "unconfirmed" and since.outgoing_calls("MAIL").size == 1
+    expect at.staff.post("/incidents/1/mail/retry", "").status() == 409
+    expect at.staff.get("/incidents?mail=unconfirmed").int_at("items.size") == 1
+    expect at.staff.get("/incidents?mail=sent").int_at("items.size") == 0
+  })
+}
+
+test "nor is it sent again if the relay hangs up or never answers" {
+  with_desk(at => {
+    since = checkpoint()
+    set_peer("smtp", each(:drop, :stall))
+    _ = report(at.collector, "a", 1, "xx")
+    expect becomes_true(5s, () => since.outgoing_calls("MAIL").size == 1)
+
+    set_peer("smtp", :ok)
+    wait(20m)
+    expect since.was_logged("try 1 to mail incident 1 didn't succeed")
+    expect mail_status(at, 1) == "unconfirmed" and since.outgoing_calls("MAIL").size == 1
+  })
+}
+
+test "a mail fails after eight tries, and staff can then send it to the list as it now is" {
+  with_desk(at => {
+    since = checkpoint()
+    set_peer("smtp", :down)
+    _ = report(at.collector, "a", 1, "xx")
+    expect at.staff.post("/incidents/1/mail/retry", "").status() == 409
+    for _ in 0..10 {
+      wait(3s)
+      move_clock(2h)
+    }
+
+    expect mail_status(at, 1) == "failed" and at.staff.get("/incidents/1").int_at("mail_tries") == 8
+
+    set_peer("smtp", :ok)
+    _ = at.operator.patch("/trees/1", `{"mailing_list":["new@example.com"]}`)
+    expect at.staff.post("/incidents/1/mail/retry", "").status() == 204
+    expect becomes_true(5s, () => mail_status(at, 1) == "sent")
+    expect at.staff.post("/incidents/1/mail/retry", "").status() == 409
+    expect since.outgoing_calls("MAIL").size == 1
+    expect since.outgoing_calls("MAIL new@example.com").size == 1
+  })
+}
+
+test "whatever fails, a trip makes one incident and at most one mail, and its status is true" {
+  set_time_limit(5m)
+  with_desk(at => {
+    since = checkpoint()
+    simulate(() => {
+      _ = report(at.collector, "a", 1, "xx")
+      wait(2s)  // The mail goes in this time.
+    })
+
+    // The upload may have been cut off, so the collector sends it again.
+    expect becomes_true(1m, () => report(at.collector, "a", 1, "xx").status() == 200)
+    expect becomes_true(
+      30m,
+      () => test_db.rows("select id from alert where due_at is not null") == [],
+    )
+
+    listed = at.staff.get("/incidents")
+    expect listed.int_at("items.size") == 1
+    mails = since.outgoing_calls("MAIL").size
+    status = listed.text_at("items.0.mail")
+    expect (status == "sent" and mails == 1) or (status == "unconfirmed" and mails <= 1)
+  })
+}
+
+// These faults once ended the server while it was adding the first admin.
+test "the server starts even if its connections are reset as it does" {
+  with_desk(at => {
+    faults: Str = "random_fault(step, 1), random_fault(step, 13), random_fault(step, 14), random_fault(step, 15), order(3221229472), dice(1)"
+    simulate(replay: faults, () => {
+      _ = report(at.collector, "a", 1, "xx")
+      wait(2s)
+    })
+
+    expect becomes_true(1m, () => report(at.collector, "a", 1, "xx").status() == 200)
+  })
+}
