@@ -6,12 +6,13 @@ import server/db { Page, Tx }
 import server/http
 import server/owned
 import server/verbs { Verbs }
-import ./access { Person }
+import ./access { Operator, Person }
 import ./history { Frame, History }
 
 pub fn add_routes(edit router: http.Router<Text>) {
   router.query("GET /trees/:id/units", list_units)
   router.read("GET /trees/:id/units/:name*", show_frames)
+  router.change("DELETE /trees/:id/frames", forget_frames)
 }
 
 data Unit is Json, Row { name: Text, reported_at: Moment }
@@ -29,4 +30,17 @@ fn show_frames(_: Person, id: Int, name: http.WithSlashes) -> Frames {
   )
 
   Frames { frames: error.found(saved).value.frames }
+}
+
+// For a terminal that has begun counting again, whose frames would all be ignored as too old. An
+// open incident stays open. Any other is left behind, since its frames' numbers will be used again.
+fn forget_frames(_: Operator, edit tx: Tx, id: Int) {
+  access.lock_tree(edit tx, id)
+  tx.execute("""
+    update {access.units()} set history = {json.AsText(History())},
+      latest_incident = (
+        select incident.id from {access.incidents()}
+        where incident.id = unit.latest_incident and incident.status = 'open')
+    where tree_id = {id}
+    """)
 }
