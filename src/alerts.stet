@@ -110,8 +110,7 @@ fn mark(id: Int, try_number: Size) -> Bool {
 fn outcome_of(verdict: error.Verdict<Text>) -> Outcome {
   match verdict {
     :done(_) => :accepted
-    :give_up(_, some(_)) => :partly_accepted
-    :give_up(_, none) => :refused
+    :give_up(e, _) => if e.had_no_effect() { :refused } else { :partly_accepted }
     :retry(_) | :busy(_) => :deferred
     :outcome_unknown(_) => :unknown
   }

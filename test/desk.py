@@ -1,0 +1,118 @@
+"""What the scripts share: the built program, a client for it, and a mail relay."""
+import contextlib, json, os, socketserver, subprocess, threading, time, urllib.error, urllib.request
+
+PORT = int(os.environ["PORT"])
+PASSWORD = "a password for the scripts"
+
+
+def call(method, path, token=None, body=None, port=PORT):
+    """Returns the reply's status and its JSON."""
+    request = urllib.request.Request(
+        f"http://127.0.0.1:{port}{path}",
+        method=method,
+        data=None if body is None else json.dumps(body).encode(),
+        headers={"content-type": "application/json"},
+    )
+    if token:
+        request.add_header("authorization", f"Bearer {token}")
+    try:
+        reply = urllib.request.urlopen(request, timeout=60)
+    except urllib.error.HTTPError as refusal:
+        reply = refusal
+    return reply.status, json.loads(reply.read() or "null")
+
+
+def ok(*arguments, **options):
+    status, body = call(*arguments, **options)
+    assert status < 300, (status, body)
+    return body
+
+
+def wait_until(condition, seconds=40):
+    deadline = time.monotonic() + seconds
+    while not condition():
+        assert time.monotonic() < deadline, "timed out"
+        time.sleep(0.1)
+
+
+class Relay(socketserver.ThreadingTCPServer):
+    """Refuses recipients named nobody, and answers a completed mail with `final_replies`, then 250."""
+
+    daemon_threads = True
+
+    def __init__(self):
+        super().__init__(("127.0.0.1", 0), Conversation)
+        self.mails, self.final_replies = [], []
+        threading.Thread(target=self.serve_forever, daemon=True).start()
+
+
+class Conversation(socketserver.StreamRequestHandler):
+    def say(self, reply):
+        self.wfile.write(reply.encode() + b"\r\n")
+
+    def handle(self):
+        self.say("220 relay")
+        for command in self.rfile:
+            if command.startswith(b"QUIT"):
+                return
+            elif command.startswith(b"RCPT TO:<nobody@"):
+                self.say("550 5.1.1 no such user")
+            elif command.startswith(b"DATA"):
+                self.say("354 go on")
+                self.take_mail()
+            else:
+                self.say("250 ok")
+
+    def take_mail(self):
+        text = ""
+        for line in self.rfile:
+            if line == b".\r\n":
+                replies = self.server.final_replies
+                reply = replies.pop(0) if replies else "250 ok"
+                if reply.startswith("250"):
+                    self.server.mails.append(text)
+                return self.say(reply)
+            text += line.decode()
+
+
+@contextlib.contextmanager
+def server(relay, port=PORT):
+    settings = {
+        "PORT": str(port),
+        "ADMIN_NAME": "root",
+        "ADMIN_PASSWORD": PASSWORD,
+        "SMTP": f"127.0.0.1:{relay.server_address[1]}",
+        "SMTP_PLAIN": "true",
+        "MAIL_FROM": "desk@example.com",
+    }
+    process = subprocess.Popen([os.environ["PROGRAM"]], env=os.environ | settings)
+
+    def is_up():
+        assert process.poll() is None, "the server exited"
+        with contextlib.suppress(OSError):
+            return urllib.request.urlopen(f"http://127.0.0.1:{port}/healthz").status == 200
+
+    try:
+        wait_until(is_up)
+        yield process
+    finally:
+        process.kill()
+        process.wait()
+
+
+def set_up():
+    """Adds terminal 1, and returns the admin's token and the terminal's key."""
+    admin = ok("POST", "/login", body={"name": "root", "password": PASSWORD})["token"]
+    ok("POST", "/terminals", admin, {"name": "olt-1"})
+    key = ok("POST", "/terminals/1/keys", admin, {"label": "script", "password": PASSWORD})["key"]
+    return admin, key
+
+
+def add_tree(admin, port, n, m, mailing_list=("noc@example.com",)):
+    rule = {"tolerance_ns": 100, "n": n, "m": m}
+    tree = {"terminal_id": 1, "port": port, "rule": rule, "mailing_list": mailing_list}
+    return ok("POST", "/trees", admin, tree)["id"]
+
+
+def upload(port, reports):
+    return {"port": port, "reports": [dict(zip(("unit", "sequence", "offset_ns"), r)) for r in reports]}
