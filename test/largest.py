@@ -1,0 +1,44 @@
+#!/usr/bin/env python3
+"""The largest requests that the limits allow."""
+import sys, time
+
+sys.dont_write_bytecode = True
+from desk import Relay, add_tree, call, ok, server, set_up, upload, wait_until
+
+LARGEST = 2**53 - 1
+relay = Relay()
+with server(relay) as process:
+    admin, key = set_up()
+
+    def timed(what, port, reports):
+        body, began = upload(port, reports), time.monotonic()
+        receipt = ok("POST", "/reports", key, body)
+        print(f"{what}: {time.monotonic() - began:.2f} s")
+        return receipt
+
+    # One unit's 10,000 frames, backward, against the longest window and the longest list.
+    add_tree(admin, "deep", 1000, 1000, [f"{i:064}@example.com" for i in range(100)])
+    reports = [("a", LARGEST - i, -LARGEST) for i in range(10_000)]
+    assert timed("one unit", "deep", reports) == {"added": 10_000, "ignored": 0, "opened": [1]}
+    assert call("POST", "/reports", key, upload("deep", reports + [("a", 0, 0)]))[0] == 400
+    wait_until(lambda: ok("GET", "/incidents/1", admin)["mail"] == "sent")
+    ok("POST", "/incidents/1/notes", admin, {"text": "\N{ELECTRIC PLUG}" * 10_000})
+
+    # 1,024 units that each have a full history, and all trip in one upload.
+    wide = add_tree(admin, "wide", 9, 1000)
+    units = [f"{i:0100}" for i in range(1024)]
+    base = LARGEST - 2000
+    for first in range(0, 1024, 10):
+        some = units[first : first + 10]
+        ok("POST", "/reports", key, upload("wide", [(u, base + i, 0) for u in some for i in range(1000)]))
+    reports = [(units[i % 1024], base + 1000 + i // 1024, LARGEST) for i in range(10_000)]
+    assert len(timed("1,024 full units", "wide", reports)["opened"]) == 1024
+    assert call("POST", "/reports", key, upload("wide", [(u, 0, 0) for u in units + ["more"]]))[0] == 400
+    assert len(ok("GET", f"/trees/{wide}/units/{units[0]}", admin)["frames"]) == 1000
+    ok("DELETE", f"/trees/{wide}/frames", admin)
+
+    # The most incidents that one upload can open.
+    add_tree(admin, "flapping", 1, 1)
+    reports = [("a", i, 0 if i % 2 else 500) for i in range(10_000)]
+    assert len(timed("5,000 incidents", "flapping", reports)["opened"]) == 5000
+    assert len(ok("GET", "/incidents", admin)["items"]) == 100
