@@ -146,3 +146,13 @@ test "the server starts even if its connections are reset as it does" {
     expect becomes_true(1m, () => report(at.collector, "a", 1, "xx").status() == 200)
   })
 }
+
+test "mail goes through a relay that takes a login" {
+  with_desk(at => {
+    (host, _) = scenarios.mail_relay_address("smtp").cut_last(':')
+    kill()
+    start(["SMTP_LOGIN=desk:secret@{host}"])
+    _ = report(at.collector, "a", 1, "xx")
+    expect becomes_true(5s, () => mail_status(at, 1) == "sent")
+  })
+}
