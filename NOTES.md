@@ -8,8 +8,27 @@
 
 ## Rules that must always hold
 1. A unit is declared rogue only when at least N of its last M frames fell outside tolerance, in order of sequence number. A frame that's reported twice counts once.
-2. A unit whose last M frames break that rule has an open incident, and never more than one.
+2. After each report, a unit whose last M frames break that rule has an open incident, and never more than one.
 3. An incident yields at most one mail, whatever crashes, times out or is retried.
 4. An incident closes only after M consecutive in-window frames.
 5. A closed incident stays closed. A later trip opens a new one.
 6. A collector reports only on its own terminal's trees, and only while its key is live. Only operators change a tree's rule or its mailing list.
+
+## Other rules
+- An offset is in whole nanoseconds, early or late. One of exactly the tolerance is in the window.
+- A unit can trip before it has sent M frames, as soon as N of them are bad.
+- A unit is known by its tree and its exact name, and appears with its first report.
+- If a sequence number is reported twice, the first offset stands.
+- An upload is judged frame by frame, so a trip in the middle of one opens an incident even if the unit has recovered by its end.
+- A late frame counts only if it's among the unit's last M. So bad frames that arrive after M newer ones open no incident.
+- A late bad frame that falls within the run that a recovery rested on makes the incident `open` again, with no new mail. That doesn't happen once it's closed, or the unit has a newer incident, or the desk has forgotten the frames around it.
+- A collector's sequence numbers mustn't wrap. If they start again, its frames are ignored as old until an operator has the tree's frames forgotten.
+- A new rule applies to each unit from its next report, and to the frames that are still held. Raising M doesn't bring back forgotten ones.
+- An incident and its mail show the five worst offsets of the window that tripped the rule. Later frames don't change them.
+- A mail goes to the list as it is at the time of the try, and goes even if its incident has recovered or closed by then.
+- A mail that the relay refuses for good fails at once, without its other tries.
+- Closing a closed incident succeeds and changes nothing. Notes can be added to it.
+- A session lasts a week. A terminal's key works until it's revoked, even if the account that made it is removed.
+- An admin can't remove an admin, even themselves.
+- Terminals, trees, units, incidents and notes are never deleted.
+- An upload is saved whole or not at all. It has at most 10,000 reports, 1,024 units and 4 MiB. M is at most 1,000, a mailing list has 1 to 100 addresses, a name has at most 100 bytes, a note has at most 10,000 characters, and sequence numbers and offsets are under 2^53.

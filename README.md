@@ -1,3 +1,78 @@
 # Rogue ONU Alert Desk
 
-An HTTP service on Postgres that watches burst-timing reports for ONUs that transmit outside their windows. SPEC.md describes it.
+An HTTP service on Postgres that finds optical network units which transmit outside their windows. Collectors upload burst-timing reports. When N of a unit's last M frames are outside its tree's tolerance, the desk opens an incident and mails the tree's list once. Staff annotate the incident, and can close it after the unit has sent M in-window frames in a row.
+
+## Running it
+Postgres 14 or later has to be installed. This serves http://127.0.0.1:8080 on a development database, and prints mail to the log:
+
+    ADMIN_NAME=root ADMIN_PASSWORD='a long secret' SMTP=log MAIL_FROM=desk@example.com stet run
+
+`stet release` builds it into out/. Any number of copies can share a database.
+
+| Setting | |
+|-|-|
+| `DATABASE_URL` | The Postgres database, which the server migrates as it starts |
+| `ADMIN_NAME`, `ADMIN_PASSWORD` | The first admin, who is added once |
+| `SMTP`, `MAIL_FROM` | The relay's HOST:PORT, which has to offer TLS, and the address that mail comes from |
+| `SMTP_LOGIN` | user:password@HOST, if the relay needs a login |
+| `SMTP_PLAIN` | `true` for a relay on the same machine that has no TLS |
+| `HOST`, `PORT`, `HOSTS` | Where it listens, and the names that it answers to |
+
+## A first incident
+
+    api() { curl -s "127.0.0.1:8080$2" -H "Authorization: Bearer $1" ${3:+--json "$3"}; echo; }
+    field() { sed "s/.*\"$1\":\"\([^\"]*\)\".*/\1/"; }
+
+    me=$(curl -s 127.0.0.1:8080/login --json '{"name":"root","password":"a long secret"}' | field token)
+    api $me /terminals '{"name":"olt-1"}'
+    api $me /trees '{"terminal_id":1,"port":"0/1","rule":{"tolerance_ns":100,"n":2,"m":3},"mailing_list":["noc@example.com"]}'
+    key=$(api $me /terminals/1/keys '{"label":"collector","password":"a long secret"}' | field key)
+
+    api $key /reports '{"port":"0/1","reports":[
+      {"unit":"ALCL0001","sequence":8,"offset_ns":-340},
+      {"unit":"ALCL0001","sequence":7,"offset_ns":125}]}'
+    api $me /incidents/1
+
+## The API
+Bodies are JSON, and callers send a session's token or a collector's key as a bearer token. The roles are `staff`, `operator` and `admin`, and each may do all that the ones before it may.
+
+| Route | Who | |
+|-|-|-|
+| `POST /login` | anyone | `name` and `password`. The reply has a `token` |
+| `POST /logout`, `POST /password` | staff | The second takes `password` and `new_password` |
+| `GET`, `POST /accounts`, `DELETE /accounts/:id` | admin | `name`, `password` and `role` |
+| `GET /terminals`, `/trees`, `/trees/:id` | staff | |
+| `POST /terminals` | operator | `name` |
+| `GET`, `POST /terminals/:id/keys`, `DELETE /terminals/:id/keys/:key_id` | operator | `label`, and your own `password`. The `key` is shown once |
+| `POST /trees` | operator | `terminal_id`, `port`, `rule` and `mailing_list` |
+| `PATCH /trees/:id` | operator | `mailing_list`, or any part of `rule` |
+| `DELETE /trees/:id/frames` | operator | Forgets the tree's frames, for a terminal that has begun counting again |
+| `POST /reports` | collector | `port` and `reports`. The reply counts the frames `added` and `ignored`, and lists the incidents `opened`. It's safe to send again |
+| `GET /trees/:id/units`, `/trees/:id/units/:name` | staff | A tree's units, and one unit's last M frames |
+| `GET /incidents`, `/incidents/:id` | staff | Newest first. Filter by `status`, `mail`, `tree_id` or `unit` |
+| `POST /incidents/:id/close` | staff | 409 while the incident is `open` |
+| `GET`, `POST /incidents/:id/notes` | staff | `text` |
+| `POST /incidents/:id/mail/retry` | staff | 409 unless the mail has `failed` |
+| `GET /healthz` | anyone | |
+
+A list has `items`. If it also has a `next`, pass that as `?after=` for the following page.
+
+An incident's `status` is `open`, then `recovered` once its unit has sent M in-window frames in a row, and then `closed`. Its `mail` is one of these, and the last three need a person's attention:
+
+| `mail` | |
+|-|-|
+| `pending` | It's still to go. There are eight tries, over about two hours |
+| `sent` | The relay took it for the whole list |
+| `partly_sent` | The relay took it for only some of the list. It isn't sent again |
+| `unconfirmed` | It may have gone, but the relay's answer hasn't been heard. It isn't sent again |
+| `failed` | It reached nobody, and staff may retry it |
+
+## How sure it is
+**Proved,** for the functions that decide:
+- A unit's frames are held in order of sequence number, and a repeated frame isn't added twice (src/history.stet).
+- Given those frames, a unit trips only when N of its last M are outside tolerance, and recovers only after M in-window frames in a row. Trips and recoveries alternate. A unit whose last M frames break the rule always ends up rogue, and one with no bad frame never trips (src/rule.stet).
+- Only a mail's current try may complete it, and only if it's still pending. Once it may have gone, it's only released for another try if that same try reports that nobody got it. Each try uses up one of a limited number (src/delivery.stet).
+
+**Checked by the database on every write:** a unit has at most one open incident, an incident closes only from `recovered`, and a closed one never changes.
+
+**Only tested:** everything that connects those parts. That's choosing which windows to judge when frames come late, undoing a recovery, picking the worst offsets, saving the results, reading the relay's answers, saving a mail's state before it's completed, and who may call what. The tests include a model of frames that arrive in any order, racing requests, simulated crashes and lost replies, two real servers on one database, and the largest uploads.
