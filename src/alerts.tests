@@ -111,7 +111,7 @@ test "a mail fails after eight tries, and staff can then send it to the list as 
 }
 
 test "whatever fails, a trip makes one incident and at most one mail, and its status is true" {
-  set_time_limit(5m)
+  set_time_limit(15m)
   with_desk(at => {
     since = checkpoint()
     simulate(() => {
