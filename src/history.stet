@@ -21,6 +21,9 @@ pub type History {
   // The frames are in order, so none is there twice.
   claim every i in 1..@frames.size { @frames[i - 1].sequence < @frames[i].sequence }
 
+  // No forgotten frame belongs between two that are held.
+  claim every frame in @frames { frame.sequence > (@forgotten_through else -1) }
+
 pub History is Json { is_saved = true }
 
 pub fn History.new() -> History { History {} }
@@ -40,8 +43,26 @@ pub fn History.add(edit self, frame: Frame) -> Bool {
   true
 }
 
+pub spec fn is_first_report(frame: Frame, reported: [Frame]) -> Bool {
+  any at in 0..reported.size {
+    reported[at] == frame and every i in 0..at { reported[i].sequence != frame.sequence }
+  }
+}
+
 // Adds the frames, and returns how many were new. Of two with one number, the first is kept.
 pub fn History.add_all(edit self, reported: [Frame]) -> Int {
+  // No frame that was held is lost or changed, and no reported one is left out unless it's too old.
+  claim every frame in old @frames { @frames.has(frame) }
+  claim every frame in reported {
+    frame.sequence <= (@forgotten_through else -1)
+      or any held in @frames { held.sequence == frame.sequence }
+  }
+
+  // Nothing else is added.
+  claim every frame in @frames { (old @frames).has(frame) or is_first_report(frame, reported) }
+  claim result == @frames.size - (old @frames).size
+  claim @forgotten_through == old @forgotten_through
+
   var added = 0
 
   // Sorted, each goes near the end, so few have to be moved.
@@ -52,8 +73,17 @@ pub fn History.add_all(edit self, reported: [Frame]) -> Int {
   added
 }
 
+pub spec fn forgotten_after(held: History, count: Size) -> Sequence? {
+  dropped = held.frames.size - count
+  if dropped > 0 { held.frames[dropped - 1].sequence } else { held.forgotten_through }
+}
+
 pub fn History.keep_last(edit self, count: Size) {
   claim @frames == (old @frames).last_items(count)
+
+  // The mark moves up to the latest frame that's dropped, and no further, so a late frame after
+  // that one can still be added.
+  claim @forgotten_through == forgotten_after(old self, count)
 
   if @frames.size <= count { return }
   excess = @frames.size - count

@@ -27,3 +27,16 @@ test "the last frames don't depend on the order of arrival" (arrivals: List<u8>,
   in_order = Set.of(arrivals).keys().sorted().map(sequence => Sequence(sequence))
   expect held.frames == frames_at(in_order.last_items(count % 8))
 }
+
+test "of two frames with one number in an upload, the first stands" {
+  var held = History()
+  first = Frame { sequence: 4, offset_ns: 500 }
+  expect held.add_all(frames_at([9]) + [first] + frames_at([4, 2])) == 3
+  expect held.frames == frames_at([2]) + [first] + frames_at([9])
+}
+
+test "a saved history isn't read if it holds a frame that it has forgotten" {
+  saved: Str = `{"frames":[{"sequence":5,"offset_ns":0}],"forgotten_through":4}`
+  expect json.try_decode<History>(saved) is not none
+  expect json.try_decode<History>(saved.replace("4", "5")) is none
+}
