@@ -40,6 +40,12 @@ pub spec fn is_rogue_after(was_rogue: Bool, turns: [Turn]) -> Bool {
   if turns.size == 0 { was_rogue } else { turns[turns.size - 1].is_rogue }
 }
 
+// The same, counting only the turns up to `end`.
+pub spec fn is_rogue_at(was_rogue: Bool, turns: [Turn], end: Int) -> Bool {
+  last = turns.last() else return was_rogue
+  if last.end <= end { last.is_rogue } else { is_rogue_at(was_rogue, turns[..turns.size - 1], end) }
+}
+
 // Whether a unit is rogue once these are its frames. Between tripping and recovering, it stays as
 // it was.
 fn Rule.judge(self, frames: [Frame], end: Size, was_rogue: Bool) -> Bool {
@@ -76,6 +82,20 @@ pub fn Rule.turns(self, frames: [Frame], first_end: Size, was_rogue: Bool) -> Li
 
   // Trips and recoveries take turns, so one spell of bad frames is one incident.
   claim every i, turn in result { turn.is_rogue != is_rogue_after(was_rogue, result[..i]) }
+
+  // The turns come in order, and no frame has two.
+  claim every j in 0..result.size {
+    every i in 0..j { result[i].end < result[j].end }
+  }
+
+  // No trip or recovery is missed or put off, wherever it falls among the frames.
+  claim every end in first_end..=frames.size {
+    if has_n_bad_of_last_m(self, frames, end) { is_rogue_at(was_rogue, result, end) }
+  }
+
+  claim every end in first_end..=frames.size {
+    if has_m_in_window(self, frames, end) { not is_rogue_at(was_rogue, result, end) }
+  }
 
   // A unit that's jamming its tree now is never left alone, and a healthy one isn't left accused.
   claim if has_n_bad_of_last_m(self, frames, frames.size) { is_rogue_after(was_rogue, result) }
