@@ -73,6 +73,13 @@ pub fn History.add_all(edit self, reported: [Frame]) -> Int {
   added
 }
 
+// What `add_all` would leave, for claims to name.
+pub fn History.with_added(self, reported: [Frame]) -> History {
+  var after = copy self
+  _ = after.add_all(reported)
+  after
+}
+
 pub spec fn forgotten_after(held: History, count: Size) -> Sequence? {
   dropped = held.frames.size - count
   if dropped > 0 { held.frames[dropped - 1].sequence } else { held.forgotten_through }

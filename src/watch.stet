@@ -1,6 +1,8 @@
 // What an upload shows about one unit.
+part proofs/watch
+
 import ./history { Frame, History, Sequence }
-import ./rule { Rule, Turn }
+import ./rule as rules { Rule, Turn, has_m_in_window, has_n_bad_of_last_m, is_in_window }
 
 // How many offsets an incident keeps, and its mail shows.
 const worst_count = 5
@@ -18,6 +20,60 @@ pub type Finding = tripped(Trip) | recovered(Span) | recovery_undone
 
 pub data Observation { added: Int, findings: List<Finding> }
 
+// ## What findings mean
+
+// The last M frames, as of the moment when `frames[end - 1]` was the unit's latest.
+pub spec fn last_m(rule: Rule, frames: [Frame], end: Int) -> [Frame] {
+  if 0 <= end <= frames.size { frames[max(end - rule.m, 0)..end] } else { [] }
+}
+
+pub spec fn is_span_of(span: Span, window: [Frame]) -> Bool {
+  window.size > 0
+    and span.first == window[0].sequence
+    and span.last == window[window.size - 1].sequence
+}
+
+pub spec fn is_trip_at(trip: Trip, rule: Rule, frames: [Frame], end: Int) -> Bool {
+  window = last_m(rule, frames, end)
+  has_n_bad_of_last_m(rule, frames, end)
+    and is_span_of(trip.span, window)
+    and trip.bad_frames == window.count(frame => not is_in_window(rule, frame))
+}
+
+pub spec fn is_recovery_at(run: Span, rule: Rule, frames: [Frame], end: Int) -> Bool {
+  has_m_in_window(rule, frames, end) and is_span_of(run, last_m(rule, frames, end))
+}
+
+pub spec fn has_bad_frame_in(run: Span, rule: Rule, frames: [Frame]) -> Bool {
+  any frame in frames {
+    run.first <= frame.sequence <= run.last and not is_in_window(rule, frame)
+  }
+}
+
+// The frame at which a finding takes effect. A recovery is undone before any is judged.
+pub spec fn sequence_of(finding: Finding) -> Int {
+  match finding {
+    :tripped(trip) => trip.span.last
+    :recovered(run) => run.last
+    :recovery_undone => -1
+  }
+}
+
+// Whether the unit has an open incident once these findings are saved.
+pub spec fn is_rogue_after(standing: Standing, findings: [Finding]) -> Bool {
+  last = findings.last() else return standing is :rogue
+  last is not :recovered(_)
+}
+
+// The same, counting only the findings up to the frame with this number.
+pub spec fn is_rogue_at(standing: Standing, findings: [Finding], sequence: Int) -> Bool {
+  last = findings.last() else return standing is :rogue
+  if sequence_of(last) <= sequence { return last is not :recovered(_) }
+  is_rogue_at(standing, findings[..findings.size - 1], sequence)
+}
+
+// ## Judging an upload
+
 // Adds the reported frames to the unit's history, and returns what follows from them, in order.
 pub fn observe(
   edit held: History,
@@ -25,6 +81,66 @@ pub fn observe(
   standing: Standing,
   reported: [Frame],
 ) -> Observation {
+  spec all = (old held).with_added(reported)
+  spec frames = all.frames
+  spec latest = (old held).frames.last()?.sequence else -1
+
+  // Each trip and recovery is true of the window that it records, and that window was the unit's
+  // last M: it doesn't end before the frame that was already the latest.
+  claim every finding in result.findings {
+    if finding is :tripped(trip) {
+      trip.span.last >= latest
+        and any end in 1..=frames.size { is_trip_at(trip, rule, frames, end) }
+    }
+  }
+
+  claim every finding in result.findings {
+    if finding is :recovered(run) {
+      run.last >= latest and any end in 1..=frames.size { is_recovery_at(run, rule, frames, end) }
+    }
+  }
+
+  // Every such window is judged, so no trip or recovery is missed or put off.
+  claim every i, frame in frames {
+    if frame.sequence >= latest and has_n_bad_of_last_m(rule, frames, i + 1) {
+      is_rogue_at(standing, result.findings, frame.sequence)
+    }
+  }
+
+  claim every i, frame in frames {
+    if frame.sequence >= latest and has_m_in_window(rule, frames, i + 1) {
+      not is_rogue_at(standing, result.findings, frame.sequence)
+    }
+  }
+
+  // A recovery is undone exactly when there's a bad frame in its run.
+  claim result.findings.has(:recovery_undone)
+    == (standing is :recovered(run) and has_bad_frame_in(run, rule, frames))
+
+  // Findings come in order. Only a unit with an open incident recovers, and no such unit gets
+  // another.
+  claim every j in 0..result.findings.size {
+    every i in 0..j {
+      sequence_of(result.findings[i]) < sequence_of(result.findings[j])
+    }
+  }
+
+  claim every i, finding in result.findings {
+    (finding is :recovered(_)) == is_rogue_after(standing, result.findings[..i])
+  }
+
+  // The last M frames are kept for the next upload, and the unit is left as they say.
+  claim held.frames == frames.last_items(rule.m)
+  claim held.forgotten_through == history.forgotten_after(all, rule.m)
+  claim result.added == frames.size - (old held).frames.size
+  claim if has_n_bad_of_last_m(rule, held.frames, held.frames.size) {
+    is_rogue_after(standing, result.findings)
+  }
+
+  claim if has_m_in_window(rule, held.frames, held.frames.size) {
+    not is_rogue_after(standing, result.findings)
+  }
+
   latest_before = held.frames.last()?.sequence else -1
   added = held.add_all(reported)
 
@@ -33,11 +149,23 @@ pub fn observe(
 
   // A window that ends before the frame that was already the latest isn't the unit's last M.
   first_end = held.frames.partition_point(frame => frame.sequence <= latest_before)
-  for turn in rule.turns(held.frames, first_end, standing is :rogue or is_undone) {
+  turns = rule.turns(held.frames, first_end, standing is :rogue or is_undone)
+  for at, turn in turns {
+    invariant are_findings_of(findings, is_undone, turns[..at], rule, frames)
+
     findings.push(finding_at(turn, rule, held.frames))
   }
 
+  prove held.frames == frames
+  prove every j in 0..frames.size {
+    every i in 0..j { frames[i].sequence < frames[j].sequence }
+  }
+
+  prove every i, frame in frames { (frame.sequence >= latest) == (i + 1 >= first_end) }
+  proof findings_follow_turns(standing, findings, is_undone, turns, rule, frames)
+  proof rogue_at_agrees(standing, findings, is_undone, turns, rule, frames)
   held.keep_last(rule.m)
+  proof last_m_decide(rule, frames)
   Observation { added, findings }
 }
 
@@ -46,6 +174,8 @@ fn is_spoiled(run: Span, rule: Rule, frames: [Frame]) -> Bool {
 }
 
 fn finding_at(turn: Turn, rule: Rule, frames: [Frame]) -> Finding {
+  claim if is_true_turn(turn, rule, frames) { is_finding_of(result, turn, rule, frames) }
+
   window = frames[..turn.end].last_items(rule.m)
   span = Span { first: window[0].sequence, last: window[window.size - 1].sequence }
   if not turn.is_rogue { return :recovered(span) }
