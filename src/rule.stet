@@ -31,6 +31,26 @@ pub spec fn has_m_in_window(rule: Rule, frames: [Frame], end: Int) -> Bool {
   rule.m <= end <= frames.size and every i in end - rule.m..end { is_in_window(rule, frames[i]) }
 }
 
+// What the held frames show is true of all that the unit has sent, whatever came before them. And
+// if M are held, they show all that there is to see.
+pub proof fn forgotten_frames_change_nothing(
+  rule: Rule,
+  forgotten: [Frame],
+  held: [Frame],
+  end: Int,
+) {
+  require 0 <= end <= held.size
+
+  spec (all, end_in_all) = (forgotten + held, forgotten.size + end)
+
+  claim if has_n_bad_of_last_m(rule, held, end) { has_n_bad_of_last_m(rule, all, end_in_all) }
+  claim if has_m_in_window(rule, held, end) { has_m_in_window(rule, all, end_in_all) }
+  claim if end >= rule.m {
+    has_n_bad_of_last_m(rule, held, end) == has_n_bad_of_last_m(rule, all, end_in_all)
+      and has_m_in_window(rule, held, end) == has_m_in_window(rule, all, end_in_all)
+  }
+}
+
 // ## Judging frames
 
 // A point at which a unit became rogue, or stopped being so.

@@ -38,6 +38,18 @@ pub spec fn is_trip_at(trip: Trip, rule: Rule, frames: [Frame], end: Int) -> Boo
   has_n_bad_of_last_m(rule, frames, end)
     and is_span_of(trip.span, window)
     and trip.bad_frames == window.count(frame => not is_in_window(rule, frame))
+    and are_worst_of(trip.worst, window.filter(frame => not is_in_window(rule, frame)))
+}
+
+// Five of the bad frames, or all if there are fewer. They're worst first, and none that's left out
+// is worse.
+pub spec fn are_worst_of(worst: [Frame], bad: [Frame]) -> Bool {
+  worst.size == min(bad.size, 5)
+    and every frame in worst { worst.count_of(frame) <= bad.count_of(frame) }
+    and every i in 1..worst.size { worst[i - 1].offset_ns.abs() >= worst[i].offset_ns.abs() }
+    and every frame in bad {
+      worst.has(frame) or every shown in worst { shown.offset_ns.abs() >= frame.offset_ns.abs() }
+    }
 }
 
 pub spec fn is_recovery_at(run: Span, rule: Rule, frames: [Frame], end: Int) -> Bool {
@@ -48,6 +60,10 @@ pub spec fn has_bad_frame_in(run: Span, rule: Rule, frames: [Frame]) -> Bool {
   any frame in frames {
     run.first <= frame.sequence <= run.last and not is_in_window(rule, frame)
   }
+}
+
+pub spec fn holds_last_m(held: History, rule: Rule) -> Bool {
+  held.forgotten_through is none or held.frames.size >= rule.m
 }
 
 // The frame at which a finding takes effect. A recovery is undone before any is judged.
@@ -141,6 +157,18 @@ pub fn observe(
     not is_rogue_after(standing, result.findings)
   }
 
+  // Unless M has been raised, no window that's judged is cut short by forgetting.
+  claim if holds_last_m(old held, rule) {
+    holds_last_m(held, rule) and every i, frame in frames {
+      frame.sequence < latest or all.forgotten_through is none or i + 1 >= rule.m
+    }
+  }
+
+  // A unit that has kept to its window is never blamed, nor its recovery taken away.
+  claim if (old held.frames + reported).all(frame => is_in_window(rule, frame)) {
+    result.findings.all(finding => finding is :recovered(_))
+  }
+
   latest_before = held.frames.last()?.sequence else -1
   added = held.add_all(reported)
 
@@ -164,6 +192,7 @@ pub fn observe(
   prove every i, frame in frames { (frame.sequence >= latest) == (i + 1 >= first_end) }
   proof findings_follow_turns(standing, findings, is_undone, turns, rule, frames)
   proof rogue_at_agrees(standing, findings, is_undone, turns, rule, frames)
+  proof frames_only_move_up((old held).frames, frames)
   held.keep_last(rule.m)
   proof last_m_decide(rule, frames)
   Observation { added, findings }
@@ -180,7 +209,13 @@ fn finding_at(turn: Turn, rule: Rule, frames: [Frame]) -> Finding {
   span = Span { first: window[0].sequence, last: window[window.size - 1].sequence }
   if not turn.is_rogue { return :recovered(span) }
 
-  var bad = window.filter(frame => rule.is_outside(frame))
+  bad = window.filter(frame => rule.is_outside(frame))
+  :tripped(Trip { span, bad_frames: bad.size, worst: worst_of(bad) })
+}
+
+fn worst_of(take bad: List<Frame>) -> List<Frame> {
+  claim are_worst_of(result, old bad)
+
   bad.sort_by(frame => -frame.offset_ns.abs())
-  :tripped(Trip { span, bad_frames: bad.size, worst: copy bad.first_items(worst_count) })
+  copy bad.first_items(worst_count)
 }

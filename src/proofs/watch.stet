@@ -101,3 +101,19 @@ proof fn last_m_decide(rule: Rule, frames: [Frame]) {
   claim has_n_bad_of_last_m(rule, kept, kept.size) == has_n_bad_of_last_m(rule, frames, frames.size)
   claim has_m_in_window(rule, kept, kept.size) == has_m_in_window(rule, frames, frames.size)
 }
+
+// Adding frames leaves the one that was the latest with at least as many before it.
+proof fn frames_only_move_up(before: [Frame], after: [Frame]) {
+  require is_ascending(before), is_ascending(after), every frame in before { after.has(frame) }
+  claim after.size >= before.size
+  claim every i, frame in after {
+    if before.size > 0 and frame.sequence >= before[before.size - 1].sequence {
+      i + 1 >= before.size
+    }
+  }
+
+  if before.size > 0 {
+    frames_only_move_up(before[..before.size - 1], after)
+    prove after.has(before[before.size - 1])
+  }
+}
