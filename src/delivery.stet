@@ -36,6 +36,11 @@ pub spec fn may_have_gone(delivery: Delivery) -> Bool {
   delivery.status is :unconfirmed | :sent | :partly_sent
 }
 
+// Whether this is the latest try, and the mail hasn't been given a fresh set since it began.
+fn Delivery.is_current(self, try_number: Size) -> Bool {
+  try_number == @tries and @tries_left < max_tries
+}
+
 // Returns the number of a new try, or none if there are to be no more.
 pub fn Delivery.begin_try(edit self) -> Size? {
   claim (result is not none) == (old @status is :pending and old @tries_left > 0)
@@ -58,16 +63,19 @@ pub fn Delivery.begin_try(edit self) -> Size? {
 
 // Returns whether this try may complete the mail. If so, save the delivery before it does.
 pub fn Delivery.mark(edit self, try_number: Size) -> Bool {
-  claim result == (old @status is :pending and try_number == old @tries)
+  claim result
+    == (old @status is :pending and try_number == old @tries and old @tries_left < max_tries)
   claim if result { not may_have_gone(old self) and may_have_gone(self) } else { self == old self }
   claim @tries == old @tries and @tries_left == old @tries_left
 
-  if @status is not :pending or try_number != @tries { return false }
+  if @status is not :pending or not @is_current(try_number) { return false }
   @status = :unconfirmed
   true
 }
 
 pub fn Delivery.end_try(edit self, try_number: Size, outcome: Outcome, now: Moment) {
+  claim never panics
+
   // Only the current try can take the mark back, and only if it knows that nobody got the mail.
   claim if may_have_gone(old self) and not may_have_gone(self) {
     old @status is :unconfirmed and try_number == old @tries and outcome is :deferred | :refused
@@ -77,7 +85,7 @@ pub fn Delivery.end_try(edit self, try_number: Size, outcome: Outcome, now: Mome
   claim if @status is :pending and self != old self { @due_at is not none }
   claim @tries == old @tries and @tries_left == old @tries_left
 
-  if try_number != @tries or @status is not :pending | :unconfirmed { return }
+  if not @is_current(try_number) or @status is not :pending | :unconfirmed { return }
   @status = match outcome {
     :accepted => :sent
     :partly_accepted => :partly_sent

@@ -26,14 +26,25 @@ test "after a crash with the mark saved, there's no other try" {
     and delivery.due_at is none
 }
 
+test "a try that stalled until its mail failed can't touch the mail once staff have retried it" {
+  var delivery = Delivery(start)
+  for _ in 0..=8 { _ = delivery.begin_try() }
+  expect delivery.retry(start)
+
+  retried = delivery
+  delivery.end_try(8, each(Outcome.all), start)
+  expect not delivery.mark(8) and delivery == retried
+  expect delivery.begin_try() == 9 and delivery.mark(9)
+}
+
 // A try may stall at any point and go on later, beside newer ones.
 type Try { number: Size, has_asked: Bool = false, has_ended: Bool = false, was_taken: Bool = false }
 
 test "however tries overlap, the relay takes the mail at most once" (seed: u32) {
   var rng = random.new(seed), delivery = Delivery(start), tries = List<Try>()
   for _ in 0..60 {
+    if rng.below(4) == 0 { _ = delivery.retry(start) }
     if tries.is_empty() or rng.below(4) == 0 {
-      _ = delivery.retry(start)
       if delivery.begin_try() is some(number) { tries.push(Try { number }) }
       continue
     }
