@@ -27,6 +27,11 @@ pub type Delivery {
   pub readonly tries_left: Int where 0 <= it <= max_tries = max_tries,
   pub readonly due_at: Moment?,
 }
+  // A mail that has gone stays so, and no try's number is used again.
+  claim every method {
+    if old @status is :sent | :partly_sent { @status == old @status }
+  }
+  claim every method { @tries >= old @tries }
 
 pub Delivery is Row
 
@@ -81,6 +86,18 @@ pub fn Delivery.end_try(edit self, try_number: Size, outcome: Outcome, now: Mome
     old @status is :unconfirmed and try_number == old @tries and outcome is :deferred | :refused
   }
 
+  // The status says what the current try learned, and no other try changes anything.
+  claim if old @status is :pending | :unconfirmed
+      and try_number == old @tries
+      and old @tries_left < max_tries {
+    (@status is :sent) == (outcome is :accepted)
+      and (@status is :partly_sent) == (outcome is :partly_accepted)
+      and (@status is :unconfirmed) == (outcome is :unknown)
+      and (@status is :pending) == (outcome is :deferred and @tries_left > 0)
+  } else {
+    self == old self
+  }
+
   // A mail that's still to go is never left without a time for its next try.
   claim if @status is :pending and self != old self { @due_at is not none }
   claim @tries == old @tries and @tries_left == old @tries_left
@@ -106,4 +123,33 @@ pub fn Delivery.retry(edit self, now: Moment) -> Bool {
   if @status is not :failed { return false }
   self = Delivery { tries: @tries, due_at: now }
   true
+}
+
+// ## At most once
+
+// A crash is a try that takes no more steps. `:complete` is a try that asks for the mark, and whose
+// mail the relay takes if it gets it.
+pub type Step = begin | retry | complete(try_number: Size) | end(try_number: Size, Outcome, Moment)
+
+// Nothing calls this. Its claim covers every order of any tries' steps, however late they come.
+pub fn goes_at_most_once(steps: [Step], now: Moment) -> Bool {
+  claim result
+
+  var delivery = Delivery(now), taken_from = List<Size>()
+  for step in steps {
+    invariant taken_from.is_empty() or (taken_from == [delivery.tries] and may_have_gone(delivery))
+
+    match step {
+      :begin => _ = delivery.begin_try()
+      :retry => _ = delivery.retry(now)
+      :complete(number) => if delivery.mark(number) { taken_from.push(number) }
+      :end(number, outcome, at) => {
+        // A try may report that nobody got the mail only if that's so.
+        if outcome is :deferred | :refused and taken_from.has(number) { continue }
+        delivery.end_try(number, outcome, at)
+      }
+    }
+  }
+
+  taken_from.size <= 1
 }
