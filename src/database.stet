@@ -117,5 +117,33 @@ pub Migrations is db.Schema {
         create index alert_by_status on alert (status, id)
         """,
     ),
+    db.step(
+      "check_alert",
+      """
+        alter table alert
+          add constraint known_mail_status check (
+            status in ('pending', 'unconfirmed', 'sent', 'partly_sent', 'failed')),
+          add constraint pending_mail_is_due check (status <> 'pending' or due_at is not null)
+        """,
+    ),
+    db_rules.on_update(
+      "sent_mail_is_final",
+      "alert",
+      "old.status not in ('sent', 'partly_sent') or new.status = old.status",
+    ),
+    // An unconfirmed mail can go back to pending, since its own try may learn that nobody got it.
+    // These keep a new try or a staff retry from doing that.
+    db_rules.on_update(
+      "only_pending_mail_is_tried",
+      "alert",
+      "new.tries = old.tries or (new.tries = old.tries + 1 and old.status = 'pending')",
+    ),
+    db_rules.on_update(
+      "only_failed_mail_is_retried",
+      "alert",
+      "new.tries_left <= old.tries_left or old.status = 'failed'",
+    ),
+    // Otherwise a mail could be deleted and added afresh. This keeps its incident too.
+    db_rules.on_delete("mail_is_kept", "alert", "false"),
   ]
 }
