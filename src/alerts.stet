@@ -40,18 +40,21 @@ pub fn add(edit tx: Tx, incident_id: Int) {
   tx.insert(access.alerts(), Alert { id: incident_id, delivery: Delivery(Clock.now()) })
 }
 
+fn lock(edit tx: Tx, id: Int) -> Alert? { tx.find_for_update<Alert>(access.alerts(), id) }
+fn save(edit tx: Tx, before: Alert, after: Alert) { tx.save(access.alerts(), before, after) }
+
 pub fn add_routes(edit router: http.Router<Text>) {
   router.change("POST /incidents/:id/mail/retry", retry)
 }
 
 fn retry(_: Person, edit tx: Tx, id: Int) {
-  alert = error.found(tx.find_for_update<Alert>(access.alerts(), id))
+  alert = error.found(lock(edit tx, id))
   var after = copy alert
   if not after.delivery.retry(Clock.now()) {
     fail error.conflict("Only a mail that has failed can be tried again.", code: "not_failed")
   }
 
-  tx.save(access.alerts(), alert, after)
+  save(edit tx, alert, after)
 }
 
 pub fn run(mailer: Mailer) {
@@ -74,7 +77,7 @@ data Answer { try_number: Size, outcome: Outcome }
 fn begin(edit tx: Tx, alert: Alert, _was_cut_short: Bool) -> Try? {
   var after = copy alert
   number = after.delivery.begin_try()
-  tx.save(access.alerts(), alert, after)
+  save(edit tx, alert, after)
 
   incident = row.required(incidents.find(edit tx, alert.id))
   mailing_list = row.required(
@@ -85,6 +88,13 @@ fn begin(edit tx: Tx, alert: Alert, _was_cut_short: Bool) -> Try? {
 }
 
 fn send(mailer: Mailer, current: Try) -> Answer {
+  // The line that completes the mail is only written once this try has committed the mark.
+  claim before smtp.Client.end_data(_, _) {
+    mark(current.incident.id, current.number) returned true
+  }
+
+  claim result.try_number == current.number
+
   id = current.incident.id
   message = compose(mailer.sender, current.mailing_list, current.incident)
   verdict =
@@ -98,11 +108,20 @@ fn send(mailer: Mailer, current: Try) -> Answer {
 
 // Confirms that the incident is still unmailed, and commits the mark before the mail is completed.
 fn mark(id: Int, try_number: Size) -> Bool {
+  claim if succeeds and result {
+    last lock(_, id) returned some(alert)
+      and alert.delivery.status is :pending
+      and alert.delivery.tries == try_number
+      and last save(_, alert, after) returned _
+      and after.delivery.status is :unconfirmed
+      and last db.transaction returned _
+  }
+
   db.transaction(tx => {
-    alert = row.required(tx.find_for_update<Alert>(access.alerts(), id))
+    alert = row.required(lock(edit tx, id))
     var after = copy alert
     may_complete = after.delivery.mark(try_number)
-    tx.save(access.alerts(), alert, after)
+    save(edit tx, alert, after)
     may_complete
   })
 }
@@ -120,7 +139,7 @@ fn end(edit tx: Tx, found: Alert?, answer: Answer) {
   alert = row.required(found)
   var after = copy alert
   after.delivery.end_try(answer.try_number, answer.outcome, Clock.now())
-  tx.save(access.alerts(), alert, after)
+  save(edit tx, alert, after)
 }
 
 fn compose(sender: smtp.Address, mailing_list: [Text], incident: Incident) -> smtp.Mail {

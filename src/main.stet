@@ -3,6 +3,7 @@
 
 import cores
 import settings
+import smtp
 import system
 import server/account
 import server/config
@@ -20,6 +21,9 @@ import ./reports
 import ./units
 import ./incidents
 import ./notes
+
+// No mail is completed except by the function that's proved to commit the mark first.
+claim never uses smtp.Client.end_data except [alerts.send]
 
 fn add_routes(edit router: http.Router<Text>, mailer: Mailer) {
   from mailer
