@@ -1,5 +1,5 @@
 import server/scenarios {
-  becomes_true, checkpoint, kill, last_as_reply, move_clock, set_peer, start, wait,
+  Checkpoint, becomes_true, checkpoint, kill, last_as_reply, move_clock, set_peer, start, wait,
 }
 import server/test_db
 import ./desk { Desk, report, with_desk }
@@ -110,6 +110,19 @@ test "a mail fails after eight tries, and staff can then send it to the list as 
   })
 }
 
+fn expect_one_incident_and_a_true_status(at: Desk, since: Checkpoint) {
+  expect becomes_true(
+    30m,
+    () => test_db.rows("select id from alert where due_at is not null") == [],
+  )
+
+  listed = at.staff.get("/incidents")
+  expect listed.int_at("items.size") == 1
+  mails = since.outgoing_calls("MAIL").size
+  status = listed.text_at("items.0.mail")
+  expect (status == "sent" and mails == 1) or (status == "unconfirmed" and mails <= 1)
+}
+
 test "whatever fails, a trip makes one incident and at most one mail, and its status is true" {
   set_time_limit(15m)
   with_desk(at => {
@@ -121,16 +134,20 @@ test "whatever fails, a trip makes one incident and at most one mail, and its st
 
     // The upload may have been cut off, so the collector sends it again.
     expect becomes_true(1m, () => report(at.collector, "a", 1, "xx").status() == 200)
-    expect becomes_true(
-      30m,
-      () => test_db.rows("select id from alert where due_at is not null") == [],
-    )
+    expect_one_incident_and_a_true_status(at, since)
+  })
+}
 
-    listed = at.staff.get("/incidents")
-    expect listed.int_at("items.size") == 1
-    mails = since.outgoing_calls("MAIL").size
-    status = listed.text_at("items.0.mail")
-    expect (status == "sent" and mails == 1) or (status == "unconfirmed" and mails <= 1)
+// Only a crash between the relay's taking a mail and the saving of its answer could send it twice.
+// With a prompt relay that's too brief for the test above to hit, so here the relay is slow.
+test "a crash at any point of a slow delivery sends no second mail" {
+  set_time_limit(15m)
+  with_desk(at => {
+    since = checkpoint()
+    set_peer("smtp", :slow(2s), optional: true)
+    _ = report(at.collector, "a", 1, "xx")
+    simulate(only: [:crash], () => wait(3s))
+    expect_one_incident_and_a_true_status(at, since)
   })
 }
 
