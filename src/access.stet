@@ -12,6 +12,7 @@ import server/members_sql
 import server/row_ids
 import server/tables
 import server/verbs
+import ./rule { Rule }
 
 // ## Callers
 
@@ -72,14 +73,27 @@ pub Trees is row_ids.Table {
 pub fn trees() -> sql.Rows<Trees> { Trees.rows().read_only() }
 pub fn trees_for(_: Operator) -> sql.Writable<Trees, sql.Everyone> { Trees.rows() }
 
-pub fn trees_of(collector: Collector) -> sql.Writable<Trees, sql.Everyone> {
-  Trees.rows().where("terminal_id = {collector.terminal_id}")
+// A tree whose row this transaction has locked, and its rule as of that lock. A tree's units and
+// incidents can only be changed with one, so those changes take turns.
+pub type LockedTree { pub readonly id: Int, pub readonly rule: Rule }
+
+data TreeRow is sql.Row { id: Int, rule: Rule }
+
+// Fails with 404 if there's no such tree.
+pub fn lock_tree(edit tx: db.Tx, id: Int) -> LockedTree {
+  tree = error.found(tx.find_for_update<TreeRow>(Trees.rows(), id))
+  LockedTree { id: tree.id, rule: tree.rule }
 }
 
-// Whatever changes a tree's units or incidents takes turns by this lock. Fails with 404 if there's
-// no such tree.
-pub fn lock_tree(edit tx: db.Tx, id: Int) {
-  _ = error.found(tx.one<Int>("select id from {Trees.rows()} where id = {id} for update"))
+// A collector only reaches the trees of its own terminal.
+pub fn lock_own_tree(edit tx: db.Tx, collector: Collector, port: Str) -> LockedTree {
+  tree = tx.one<TreeRow>("""
+    select * from {Trees.rows()} where terminal_id = {collector.terminal_id} and port = {port}
+    for update
+    """)
+    else fail error.not_found("This terminal has no tree on that port.")
+
+  LockedTree { id: tree.id, rule: tree.rule }
 }
 
 pub type Units {}
@@ -89,7 +103,11 @@ Units is tables.Shared {
   fixed = ["tree_id", "name"]
 }
 
-pub fn units() -> sql.Writable<Units, sql.Everyone> { Units.rows() }
+pub fn units() -> sql.Rows<Units> { Units.rows().read_only() }
+
+pub fn units_of(tree: LockedTree) -> sql.Writable<Units, sql.Everyone> {
+  Units.rows().where("tree_id = {tree.id}")
+}
 
 pub type Incidents {}
 
@@ -98,7 +116,11 @@ Incidents is tables.Shared {
   fixed = ["tree_id", "unit"]
 }
 
-pub fn incidents() -> sql.Writable<Incidents, sql.Everyone> { Incidents.rows() }
+pub fn incidents() -> sql.Rows<Incidents> { Incidents.rows().read_only() }
+
+pub fn incidents_of(tree: LockedTree) -> sql.Writable<Incidents, sql.Everyone> {
+  Incidents.rows().where("tree_id = {tree.id}")
+}
 
 pub type Alerts {}
 Alerts is tables.Shared { name = "alert" }

@@ -43,7 +43,11 @@ test "a mail that has gone can't be given another status, or be deleted" {
     }
 
     expect breaks("mail_is_kept", "delete from {access.alerts()} where id = 1")
-    expect refusal_of("delete from {access.incidents()} where id = 1") is not none
+    tree = with db.Pool = db.new_pool(), db.Db = test_db.of_scene() {
+      db.transaction(tx => access.lock_tree(edit tx, 1))
+    }
+
+    expect refusal_of("delete from {access.incidents_of(tree)} where id = 1") is not none
   })
 }
 

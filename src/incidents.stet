@@ -7,7 +7,7 @@ import server/http
 import server/owned
 import server/row
 import server/verbs { Verbs }
-import ./access { Person }
+import ./access { LockedTree, Person }
 import ./delivery
 import ./history { Frame, Sequence }
 import ./rule { Rule }
@@ -24,7 +24,6 @@ Status is Json
 Status is Row
 
 // ## What uploads do
-// The incident's tree has to be locked for each of these.
 
 data Progress is Row {
   id: Int,
@@ -48,27 +47,28 @@ pub fn standing(edit tx: Tx, latest: Int?) -> Standing {
 }
 
 // Returns the new incident's id.
-pub fn open(edit tx: Tx, tree_id: Int, unit: Str, rule: Rule, trip: Trip) -> Int {
+pub fn open(edit tx: Tx, tree: LockedTree, unit: Str, trip: Trip) -> Int {
+  rule = tree.rule
   row.required(tx.execute_one<Int>("""
-    insert into {access.incidents()} (tree_id, unit, status, opened_at, tolerance_ns, n, m,
+    insert into {access.incidents_of(tree)} (tree_id, unit, status, opened_at, tolerance_ns, n, m,
       tripped_from, tripped_through, bad_frames, worst_frames)
-    values ({tree_id}, {unit}, 'open', now(), {rule.tolerance_ns}, {rule.n}, {rule.m},
+    values ({tree.id}, {unit}, 'open', now(), {rule.tolerance_ns}, {rule.n}, {rule.m},
       {trip.span.first}, {trip.span.last}, {trip.bad_frames}, {json.AsText(trip.worst)})
     returning id
     """))
 }
 
-pub fn mark_recovered(edit tx: Tx, id: Int, run: Span) {
+pub fn mark_recovered(edit tx: Tx, tree: LockedTree, id: Int, run: Span) {
   tx.must_change("""
-    update {access.incidents()} set status = 'recovered', recovered_at = now(),
+    update {access.incidents_of(tree)} set status = 'recovered', recovered_at = now(),
       recovered_from = {run.first}, recovered_through = {run.last}
     where id = {id}
     """)
 }
 
-pub fn undo_recovery(edit tx: Tx, id: Int) {
+pub fn undo_recovery(edit tx: Tx, tree: LockedTree, id: Int) {
   tx.must_change("""
-    update {access.incidents()} set status = 'open', recovered_at = null,
+    update {access.incidents_of(tree)} set status = 'open', recovered_at = null,
       recovered_from = null, recovered_through = null
     where id = {id}
     """)
@@ -80,7 +80,7 @@ pub fn undo_recovery(edit tx: Tx, id: Int) {
 fn close(person: Person, edit tx: Tx, id: Int) {
   // With the tree locked, no upload can undo the recovery before this commits.
   tree_id = error.found(tx.one<Int>("select tree_id from {access.incidents()} where id = {id}"))
-  access.lock_tree(edit tx, tree_id)
+  tree = access.lock_tree(edit tx, tree_id)
 
   match row.required(tx.find<Progress>(access.incidents(), id)).status {
     :open =>
@@ -89,7 +89,7 @@ fn close(person: Person, edit tx: Tx, id: Int) {
     :recovered => {
       name = access.name_of(edit tx, person)
       tx.must_change("""
-        update {access.incidents()} set status = 'closed', closed_at = now(), closed_by = {name}
+        update {access.incidents_of(tree)} set status = 'closed', closed_at = now(), closed_by = {name}
         where id = {id}
         """)
     }

@@ -124,20 +124,25 @@ test "the database refuses to reopen an incident, close one early, or have two o
     _ = report(at.collector, "a", 1, "xx...xx...xx")
     expect try_close(at, 1) == 204
     with db.Pool = db.new_pool(), db.Db = test_db.of_scene() {
+      tree = db.transaction(tx => access.lock_tree(edit tx, 1))
+      incidents = access.incidents_of(tree)
       expect db.transaction(tx => tx.execute("""
-        update {access.incidents()} set status = 'recovered', closed_at = null, closed_by = null
+        update {incidents} set status = 'recovered', closed_at = null, closed_by = null
         where id = 1
         """)) fails e
         and "{e}".contains("closed_is_final")
 
       expect db.transaction(tx => tx.execute("""
-        update {access.incidents()} set status = 'closed', closed_at = now(), closed_by = 'x',
+        update {incidents} set status = 'closed', closed_at = now(), closed_by = 'x',
           recovered_at = now(), recovered_from = 1, recovered_through = 3
         where id = 3
         """)) fails e
         and "{e}".contains("closes_after_recovery")
 
-      expect db.transaction(tx => undo_recovery(edit tx, 2)) fails error.Error { status: 409, .. }
+      expect db.transaction(tx => undo_recovery(edit tx, tree, 2)) fails error.Error {
+        status: 409,
+        ..,
+      }
     }
 
     expect statuses(at) == ["closed", "recovered", "open"]

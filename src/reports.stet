@@ -5,12 +5,11 @@ import sql { Row }
 import server/db { Tx }
 import server/http
 import server/verbs { Verbs }
-import ./access
+import ./access { LockedTree }
 import ./alerts
 import ./history { Frame, History, Offset, Sequence }
 import ./incidents
 import ./names { Name }
-import ./rule { Rule }
 import ./watch
 
 const max_reports = 10_000
@@ -33,16 +32,12 @@ data Upload is Json { port: Name, reports: Reports }
 // `opened` has the ids of new incidents.
 data Receipt is Json { added: Int = 0, ignored: Int = 0, opened: List<Int> = [] }
 
-data Tree is Row { id: Int, rule: Rule }
-
 fn upload(caller: http.SignedIn<Text>, edit tx: Tx, sent: Upload) -> Receipt {
-  trees = access.trees_of(access.admit_collector(edit tx, caller))
+  collector = access.admit_collector(edit tx, caller)
   by_unit = sent.reports.group_by(report => copy report.unit)
   error.check(by_unit.size <= max_units, "An upload can't name over {max_units} units.")
 
-  tree = tx.one<Tree>("select * from {trees} where port = {sent.port} for update")
-    else fail error.not_found("This terminal has no tree on that port.")
-
+  tree = access.lock_own_tree(edit tx, collector, sent.port)
   var receipt = Receipt {}
   for name, reports in by_unit {
     frames = reports.map(report => Frame { sequence: report.sequence, offset_ns: report.offset_ns })
@@ -54,8 +49,7 @@ fn upload(caller: http.SignedIn<Text>, edit tx: Tx, sent: Upload) -> Receipt {
 
 data Unit is Row { history: json.AsText<History>, latest_incident: Int? }
 
-// The tree has to be locked.
-fn record_frames(edit tx: Tx, tree: Tree, name: Str, frames: [Frame], edit receipt: Receipt) {
+fn record_frames(edit tx: Tx, tree: LockedTree, name: Str, frames: [Frame], edit receipt: Receipt) {
   var unit = tx.one<Unit>(
     "select * from {access.units()} where tree_id = {tree.id} and name = {name}"
   ) else Unit { history: json.AsText(History()), latest_incident: none }
@@ -68,18 +62,18 @@ fn record_frames(edit tx: Tx, tree: Tree, name: Str, frames: [Frame], edit recei
   for finding in seen.findings {
     match finding {
       :tripped(trip) => {
-        id = incidents.open(edit tx, tree.id, name, tree.rule, trip)
+        id = incidents.open(edit tx, tree, name, trip)
         alerts.add(edit tx, id)
         unit.latest_incident = id
         receipt.opened.push(id)
       }
-      :recovered(run) => incidents.mark_recovered(edit tx, unit.incident(), run)
-      :recovery_undone => incidents.undo_recovery(edit tx, unit.incident())
+      :recovered(run) => incidents.mark_recovered(edit tx, tree, unit.incident(), run)
+      :recovery_undone => incidents.undo_recovery(edit tx, tree, unit.incident())
     }
   }
 
   tx.execute("""
-    insert into {access.units()} (tree_id, name, history, latest_incident, reported_at)
+    insert into {access.units_of(tree)} (tree_id, name, history, latest_incident, reported_at)
     values ({tree.id}, {name}, {unit.history}, {unit.latest_incident}, now())
     on conflict (tree_id, name) do update set history = excluded.history,
       latest_incident = excluded.latest_incident, reported_at = excluded.reported_at

@@ -35,12 +35,11 @@ fn show_frames(_: Person, id: Int, name: http.WithSlashes) -> Frames {
 // For a terminal that has begun counting again, whose frames would all be ignored as too old. An
 // open incident stays open. Any other is left behind, since its frames' numbers will be used again.
 fn forget_frames(_: Operator, edit tx: Tx, id: Int) {
-  access.lock_tree(edit tx, id)
+  tree = access.lock_tree(edit tx, id)
   tx.execute("""
-    update {access.units()} set history = {json.AsText(History())},
+    update {access.units_of(tree)} set history = {json.AsText(History())},
       latest_incident = (
         select incident.id from {access.incidents()}
         where incident.id = unit.latest_incident and incident.status = 'open')
-    where tree_id = {id}
     """)
 }
