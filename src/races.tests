@@ -1,0 +1,132 @@
+// Uploads against the other requests that change a tree. The database is slowed, and the other
+// request is sent a little later each round, so that it meets each of the upload's statements.
+import tasks
+import server/scenarios { Reply, set_peer, wait }
+import ./desk { Desk, report, with_desk }
+
+with scenarios
+
+const latency = 10ms
+const rounds = 24
+
+// Plays each round, which returns whether its upload came first. Both orders have to occur.
+fn sweep(play: fn(Desk, Int) -> Bool) {
+  with_desk(at => {
+    set_peer("sql", :slow(latency))
+    upload_was_first = List.filled_by(rounds, round => play(at, round))
+    expect not upload_was_first[0] and upload_was_first[rounds - 1]
+  })
+}
+
+// Returns the upload's reply, and what the other returns.
+fn race<T: Owned>(
+  round: Int,
+  upload: concurrent fn() -> Reply,
+  other: concurrent fn() -> T,
+) -> (Reply, T) {
+  tasks.all(
+    () => {
+      wait(latency * rounds / 2)
+      upload()
+    },
+    () => {
+      wait(latency * round)
+      other()
+    },
+  )
+}
+
+fn incidents_of(at: Desk, unit: Str) -> Reply { at.staff.get("/incidents?unit={unit}") }
+
+fn held_by(at: Desk, unit: Str) -> List<Int> {
+  shown = at.staff.get("/trees/1/units/{unit}")
+  List.filled_by(shown.int_at("frames.size"), i => shown.int_at("frames.{i}.sequence"))
+}
+
+// Leaves the unit recovered on frames 3, 5 and 6, so that a bad frame 4 would undo that.
+fn recover_around_a_gap(at: Desk, unit: Str) -> Int {
+  id = report(at.collector, unit, 1, "xx.").int_at("opened.0")
+  _ = report(at.collector, unit, 5, "..")
+  id
+}
+
+test "an upload is judged wholly by one rule, and never by one whose change has been answered" {
+  sweep((at, round) => {
+    expect at.operator.patch("/trees/1", `{"rule":{"tolerance_ns":100,"m":3}}`).status() == 200
+    unit = "u{round}"
+    (upload, seen_after_change) = race(
+      round,
+      () => report(at.collector, unit, 1, "xx...xx...xx"),
+      () => {
+        expect at.operator.patch("/trees/1", `{"rule":{"tolerance_ns":1000,"m":2}}`).status() == 200
+        incidents_of(at, unit).int_at("items.size")
+      },
+    )
+
+    was_first = upload.int_at("opened.size") > 0
+    expect (upload.int_at("opened.size"), seen_after_change, held_by(at, unit))
+      == if was_first { (3, 3, [10, 11, 12]) } else { (0, 0, [11, 12]) }
+
+    if was_first {
+      expect incidents_of(at, unit).json_at("items.0.rule") == `{"tolerance_ns":100,"n":2,"m":3}`
+    }
+
+    was_first
+  })
+}
+
+test "an upload brings back no frame that's being forgotten, and its incident isn't lost" {
+  sweep((at, round) => {
+    unit = "u{round}"
+    id = recover_around_a_gap(at, unit)
+    (upload, forgetting) = race(
+      round,
+      () => report(at.collector, unit, 4, "x"),
+      () => at.operator.delete("/trees/1/frames"),
+    )
+
+    expect upload.int_at("added") == 1 and forgetting.status() == 204
+    was_first = at.staff.get("/incidents/{id}").text_at("status") == "open"
+    expect held_by(at, unit) == if was_first { [] } else { [4] }
+
+    // An incident that's open is still the unit's own, so it gets no second one.
+    expect report(at.collector, unit, 5, "xx").int_at("opened.size")
+      == if was_first { 0 } else { 1 }
+    was_first
+  })
+}
+
+test "an upload that undoes a recovery either stops a close or finds the incident closed" {
+  sweep((at, round) => {
+    unit = "u{round}"
+    id = recover_around_a_gap(at, unit)
+    (upload, closing) = race(
+      round,
+      () => report(at.collector, unit, 4, "x"),
+      () => at.staff.post("/incidents/{id}/close", ""),
+    )
+
+    outcome = (upload.status(), closing.status(), at.staff.get("/incidents/{id}").text_at("status"))
+    expect outcome == (200, 409, "open") or outcome == (200, 204, "closed")
+    closing.status() == 409
+  })
+}
+
+test "no upload is saved after its key's revocation has been answered" {
+  sweep((at, round) => {
+    unit = "u{round}"
+    key = desk.add_key(at.operator, "olga", 1)
+    (upload, seen_after_revoking) = race(
+      round,
+      () => report(desk.with_key(key), unit, 1, "xx...xx...xx"),
+      () => {
+        expect at.operator.delete("/terminals/1/keys/{key.text_at("id")}").status() == 204
+        incidents_of(at, unit).int_at("items.size")
+      },
+    )
+
+    outcome = (upload.status(), seen_after_revoking, incidents_of(at, unit).int_at("items.size"))
+    expect outcome == (200, 3, 3) or outcome == (401, 0, 0)
+    upload.status() == 200
+  })
+}
