@@ -50,6 +50,32 @@ fn upload(caller: http.SignedIn<Text>, edit tx: Tx, sent: Upload) -> Receipt {
 data Unit is Row { history: json.AsText<History>, latest_incident: Int? }
 
 fn record_frames(edit tx: Tx, tree: LockedTree, name: Str, frames: [Frame], edit receipt: Receipt) {
+  // The unit is judged by its own tree's rule, and an incident changes only as that finds.
+  claim before watch.observe(_, rule, _, reported) { rule == tree.rule and reported == frames }
+  claim before incidents.open(_, on, unit_name, trip) {
+    on == tree
+      and unit_name == name
+      and last watch.observe returned seen
+      and seen.findings.has(:tripped(trip))
+  }
+
+  claim before incidents.mark_recovered(_, _, _, run) {
+    last watch.observe returned seen and seen.findings.has(:recovered(run))
+  }
+
+  claim before incidents.undo_recovery(_, _, _) {
+    last watch.observe returned seen and seen.findings.has(:recovery_undone)
+  }
+
+  // Each trip opens one incident, and each incident is given one mail.
+  claim if succeeds {
+    last watch.observe returned seen
+      and incidents.open.calls.size == seen.findings.count(finding => finding is :tripped(_))
+      and alerts.add.calls.size == incidents.open.calls.size
+  }
+
+  claim before alerts.add(_, id) { last incidents.open returned opened and opened == id }
+
   var unit = tx.one<Unit>(
     "select * from {access.units()} where tree_id = {tree.id} and name = {name}"
   ) else Unit { history: json.AsText(History()), latest_incident: none }
@@ -59,7 +85,10 @@ fn record_frames(edit tx: Tx, tree: LockedTree, name: Str, frames: [Frame], edit
   receipt.added += seen.added
   receipt.ignored += frames.size - seen.added
 
-  for finding in seen.findings {
+  for at, finding in seen.findings {
+    invariant incidents.open.calls.size == seen.findings[..at].count(done => done is :tripped(_))
+    invariant alerts.add.calls.size == incidents.open.calls.size
+
     match finding {
       :tripped(trip) => {
         id = incidents.open(edit tx, tree, name, trip)
