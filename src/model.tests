@@ -1,0 +1,182 @@
+// The whole server against a plain model of NOTES.md, which shares no code with it. This covers
+// what the proofs don't see: the statements that save each finding and read it back.
+import json { Json }
+import random
+import server/scenarios { becomes_true, checkpoint }
+import ./desk { Desk, with_desk }
+
+with scenarios
+
+data Rule is Json { tolerance_ns: Int, n: Int, m: Int }
+data Frame is Json { sequence: Int, offset_ns: Int }
+data Report is Json { unit: Text, sequence: Int, offset_ns: Int }
+data Receipt is Json { added: Int = 0, ignored: Int = 0, opened: List<Int> = [] }
+type Status = open | recovered | closed
+
+data Incident is Json {
+  tree_id: Int,
+  unit: Text,
+  rule: Rule,
+  status: Status = :open,
+  tripped_from: Int,
+  tripped_through: Int,
+  bad_frames: Int,
+  recovered_from: Int? = none,
+  recovered_through: Int? = none,
+}
+
+// `latest` is a position among the model's incidents.
+type Unit { frames: List<Frame> = [], forgotten_through: Int = -1, latest: Int? = none }
+type Tree { rule: Rule = Rule { tolerance_ns: 100, n: 2, m: 3 }, units: Map<Text, Unit> = Map() }
+
+// A tree's or an incident's id is one more than its position.
+type Model { trees: List<Tree> = [Tree {}, Tree {}], incidents: List<Incident> = [] }
+
+fn Model.upload(edit self, tree_id: Int, reports: [Report]) -> Receipt {
+  var receipt = Receipt {}
+  for name, of_unit in reports.group_by(report => copy report.unit) {
+    var unit = copy @trees[tree_id - 1].units.get_or_insert(name, Unit {})
+    rule = @trees[tree_id - 1].rule
+    was_latest = unit.frames.last()?.sequence else -1
+    for report in of_unit {
+      is_repeat = unit.frames.any(frame => frame.sequence == report.sequence)
+      if is_repeat or report.sequence <= unit.forgotten_through {
+        receipt.ignored += 1
+      } else {
+        receipt.added += 1
+        unit.frames.push(Frame { sequence: report.sequence, offset_ns: report.offset_ns })
+      }
+    }
+
+    unit.frames.sort_by(frame => frame.sequence)
+    bad = unit.frames.filter(frame => frame.offset_ns.abs() > rule.tolerance_ns)
+    if unit.latest is some(at) { @incidents[at].undo_recovery_if_among(bad) }
+
+    for i, frame in unit.frames {
+      if frame.sequence < was_latest { continue }
+      window = unit.frames[..i + 1].last_items(rule.m)
+      bad_frames = window.count(held => bad.has(held))
+      if unit.latest is some(at) and @incidents[at].status is :open {
+        if bad_frames == 0 and window.size == rule.m {
+          @incidents[at].status = :recovered
+          @incidents[at].recovered_from = window[0].sequence
+          @incidents[at].recovered_through = frame.sequence
+        }
+      } else if bad_frames >= rule.n {
+        (tripped_from, tripped_through) = (window[0].sequence, frame.sequence)
+        unit.latest = @incidents.size
+        @incidents.push(Incident {
+          tree_id,
+          unit: name,
+          rule,
+          tripped_from,
+          tripped_through,
+          bad_frames,
+        })
+
+        receipt.opened.push(@incidents.size)
+      }
+    }
+
+    while unit.frames.size > rule.m { unit.forgotten_through = unit.frames.remove(0).sequence }
+    @trees[tree_id - 1].units[name] = unit
+  }
+
+  receipt
+}
+
+fn Incident.undo_recovery_if_among(edit self, bad: [Frame]) {
+  if @status is not :recovered { return }
+  (first, last) =
+    (@recovered_from else panic("it has a run"), @recovered_through else panic("it has a run"))
+  if bad.any(frame => first <= frame.sequence <= last) {
+    self = Incident { ..self, status: :open, recovered_from: none, recovered_through: none }
+  }
+}
+
+// Returns the status of the reply.
+fn Model.close(edit self, id: Int) -> Int {
+  edit incident = @incidents.get(id - 1) else return 404
+  if incident.status is :open { return 409 }
+  incident.status = :closed
+  204
+}
+
+fn Model.forget(edit self, tree_id: Int) {
+  for _, edit unit in @trees[tree_id - 1].units {
+    is_open = unit.latest is some(at) and @incidents[at].status is :open
+    unit = Unit { latest: if is_open { unit.latest } else { none } }
+  }
+}
+
+fn expect_the_same(at: Desk, model: Model, tree_id: Int) {
+  listed = json.decode<List<Incident>>(at.staff.get("/incidents").json_at("items"))
+  expect listed.reversed() == model.incidents
+  for name, unit in model.trees[tree_id - 1].units {
+    expect at.staff.get("/trees/{tree_id}/units/{name}").json_at("frames")
+      == json.encode(unit.frames)
+  }
+}
+
+// The numbers overlap those of earlier uploads, so there are gaps, repeats and late frames.
+fn some_reports(edit rng: random.Rng, lowest: Int) -> List<Report> {
+  offsets = [0, 0, 0, 100, -100, 101, -250]
+  List.filled_by(rng.below(9), _ => Report {
+    unit: if rng.below(4) == 0 { "b" } else { "a" },
+    sequence: lowest + rng.below(12),
+    offset_ns: offsets[rng.below(offsets.size)],
+  })
+}
+
+test "uploads, closes, new rules and forgetting agree with a plain model" (seed: u32) {
+  set_time_limit(5m)
+  with_desk(at => {
+    // The two trees have units of the same names.
+    expect desk.add_tree(at.operator, 1, "0/2").status() == 201
+    since = checkpoint()
+    var rng = random.new(seed), model = Model {}, lowest = [0, 0]
+    for _ in 0..50 {
+      tree_id = if rng.below(4) == 0 { 2 } else { 1 }
+      match rng.below(16) {
+        0 => {
+          expect at.operator.delete("/trees/{tree_id}/frames").status() == 204
+          model.forget(tree_id)
+          lowest[tree_id - 1] = 0
+        }
+        1 | 2 => {
+          m = 1 + rng.below(4)
+          rule = Rule { tolerance_ns: 100 * (1 + rng.below(2)), n: 1 + rng.below(m), m }
+          body = json.object().put("rule", rule).finish()
+          expect at.operator.patch("/trees/{tree_id}", body).status() == 200
+          model.trees[tree_id - 1].rule = rule
+        }
+        3 | 4 | 5 => {
+          id = model.incidents.size + 1 - rng.below(4)
+          expect at.staff.post("/incidents/{id}/close", "").status() == model.close(id)
+        }
+        else => {
+          reports = some_reports(edit rng, lowest[tree_id - 1])
+          body = json.object().put("port", "0/{tree_id}").put("reports", reports).finish()
+          expect at.collector.post("/reports", body).body
+            == json.encode(model.upload(tree_id, reports))
+          lowest[tree_id - 1] += rng.below(5)
+
+          // It's safe to send again.
+          if rng.below(4) == 0 {
+            expect at.collector.post("/reports", body).body
+              == json.encode(Receipt { ignored: reports.size })
+          }
+        }
+      }
+
+      expect_the_same(at, model, tree_id)
+    }
+
+    count = model.incidents.size
+    expect becomes_true(
+      1m,
+      () => at.staff.get("/incidents?mail=sent").int_at("items.size") == count,
+    )
+    expect since.outgoing_calls("MAIL").size == count
+  })
+}
