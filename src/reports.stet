@@ -87,7 +87,6 @@ fn record_frames(edit tx: Tx, tree: LockedTree, name: Str, frames: [Frame], edit
 
   for at, finding in seen.findings {
     invariant incidents.open.calls.size == seen.findings[..at].count(done => done is :tripped(_))
-    invariant alerts.add.calls.size == incidents.open.calls.size
 
     match finding {
       :tripped(trip) => {

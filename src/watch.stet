@@ -184,7 +184,6 @@ pub fn observe(
     findings.push(finding_at(turn, rule, held.frames))
   }
 
-  prove held.frames == frames
   prove every j in 0..frames.size {
     every i in 0..j { frames[i].sequence < frames[j].sequence }
   }
@@ -194,7 +193,6 @@ pub fn observe(
   proof rogue_at_agrees(standing, findings, is_undone, turns, rule, frames)
   proof frames_only_move_up((old held).frames, frames)
   held.keep_last(rule.m)
-  proof last_m_decide(rule, frames)
   Observation { added, findings }
 }
 

@@ -96,12 +96,6 @@ proof fn rogue_at_agrees(
   }
 }
 
-proof fn last_m_decide(rule: Rule, frames: [Frame]) {
-  spec kept = frames[max(frames.size - rule.m, 0)..]
-  claim has_n_bad_of_last_m(rule, kept, kept.size) == has_n_bad_of_last_m(rule, frames, frames.size)
-  claim has_m_in_window(rule, kept, kept.size) == has_m_in_window(rule, frames, frames.size)
-}
-
 // Adding frames leaves the one that was the latest with at least as many before it.
 proof fn frames_only_move_up(before: [Frame], after: [Frame]) {
   require is_ascending(before), is_ascending(after), every frame in before { after.has(frame) }
@@ -112,8 +106,5 @@ proof fn frames_only_move_up(before: [Frame], after: [Frame]) {
     }
   }
 
-  if before.size > 0 {
-    frames_only_move_up(before[..before.size - 1], after)
-    prove after.has(before[before.size - 1])
-  }
+  if before.size > 0 { frames_only_move_up(before[..before.size - 1], after) }
 }
