@@ -27,6 +27,7 @@
 - An incident and its mail show the five worst offsets of the window that tripped the rule. Later frames don't change them.
 - A mail goes to the list as it is at the time of the try, and goes even if its incident has recovered or closed by then.
 - A mail that the relay refuses for good fails at once, without its other tries.
+- A mail that staff retry gets eight fresh tries. An earlier try that had stalled can no longer complete it or change its status.
 - Closing a closed incident succeeds and changes nothing. Notes can be added to it.
 - A session lasts a week. A terminal's key works until it's revoked, even if the account that made it is removed.
 - An admin can't remove an admin, even themselves.

@@ -68,11 +68,31 @@ An incident's `status` is `open`, then `recovered` once its unit has sent M in-w
 | `failed` | It reached nobody, and staff may retry it |
 
 ## How sure it is
-**Proved,** for the functions that decide:
-- A unit's frames are held in order of sequence number, and a repeated frame isn't added twice (src/history.stet).
-- Given those frames, a unit trips only when N of its last M are outside tolerance, and recovers only after M in-window frames in a row. Trips and recoveries alternate. A unit whose last M frames break the rule always ends up rogue, and one with no bad frame never trips (src/rule.stet).
-- Only a mail's current try may complete it, and only if it's still pending. Once it may have gone, it's only released for another try if that same try reports that nobody got it. Each try uses up one of a limited number (src/delivery.stet).
+**Proved of an upload,** for any held frames, rule and reports (src/history.stet, src/rule.stet, src/watch.stet):
+- A unit's frames are held in order of sequence number. Each reported frame is added unless it's a repeat or is no later than one that was forgotten, and a repeat keeps its first offset. Afterward the last M are kept, and just the earlier ones are forgotten.
+- A unit trips only when N of its last M frames are outside tolerance, and recovers only after M in-window frames in a row. Each records the span of just those frames, and a trip records how many were bad and the five worst.
+- The unit is judged at the frame that was already its latest and at each later one, and nowhere else. No trip or recovery there is missed or put off. They come in order and alternate, so a unit whose last M held frames break the rule always ends up rogue.
+- A recovery is undone exactly when a held or newly added frame in its run is outside tolerance. A unit with no bad frame never trips.
+- Forgetting old frames can't cause a false trip or recovery. Nor can it hide one, unless M has been raised.
+- An upload opens one incident for each trip and queues one mail for each incident, and marks or undoes a recovery only where one was found (src/reports.stet).
 
-**Checked by the database on every write:** a unit has at most one open incident, an incident closes only from `recovered`, and a closed one never changes.
+These proofs stop at the SQL, since a proof sees which functions are called and not what their statements do. Reading a unit's frames and its incident back, and saving each finding to the right row, are only tested.
 
-**Only tested:** everything that connects those parts. That's choosing which windows to judge when frames come late, undoing a recovery, picking the worst offsets, saving the results, reading the relay's answers, saving a mail's state before it's completed, and who may call what. The tests include a model of frames that arrive in any order, racing requests, simulated crashes and lost replies, two real servers on one database, and the largest uploads.
+**Proved of a mail** (src/delivery.stet, src/alerts.stet):
+- The line that completes a mail is only written after that try has locked the mail's row, found it pending and its own, and committed it as `unconfirmed`.
+- In any order of tries, crashes, late answers and staff retries, at most one try gets the relay to take the mail. Each try uses up one of a limited number.
+- When a try ends, the status says what it learned, and a mail that's `sent` or `partly_sent` stays so.
+
+That relies on the database's row locks, and on a try reporting that nobody got the mail only when that's so. Reading the relay's answers is only tested, and so is that a mail goes at all, to the right list and with the right text.
+
+**Checked by the compiler:** writing a tree's units or incidents takes the value that locking the tree returns, and changing a tree takes an operator. Only uploads call the functions that open an incident or mark it recovered, and only the proved function completes a mail.
+
+**Checked by the database on every write:**
+- A unit has at most one open incident, an incident closes only from `recovered`, and a closed one never changes.
+- A mail that's `sent` or `partly_sent` keeps that status, and no mail is deleted. Only a `pending` one gets a new try, and only a `failed` one gets a fresh set. The database does let `unconfirmed` go back to `pending` or `failed`, since it can't tell whether the try learned that nobody got the mail.
+
+**Only tested:** besides the above, closing, changing a rule, forgetting a tree's frames, who may call what, and that passwords, tokens and keys aren't logged or saved. The tests include:
+- the whole server against a plain model, with frames in any order
+- uploads that race each other, a change of rule, forgetting, a close and a key's revocation
+- a crash at each point of a slow delivery, and a sample of about a fifth of all other single faults
+- every route as every kind of caller, two real servers on one database, and the largest uploads
