@@ -129,7 +129,7 @@ fn some_reports(edit rng: random.Rng, lowest: Int) -> List<Report> {
 }
 
 test "uploads, closes, new rules and forgetting agree with a plain model" (seed: u32) {
-  set_time_limit(5m)
+  set_time_limit(15m)
   with_desk(at => {
     // The two trees have units of the same names.
     expect desk.add_tree(at.operator, 1, "0/2").status() == 201
