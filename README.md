@@ -73,7 +73,7 @@ An incident's `status` is `open`, then `recovered` once its unit has sent M in-w
 - A unit trips only when N of its last M frames are outside tolerance, and recovers only after M in-window frames in a row. Each records the span of just those frames, and a trip records how many were bad and the five worst.
 - The unit is judged at the frame that was already its latest and at each later one, and nowhere else. No trip or recovery there is missed or put off. They come in order and alternate, so a unit whose last M held frames break the rule always ends up rogue.
 - A recovery is undone exactly when a held or newly added frame in its run is outside tolerance. A unit with no bad frame never trips.
-- Forgetting old frames can't cause a false trip or recovery. Nor can it hide one, unless M has been raised.
+- Keeping only the last M frames can't cause a false trip or recovery. Nor can it hide one, unless M has been raised.
 - An upload opens one incident for each trip and queues one mail for each incident, and marks or undoes a recovery only where one was found (src/reports.stet).
 
 These proofs stop at the SQL, since a proof sees which functions are called and not what their statements do. Reading a unit's frames and its incident back, and saving each finding to the right row, are only tested.
