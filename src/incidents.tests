@@ -1,5 +1,5 @@
 import tasks
-import server/scenarios { wait }
+import server/scenarios { becomes_true, checkpoint, wait }
 import server/test_db
 import ./desk { Desk, report, with_desk }
 
@@ -59,6 +59,35 @@ test "a new rule applies from the unit's next report, and an incident keeps the 
     expect report(at.collector, "a", 3, ".").json_at("opened") == "[1]"
     _ = at.operator.patch("/trees/1", `{"rule":{"n":1}}`)
     expect at.staff.get("/incidents/1").json_at("rule") == `{"tolerance_ns":400,"n":2,"m":3}`
+  })
+}
+
+// Leaves the unit recovered on frames 3 to 5, and then sets a tolerance that frame 5 is outside of.
+fn recover_and_then_tighten(at: Desk) {
+  _ = report(at.collector, "a", 1, "xx..")
+  _ = at.collector.post(
+    "/reports",
+    `{"port":"0/1","reports":[{"unit":"a","sequence":5,"offset_ns":60}]}`,
+  )
+  expect statuses(at) == ["recovered"]
+  expect at.operator.patch("/trees/1", `{"rule":{"tolerance_ns":50}}`).status() == 200
+}
+
+test "a tighter tolerance doesn't take a recovery back" {
+  with_desk(at => {
+    recover_and_then_tighten(at)
+    _ = report(at.collector, "a", 6, ".")
+    expect statuses(at) == ["recovered"]
+  })
+}
+
+test "a relapse after the tolerance is tightened is a new incident, with its own mail" {
+  with_desk(at => {
+    since = checkpoint()
+    recover_and_then_tighten(at)
+    expect report(at.collector, "a", 6, "xxx").json_at("opened") == "[2]"
+    expect statuses(at) == ["recovered", "open"]
+    expect becomes_true(5s, () => since.outgoing_calls("MAIL").size == 2)
   })
 }
 
