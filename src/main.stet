@@ -25,9 +25,10 @@ import ./notes
 // No mail is completed except by the function that's proved to commit the mark first.
 claim never uses smtp.Client.end_data except [alerts.send]
 
-// Only what an upload finds can open an incident, or let it be closed.
+// Only what an upload finds can open an incident, let it be closed, or take that back.
 claim never uses incidents.open except [reports.record_frames]
 claim never uses incidents.mark_recovered except [reports.record_frames]
+claim never uses incidents.undo_recovery except [reports.record_frames]
 
 fn add_routes(edit router: http.Router<Text>, mailer: Mailer) {
   from mailer

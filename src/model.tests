@@ -45,13 +45,14 @@ fn Model.upload(edit self, tree_id: Int, reports: [Report]) -> Receipt {
       } else {
         receipt.added += 1
         unit.frames.push(Frame { sequence: report.sequence, offset_ns: report.offset_ns })
+        if report.offset_ns.abs() > rule.tolerance_ns and unit.latest is some(at) {
+          @incidents[at].undo_recovery_if_around(report.sequence)
+        }
       }
     }
 
     unit.frames.sort_by(frame => frame.sequence)
     bad = unit.frames.filter(frame => frame.offset_ns.abs() > rule.tolerance_ns)
-    if unit.latest is some(at) { @incidents[at].undo_recovery_if_among(bad) }
-
     for i, frame in unit.frames {
       if frame.sequence < was_latest { continue }
       window = unit.frames[..i + 1].last_items(rule.m)
@@ -85,11 +86,11 @@ fn Model.upload(edit self, tree_id: Int, reports: [Report]) -> Receipt {
   receipt
 }
 
-fn Incident.undo_recovery_if_among(edit self, bad: [Frame]) {
+fn Incident.undo_recovery_if_around(edit self, bad_frame: Int) {
   if @status is not :recovered { return }
   (first, last) =
     (@recovered_from else panic("it has a run"), @recovered_through else panic("it has a run"))
-  if bad.any(frame => first <= frame.sequence <= last) {
+  if first <= bad_frame <= last {
     self = Incident { ..self, status: :open, recovered_from: none, recovered_through: none }
   }
 }

@@ -56,9 +56,12 @@ pub spec fn is_recovery_at(run: Span, rule: Rule, frames: [Frame], end: Int) -> 
   has_m_in_window(rule, frames, end) and is_span_of(run, last_m(rule, frames, end))
 }
 
-pub spec fn has_bad_frame_in(run: Span, rule: Rule, frames: [Frame]) -> Bool {
-  any frame in frames {
-    run.first <= frame.sequence <= run.last and not is_in_window(rule, frame)
+// Whether a bad frame has joined the run, in going from the frames `before` to those `after`.
+pub spec fn gains_bad_frame(run: Span, rule: Rule, before: [Frame], after: [Frame]) -> Bool {
+  any frame in after {
+    run.first <= frame.sequence <= run.last
+      and not is_in_window(rule, frame)
+      and not before.has(frame)
   }
 }
 
@@ -129,9 +132,17 @@ pub fn observe(
     }
   }
 
-  // A recovery is undone exactly when there's a bad frame in its run.
+  // A recovery is undone exactly when the upload adds a bad frame to its run.
   claim result.findings.has(:recovery_undone)
-    == (standing is :recovered(run) and has_bad_frame_in(run, rule, frames))
+    == (standing is :recovered(run) and gains_bad_frame(run, rule, (old held).frames, frames))
+
+  // No relapse goes unreported, however the rule has changed: frames from after a recovery can only
+  // make the unit rogue by a new trip.
+  claim if standing is :recovered(run)
+      and reported.all(frame => frame.sequence > run.last)
+      and is_rogue_after(standing, result.findings) {
+    result.findings.last() is some(:tripped(_))
+  }
 
   // Findings come in order. Only a unit with an open incident recovers, and no such unit gets
   // another.

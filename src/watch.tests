@@ -123,3 +123,22 @@ test "frames that arrive in order give the same findings however they're split i
 
   expect at_once.upload(rule, frames.reversed()) == findings
 }
+
+test "under changing rules, a recovered unit is judged as if its incident had been closed" (
+  seed: u32,
+) {
+  var rng = random.new(seed), left_open = Unit {}, closed = Unit {}, sent = List<Frame>()
+  for _ in 0..60 {
+    m = 1 + rng.below(4)
+    rule = Rule { tolerance_ns: 100 * rng.below(4), n: 1 + rng.below(m), m }
+
+    // No frame is late, but some are sent again.
+    first = max(sent.size - rng.below(3), 0)
+    for _ in 0..rng.below(4) {
+      sent.push(Frame { sequence: sent.size, offset_ns: 100 * rng.below(4) })
+    }
+
+    expect left_open.upload(rule, sent[first..]) == closed.upload(rule, sent[first..])
+    if closed.standing is :recovered(_) { closed.standing = :clear }
+  }
+}
