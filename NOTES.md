@@ -23,7 +23,7 @@
 - A late frame counts only if it's among the unit's last M. So bad frames that arrive after M newer ones open no incident.
 - A late bad frame that falls within the run that a recovery rested on makes the incident `open` again, with no new mail. That doesn't happen once it's closed, or the unit has a newer incident, or the desk has forgotten the frames around it.
 - A collector's sequence numbers mustn't wrap. If they start again, its frames are ignored as old until an operator has the tree's frames forgotten.
-- A new rule applies to each unit from its next report, and to the frames that are still held. Raising M doesn't bring back forgotten ones.
+- A new rule applies to each unit from its next report, and to the frames that are still held. Raising M doesn't bring back forgotten ones. It takes no recovery back, so a recovered unit that breaks it gets a new incident.
 - An incident and its mail show the five worst offsets of the window that tripped the rule. Later frames don't change them.
 - A mail goes to the list as it is at the time of the try, and goes even if its incident has recovered or closed by then.
 - A mail that the relay refuses for good fails at once, without its other tries.

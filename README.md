@@ -72,7 +72,7 @@ An incident's `status` is `open`, then `recovered` once its unit has sent M in-w
 - A unit's frames are held in order of sequence number. Each reported frame is added unless it's a repeat or is no later than one that was forgotten, and a repeat keeps its first offset. Afterward the last M are kept, and just the earlier ones are forgotten.
 - A unit trips only when N of its last M frames are outside tolerance, and recovers only after M in-window frames in a row. Each records the span of just those frames, and a trip records how many were bad and the five worst.
 - The unit is judged at the frame that was already its latest and at each later one, and nowhere else. No trip or recovery there is missed or put off. They come in order and alternate, so a unit whose last M held frames break the rule always ends up rogue.
-- A recovery is undone exactly when a held or newly added frame in its run is outside tolerance. A unit with no bad frame never trips.
+- A recovery is undone exactly when the upload adds a bad frame to its run. Frames from after the run can only make the unit rogue by a new trip, however the rule has changed. A unit with no bad frame never trips.
 - Keeping only the last M frames can't cause a false trip or recovery. Nor can it hide one, unless M has been raised.
 - An upload opens one incident for each trip and queues one mail for each incident, and marks or undoes a recovery only where one was found (src/reports.stet).
 
@@ -85,7 +85,7 @@ These proofs stop at the SQL, since a proof sees which functions are called and 
 
 That relies on the database's row locks, and on a try reporting that nobody got the mail only when that's so. Reading the relay's answers is only tested, and so is that a mail goes at all, to the right list and with the right text.
 
-**Checked by the compiler:** writing a tree's units or incidents takes the value that locking the tree returns, and changing a tree takes an operator. Only uploads call the functions that open an incident or mark it recovered, and only the proved function completes a mail.
+**Checked by the compiler:** writing a tree's units or incidents takes the value that locking the tree returns, and changing a tree takes an operator. Only uploads call the functions that open an incident, mark it recovered or undo that, and only the proved function completes a mail.
 
 **Checked by the database on every write:**
 - A unit has at most one open incident, an incident closes only from `recovered`, and a closed one never changes.

@@ -180,10 +180,11 @@ pub fn observe(
     result.findings.all(finding => finding is :recovered(_))
   }
 
-  latest_before = held.frames.last()?.sequence else -1
+  held_before = held.frames
+  latest_before = held_before.last()?.sequence else -1
   added = held.add_all(reported)
 
-  is_undone = standing is :recovered(run) and is_spoiled(run, rule, held.frames)
+  is_undone = standing is :recovered(run) and is_spoiled(run, rule, held_before, held.frames)
   var findings: List<Finding> = if is_undone { [:recovery_undone] } else { [] }
 
   // A window that ends before the frame that was already the latest isn't the unit's last M.
@@ -207,8 +208,11 @@ pub fn observe(
   Observation { added, findings }
 }
 
-fn is_spoiled(run: Span, rule: Rule, frames: [Frame]) -> Bool {
-  frames.any(frame => run.first <= frame.sequence <= run.last and rule.is_outside(frame))
+// The frames that were already in the run have passed, even if the tolerance is now tighter.
+fn is_spoiled(run: Span, rule: Rule, before: [Frame], after: [Frame]) -> Bool {
+  after.any(frame => {
+    run.first <= frame.sequence <= run.last and rule.is_outside(frame) and not before.has(frame)
+  })
 }
 
 fn finding_at(turn: Turn, rule: Rule, frames: [Frame]) -> Finding {
