@@ -51,6 +51,11 @@ class Conversation(socketserver.StreamRequestHandler):
         self.wfile.write(reply.encode() + b"\r\n")
 
     def handle(self):
+        # A script may kill its server in the middle of a mail.
+        with contextlib.suppress(ConnectionError):
+            self.converse()
+
+    def converse(self):
         self.say("220 relay")
         for command in self.rfile:
             if command.startswith(b"QUIT"):
