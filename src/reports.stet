@@ -18,10 +18,12 @@ const max_reports = 10_000
 const max_units = 1_024
 
 pub fn add_routes(edit router: http.Router<Text>) {
+  // A large upload needs more CPU time than a request gets in all. On a route with its own
+  // `time_limit`, that only limits each stretch between two statements.
+  options = http.Options { caller_kinds: ["device"], max_body: 4 << 20, time_limit: 30s }
+
   // Frames count once however often they're sent, so a retry needs no idempotency key.
-  router.with(http.Options { caller_kinds: ["device"], max_body: 4 << 20 }, group => {
-    group.change("POST /reports", upload, key: :ignored)
-  })
+  router.with(options, group => group.change("POST /reports", upload, key: :ignored))
 }
 
 data Report is Json { unit: Name, sequence: Sequence, offset_ns: Offset }
