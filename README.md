@@ -64,7 +64,7 @@ An incident's `status` is `open`, then `recovered` once its unit has sent M in-w
 | `pending` | It's still to go. There are eight tries, over about two hours |
 | `sent` | The relay took it for the whole list |
 | `partly_sent` | The relay took it for only some of the list. It isn't sent again |
-| `unconfirmed` | It may have gone, but the relay's answer hasn't been heard. It isn't sent again |
+| `unconfirmed` | It may have gone, but the relay's answer hasn't been heard. It isn't sent again. Every mail is in this state for a moment, while the relay answers |
 | `failed` | It reached nobody, and staff may retry it |
 
 ## How sure it is
@@ -73,17 +73,19 @@ An incident's `status` is `open`, then `recovered` once its unit has sent M in-w
 - A unit trips only when N of its last M frames are outside tolerance, and recovers only after M in-window frames in a row. Each records the span of just those frames, and a trip records how many were bad and the five worst.
 - The unit is judged at the frame that was already its latest and at each later one, and nowhere else. No trip or recovery there is missed or put off. They come in order and alternate, so a unit whose last M held frames break the rule always ends up rogue.
 - A recovery is undone exactly when the upload adds a bad frame to its run. Frames from after the run can only make the unit rogue by a new trip, however the rule has changed. A unit with no bad frame never trips.
-- Keeping only the last M frames can't cause a false trip or recovery. Nor can it hide one, unless M has been raised.
+- Forgetting all but the last M frames doesn't change how a later window is judged, unless M has been raised, and then it can only hide a trip or a recovery.
 - An upload opens one incident for each trip and queues one mail for each incident, and marks or undoes a recovery only where one was found (src/reports.stet).
 
-These proofs stop at the SQL, since a proof sees which functions are called and not what their statements do. Reading a unit's frames and its incident back, and saving each finding to the right row, are only tested.
+All of that is about the frames that were added. One that comes too late to be added is never judged, so it can't trip the rule or undo a recovery, even where it would have if it had come in order.
+
+These proofs stop at the SQL, since a proof sees which functions are called and not what their statements do. Splitting an upload by unit, reading a unit's frames and its incident back, and saving each finding to the right row, are only tested.
 
 **Proved of a mail** (src/delivery.stet, src/alerts.stet):
 - The line that completes a mail is only written after that try has locked the mail's row, found it pending and its own, and committed it as `unconfirmed`.
 - In any order of tries, crashes, late answers and staff retries, at most one try gets the relay to take the mail. Each try uses up one of a limited number.
 - When a try ends, the status says what it learned, and a mail that's `sent` or `partly_sent` stays so.
 
-That relies on the database's row locks, and on a try reporting that nobody got the mail only when that's so. Reading the relay's answers is only tested, and so is that a mail goes at all, to the right list and with the right text.
+That relies on the database's row locks, and on a try reporting that nobody got the mail only when that's so. Reading the relay's answers and saving each step of a try are only tested. So is that a mail goes at all, to the right list and with the right text.
 
 **Checked by the compiler:** writing a tree's units or incidents takes the value that locking the tree returns, and changing a tree takes an operator. Only uploads call the functions that open an incident, mark it recovered or undo that, and only the proved function completes a mail.
 
@@ -95,4 +97,4 @@ That relies on the database's row locks, and on a try reporting that nobody got 
 - the whole server against a plain model, with frames in any order
 - uploads that race each other, a change of rule, forgetting, a close and a key's revocation
 - a crash at each point of a slow delivery, and a sample of about a fifth of all other single faults
-- every route as every kind of caller, two real servers on one database, and the largest uploads
+- every route as every kind of caller, two real servers on one database, and the largest uploads, alone and several at once
