@@ -1,16 +1,10 @@
 # Notes
 
 ## Open questions
-- **Can staff close the incident of a unit that has gone silent?** Unplugging a rogue unit is the usual cure, and it then never sends M in-window frames. The spec allows no other way to close, so that incident stays open. Staff can add a note to it.
-- **Who closes an incident?** The spec has staff close it, but only after M in-window frames. So the desk marks it `recovered` when it sees those, and staff may close it from then on. If the unit trips again first, that's a new incident with its own mail, since a relapse would otherwise go unreported.
-- **"Exactly one mail" or "at most one"?** The spec says both, and SMTP can't give the first: if the server dies or the relay goes quiet just as a mail is completed, nobody knows whether it went. The desk never sends that mail again, and shows it as `unconfirmed`.
-- **Does "consecutive" allow gaps in the sequence numbers?** Here it does, since a unit isn't granted a burst in every frame. A unit's last M frames are the M highest numbers that the desk has been sent.
 - **How late can a report be?** The desk only holds M frames, and ignores one from before those that it has forgotten. With 2 of 3, take bad frames 1, 2 and 7 and good ones 3, 5, 6 and 8. If a bad frame 4 then arrives, it's ignored, and staff can close the incident though no three frames in a row were good. Holding more frames, or waiting before judging, would narrow that, but needs a limit on lateness.
-- **Do sequence numbers wrap, or start again when a terminal restarts?** If so, the desk ignores that tree's reports until an operator has its frames forgotten, and only the collector's receipts show it. One wrongly high number also stays among a unit's last M until then, so if N is M and that frame is good, the unit can't trip. And an upload from before the forgetting that's sent again counts afresh. A boot number in each upload would cure all but the wrongly high number.
-- **Should a list member whom the relay puts off get the mail later?** If the relay takes a mail for some of the list and says "try later" for the rest, they never get it, and nothing says who they were. Sending to just those would reach them, but takes a second mail.
+- **Do sequence numbers wrap, or start again when a terminal restarts?** If so, the desk ignores that tree's reports until an operator has its frames forgotten, and only the collector's receipts show it. And an upload from before the forgetting that's sent again counts afresh. A boot number in each upload would cure that.
 - **Which are the "worst offsets seen"?** Here they're those of the window that tripped the rule, so a far worse one in the next frame of the same upload isn't shown. They could instead be the worst up to when the mail is sent.
-- **How does an admin lose access?** No admin can remove another, so that takes an edit to the database. The first admin could outrank the others. A removed operator's terminal keys also go on working until they're revoked.
-- **Should a collector have a quota?** It has none, so a faulty one can add units without end, and one upload under a rule of 1 of 1 can open 5,000 incidents, each with its mail.
+- **How does an admin lose access?** No admin can remove another, so that takes an edit to the database. The first admin could outrank the others.
 
 ## Rules that must always hold
 1. A unit is declared rogue only when at least N of its last M frames fell outside tolerance, in order of sequence number. A frame that's reported twice counts once.
@@ -22,20 +16,26 @@
 
 ## Other rules
 - An offset is in whole nanoseconds, early or late. One of exactly the tolerance is in the window.
+- Gaps in the numbering are allowed. A unit's last M frames are the M highest numbers that the desk has been sent, and a trip stands even if good frames later fill its gaps.
+- A wrongly high sequence number stays among a unit's last M until the tree's frames are forgotten. If N is M and that frame is good, the unit can't trip until then.
 - A unit can trip before it has sent M frames, as soon as N of them are bad.
 - A unit is known by its tree and its exact name, and appears with its first report. If the name is `.` or `..`, or has one of those between slashes, its frames can't be shown, but it's judged like any other.
 - If a sequence number is reported twice, the first offset stands.
 - An upload is judged frame by frame, so a trip in the middle of one opens an incident even if the unit has recovered by its end.
+- The desk marks an incident `recovered`, and staff close it. If the unit trips again first, that's a new incident with its own mail.
+- A silent unit's incident can't be closed, even if the unit has been unplugged. Staff can add a note to it.
 - A late frame counts only if it's among the unit's last M. So bad frames that arrive after M newer ones open no incident.
 - A late bad frame that falls within the run that a recovery rested on makes the incident `open` again, with no new mail. That doesn't happen once it's closed, or the unit has a newer incident, or the desk has forgotten the frames around it.
 - A collector's sequence numbers mustn't wrap. If they start again, its frames are ignored as old until an operator has the tree's frames forgotten.
 - A new rule applies to each unit from its next report, and to the frames that are still held. Raising M doesn't bring back forgotten ones. It takes no recovery back, so a recovered unit that breaks it gets a new incident.
 - An incident and its mail show the five worst offsets of the window that tripped the rule. Later frames don't change them.
 - A mail goes to the list as it is at the time of the try, and goes even if its incident has recovered or closed by then.
+- A mail that may have gone isn't sent again, so an incident can end up with none. Nor is there a second mail for a list member whom the relay put off while it took the mail for the others.
 - A mail fails at once if the relay says that all of its addresses, or the message itself, are bad. Any other refusal is tried again, even a 5xx.
 - A mail that staff retry gets eight fresh tries. An earlier try that had stalled can no longer complete it or change its status.
 - Closing a closed incident succeeds and changes nothing. Notes can be added to it.
 - A session lasts a week. A terminal's key works until it's revoked, even if the account that made it is removed.
 - An admin can't remove an admin, even themselves.
 - Terminals, trees, units, incidents and notes are never deleted.
+- Collectors have no quota of units, incidents or mails.
 - An upload is saved whole or not at all. It has at most 10,000 reports, 1,024 units and 4 MiB. M is at most 1,000, a mailing list has 1 to 100 addresses, a name has at most 100 bytes, a note has at most 10,000 characters, and sequence numbers and offsets are under 2^53.
