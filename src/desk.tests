@@ -74,6 +74,15 @@ pub fn with_desk(scene: fn(Desk)) {
 
 data Report is Json { unit: Text, sequence: Int, offset_ns: Int }
 
+// Reports frames of the unit "a" on port 0/1, each as its number and its offset.
+pub fn upload(by: TestClient, frames: [(Int, Int)]) -> Reply {
+  reports = frames.map(((sequence, offset_ns)) => Report { unit: "a", sequence, offset_ns })
+  by.post("/reports", json.object().put("port", "0/1").put("reports", reports).finish())
+}
+
+pub fn good(numbers: [Int]) -> List<(Int, Int)> { numbers.map(number => (number, 0)) }
+pub fn bad(numbers: [Int]) -> List<(Int, Int)> { numbers.map(number => (number, 500)) }
+
 // Reports a frame on port 0/1 for each character, numbered from `first`. A "." is on time, and an
 // "x" is late by 500 ns plus its number.
 pub fn report(by: TestClient, unit: Str, first: Int, picture: Str) -> Reply {

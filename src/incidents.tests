@@ -1,7 +1,7 @@
 import tasks
 import server/scenarios { becomes_true, checkpoint, wait }
 import server/test_db
-import ./desk { Desk, report, with_desk }
+import ./desk { Desk, bad, good, report, upload, with_desk }
 
 with scenarios
 
@@ -47,6 +47,43 @@ test "a late bad frame takes a recovery back" {
     expect statuses(at) == ["recovered"]
     _ = report(at.collector, "a", 4, "x")
     expect statuses(at) == ["open"]
+  })
+}
+
+// The run that the first incident has recovered on.
+fn run_of(at: Desk) -> (Int, Int) {
+  shown = at.staff.get("/incidents/1")
+  expect shown.text_at("status") == "recovered"
+  (shown.int_at("recovered_from"), shown.int_at("recovered_through"))
+}
+
+const one_added: Str = `{"added":1,"ignored":0,"opened":[]}`
+const one_ignored: Str = `{"added":0,"ignored":1,"opened":[]}`
+
+test "a bad frame takes a recovery back even after the frames around it are forgotten" {
+  with_desk(at => {
+    since = checkpoint()
+    _ = upload(at.collector, bad([1, 2, 7]) + good([3, 5, 6, 8]))
+    expect run_of(at) == (3, 6)
+
+    expect upload(at.collector, [(4, 700)]).body == one_added
+    expect statuses(at) == ["open"] and try_close(at, 1) == 409
+    expect upload(at.collector, [(4, 700)]).body == one_ignored
+
+    _ = upload(at.collector, good([9, 10]))
+    expect run_of(at) == (8, 10) and try_close(at, 1) == 204
+    wait(1m)
+    expect since.outgoing_calls("MAIL").size == 1
+  })
+}
+
+test "a unit whose recovery is taken back recovers at once if its last M frames are good" {
+  with_desk(at => {
+    _ = upload(at.collector, bad([1, 2, 7]) + good([3, 5, 6, 8, 9, 10]))
+    expect upload(at.collector, [(5, 900)]).body == one_ignored
+    expect run_of(at) == (3, 6)
+    expect upload(at.collector, bad([4])).body == one_added
+    expect run_of(at) == (8, 10)
   })
 }
 
@@ -139,11 +176,11 @@ test "when a close races a late bad frame, whichever is first decides" {
   with_desk(at => {
     _ = report(at.collector, "a", 1, "xx.")
     _ = report(at.collector, "a", 5, "..")
-    (closing, upload) = simulate(only: [], () => {
+    (closing, uploading) = simulate(only: [], () => {
       tasks.all(() => try_close(at, 1), () => report(at.collector, "a", 4, "x").status())
     })
 
-    expect upload == 200 and (closing == 204 or closing == 409)
+    expect uploading == 200 and (closing == 204 or closing == 409)
     expect statuses(at) == [if closing == 204 { "closed" } else { "open" }]
   })
 }
