@@ -25,8 +25,15 @@ data Incident is Json {
   recovered_through: Int? = none,
 }
 
-// `latest` is a position among the model's incidents.
-type Unit { frames: List<Frame> = [], forgotten_through: Int = -1, latest: Int? = none }
+// `reported` has every number of this numbering, even those of frames that were ignored. `latest`
+// is a position among the model's incidents.
+type Unit {
+  frames: List<Frame> = [],
+  forgotten_through: Int = -1,
+  reported: Set<Int> = Set(),
+  latest: Int? = none,
+}
+
 type Tree { rule: Rule = Rule { tolerance_ns: 100, n: 2, m: 3 }, units: Map<Text, Unit> = Map() }
 
 // A tree's or an incident's id is one more than its position.
@@ -38,17 +45,22 @@ fn Model.upload(edit self, tree_id: Int, reports: [Report]) -> Receipt {
     var unit = copy @trees[tree_id - 1].units.get_or_insert(name, Unit {})
     rule = @trees[tree_id - 1].rule
     was_latest = unit.frames.last()?.sequence else -1
+    (run_from, run_through) = @run_of(unit) else (0, -1)
     for report in of_unit {
-      is_repeat = unit.frames.any(frame => frame.sequence == report.sequence)
-      if is_repeat or report.sequence <= unit.forgotten_through {
+      is_repeat = unit.reported.has(report.sequence)
+      unit.reported.add(report.sequence)
+      is_too_late = report.sequence <= unit.forgotten_through
+      is_bad = report.offset_ns.abs() > rule.tolerance_ns
+      spoils_run = is_bad and run_from <= report.sequence <= run_through
+      if is_repeat or (is_too_late and not spoils_run) {
         receipt.ignored += 1
-      } else {
-        receipt.added += 1
-        unit.frames.push(Frame { sequence: report.sequence, offset_ns: report.offset_ns })
-        if report.offset_ns.abs() > rule.tolerance_ns and unit.latest is some(at) {
-          @incidents[at].undo_recovery_if_around(report.sequence)
-        }
+        continue
       }
+
+      receipt.added += 1
+      frame = Frame { sequence: report.sequence, offset_ns: report.offset_ns }
+      if not is_too_late { unit.frames.push(frame) }
+      if spoils_run and unit.latest is some(at) { @incidents[at].undo_recovery() }
     }
 
     unit.frames.sort_by(frame => frame.sequence)
@@ -86,13 +98,15 @@ fn Model.upload(edit self, tree_id: Int, reports: [Report]) -> Receipt {
   receipt
 }
 
-fn Incident.undo_recovery_if_around(edit self, bad_frame: Int) {
-  if @status is not :recovered { return }
-  (first, last) =
-    (@recovered_from else panic("it has a run"), @recovered_through else panic("it has a run"))
-  if first <= bad_frame <= last {
-    self = Incident { ..self, status: :open, recovered_from: none, recovered_through: none }
-  }
+// The first and last numbers of the run, if the unit's latest incident is recovered.
+fn Model.run_of(self, unit: Unit) -> (Int, Int)? {
+  incident = @incidents[try unit.latest]
+  if incident.status is not :recovered { return none }
+  (try incident.recovered_from, try incident.recovered_through)
+}
+
+fn Incident.undo_recovery(edit self) {
+  self = Incident { ..self, status: :open, recovered_from: none, recovered_through: none }
 }
 
 // Returns the status of the reply.
@@ -119,14 +133,32 @@ fn expect_the_same(at: Desk, model: Model, tree_id: Int) {
   }
 }
 
+fn some_offset(edit rng: random.Rng) -> Int {
+  offsets = [0, 0, 0, 100, -100, 101, -250]
+  offsets[rng.below(offsets.size)]
+}
+
 // The numbers overlap those of earlier uploads, so there are gaps, repeats and late frames.
 fn some_reports(edit rng: random.Rng, lowest: Int) -> List<Report> {
-  offsets = [0, 0, 0, 100, -100, 101, -250]
   List.filled_by(rng.below(9), _ => Report {
     unit: if rng.below(4) == 0 { "b" } else { "a" },
     sequence: lowest + rng.below(12),
-    offset_ns: offsets[rng.below(offsets.size)],
+    offset_ns: some_offset(edit rng),
   })
+}
+
+// Reports from in and around each recovery's run, however long ago that was.
+fn Model.late_reports(self, edit rng: random.Rng, tree_id: Int) -> List<Report> {
+  var reports = List<Report>()
+  for name, unit in @trees[tree_id - 1].units {
+    (first, last) = @run_of(unit) else continue
+    for _ in 0..rng.below(4) {
+      sequence = max(first - 1 + rng.below(last - first + 3), 0)
+      reports.push(Report { unit: name, sequence, offset_ns: some_offset(edit rng) })
+    }
+  }
+
+  reports
 }
 
 test "uploads, closes, new rules and forgetting agree with a plain model" (seed: u32) {
@@ -156,7 +188,8 @@ test "uploads, closes, new rules and forgetting agree with a plain model" (seed:
           expect at.staff.post("/incidents/{id}/close", "").status() == model.close(id)
         }
         else => {
-          reports = some_reports(edit rng, lowest[tree_id - 1])
+          reports =
+            some_reports(edit rng, lowest[tree_id - 1]) + model.late_reports(edit rng, tree_id)
           body = json.object().put("port", "0/{tree_id}").put("reports", reports).finish()
           expect at.collector.post("/reports", body).body
             == json.encode(model.upload(tree_id, reports))

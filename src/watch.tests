@@ -99,6 +99,11 @@ test "in any order of arrival, findings agree with all of the frames that were e
       is_rogue = not is_rogue
     }
 
+    // Staff may close the incident now, so its run has to be clean, whenever its frames came.
+    if unit.standing is :recovered(run) {
+      expect not is_bad.any((sequence, was_bad) => was_bad and run.first <= sequence <= run.last)
+    }
+
     latest = last_through(is_bad, Int.max_value(), m)
     if latest.count(it => it) >= n { expect is_rogue }
     if latest == List.filled(m, false) { expect not is_rogue }
