@@ -1,7 +1,6 @@
 # Notes
 
 ## Open questions
-- **How late can a report be?** The desk only holds M frames, and ignores one from before those that it has forgotten. With 2 of 3, take bad frames 1, 2 and 7 and good ones 3, 5, 6 and 8. If a bad frame 4 then arrives, it's ignored, and staff can close the incident though no three frames in a row were good. Holding more frames, or waiting before judging, would narrow that, but needs a limit on lateness.
 - **Do sequence numbers wrap, or start again when a terminal restarts?** If so, the desk ignores that tree's reports until an operator has its frames forgotten, and only the collector's receipts show it. And an upload from before the forgetting that's sent again counts afresh. A boot number in each upload would cure that.
 - **Which are the "worst offsets seen"?** Here they're those of the window that tripped the rule, so a far worse one in the next frame of the same upload isn't shown. They could instead be the worst up to when the mail is sent.
 - **How does an admin lose access?** No admin can remove another, so that takes an edit to the database. The first admin could outrank the others.
@@ -10,7 +9,7 @@
 1. A unit is declared rogue only when at least N of its last M frames fell outside tolerance, in order of sequence number. A frame that's reported twice counts once.
 2. After each report, a unit whose last M frames break that rule has an open incident, and never more than one.
 3. An incident yields at most one mail, whatever crashes, times out or is retried.
-4. An incident closes only after M consecutive in-window frames.
+4. An incident closes only after M consecutive in-window frames. Within one numbering, a new bad frame inside a recovery's run always takes it back, if it comes before the close or the next trip.
 5. A closed incident stays closed. A later trip opens a new one.
 6. A collector reports only on its own terminal's trees, and only while its key is live. Only operators change a tree's rule or its mailing list.
 
@@ -25,7 +24,9 @@
 - The desk marks an incident `recovered`, and staff close it. If the unit trips again first, that's a new incident with its own mail.
 - A silent unit's incident can't be closed, even if the unit has been unplugged. Staff can add a note to it.
 - A late frame counts only if it's among the unit's last M. So bad frames that arrive after M newer ones open no incident.
-- A late bad frame that falls within the run that a recovery rested on makes the incident `open` again, with no new mail. That doesn't happen once it's closed, or the unit has a newer incident, or the desk has forgotten the frames around it.
+- A bad frame with a new number inside the run that a recovery rests on makes the incident `open` again, with no new mail. If the unit's last M are all in the window, it recovers at once on those. That doesn't happen once the incident is closed, the unit has a newer one, or the tree's frames have been forgotten.
+- Every such frame of one upload is added, and not just the first. A number in the run is only new the first time that it's reported, even if that frame was good and was ignored as too late.
+- A recovery that was saved before the desk kept each run's numbers is only taken back by a frame that's later than all the forgotten ones.
 - A collector's sequence numbers mustn't wrap. If they start again, its frames are ignored as old until an operator has the tree's frames forgotten.
 - A new rule applies to each unit from its next report, and to the frames that are still held. Raising M doesn't bring back forgotten ones. It takes no recovery back, so a recovered unit that breaks it gets a new incident.
 - An incident and its mail show the five worst offsets of the window that tripped the rule. Later frames don't change them.

@@ -57,6 +57,8 @@ Bodies are JSON, and callers send a session's token or a collector's key as a be
 
 A list has `items`. If it also has a `next`, pass that as `?after=` for the following page.
 
+The desk holds each unit's last M frames. A frame is too late, and is `ignored`, if its number is no higher than one that has dropped out of those. There's one exception: while the unit's latest incident is `recovered`, a bad frame with a new number inside its run is `added` however late it is, and takes the recovery back.
+
 An incident's `status` is `open`, then `recovered` once its unit has sent M in-window frames in a row, and then `closed`. Its `mail` is one of these, and the last three need a person's attention:
 
 | `mail` | |
@@ -72,11 +74,11 @@ An incident's `status` is `open`, then `recovered` once its unit has sent M in-w
 - A unit's frames are held in order of sequence number. Each reported frame is added unless it's a repeat or is no later than one that was forgotten, and a repeat keeps its first offset. Afterward the last M are kept, and just the earlier ones are forgotten.
 - A unit trips only when N of its last M frames are outside tolerance, and recovers only after M in-window frames in a row. Each records the span of just those frames, and a trip records how many were bad and the five worst.
 - The unit is judged at the frame that was already its latest and at each later one, and nowhere else. No trip or recovery there is missed or put off. They come in order and alternate, so a unit whose last M held frames break the rule always ends up rogue.
-- A recovery is undone exactly when the upload adds a bad frame to its run. Frames from after the run can only make the unit rogue by a new trip, however the rule has changed. A unit with no bad frame never trips.
+- A recovery is undone exactly when the upload has a bad frame with a new number inside its run, however late. Where the run's frames are no longer held, the database says which numbers are new, and that's only tested. Frames from after the run can only make the unit rogue by a new trip, however the rule has changed. A unit with no bad frame never trips.
 - Forgetting all but the last M frames doesn't change how a later window is judged, unless M has been raised, and then it can only hide a trip or a recovery.
 - An upload opens one incident for each trip and queues one mail for each incident, and marks or undoes a recovery only where one was found (src/reports.stet).
 
-All of that is about the frames that were added. One that comes too late to be added is never judged, so it can't trip the rule or undo a recovery, even where it would have if it had come in order.
+Apart from undoing a recovery, a frame that comes too late is never judged, so it can't trip the rule, even where it would have if it had come in order.
 
 These proofs stop at the SQL, since a proof sees which functions are called and not what their statements do. Splitting an upload by unit, reading a unit's frames and its incident back, and saving each finding to the right row, are only tested.
 

@@ -122,6 +122,11 @@ pub fn incidents_of(tree: LockedTree) -> sql.Writable<Incidents, sql.Everyone> {
   Incidents.rows().where("tree_id = {tree.id}")
 }
 
+pub type FilledGaps {}
+FilledGaps is tables.Shared { name = "filled_gap" }
+
+pub fn filled_gaps(_: LockedTree) -> sql.Writable<FilledGaps, sql.Everyone> { FilledGaps.rows() }
+
 pub type Alerts {}
 Alerts is tables.Shared { name = "alert" }
 

@@ -145,5 +145,17 @@ pub Migrations is db.Schema {
     ),
     // Otherwise a mail could be deleted and added afresh. This keeps its incident too.
     db_rules.on_delete("mail_is_kept", "alert", "false"),
+    // The numbers that have been reported in a recovery's run: its own M, and any that came later.
+    // There's no limit on the later ones, so they have a row each.
+    db.step(
+      "remember_runs",
+      """
+        alter table incident add column run_numbers bigint[];
+        create table filled_gap (
+          incident_id bigint not null references incident,
+          sequence bigint not null,
+          primary key (incident_id, sequence))
+        """,
+    ),
   ]
 }

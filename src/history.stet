@@ -28,6 +28,17 @@ pub History is Json { is_saved = true }
 
 pub fn History.new() -> History { History {} }
 
+pub fn History.is_too_old(self, frame: Frame) -> Bool {
+  frame.sequence <= (@forgotten_through else -1)
+}
+
+pub fn History.has_number_of(self, frame: Frame) -> Bool {
+  claim result == @frames.any(held => held.sequence == frame.sequence)
+
+  at = @frames.partition_point(held => held.sequence < frame.sequence)
+  @frames.get(at) is some(next) and next.sequence == frame.sequence
+}
+
 // Returns false, and changes nothing, if the frame is a repeat or is too old.
 pub fn History.add(edit self, frame: Frame) -> Bool {
   claim result
@@ -36,10 +47,8 @@ pub fn History.add(edit self, frame: Frame) -> Bool {
   claim if result { is_permutation(@frames, old @frames + [frame]) } else { @frames == old @frames }
   claim @forgotten_through == old @forgotten_through
 
-  if @forgotten_through is some(forgotten) and frame.sequence <= forgotten { return false }
-  at = @frames.partition_point(held => held.sequence < frame.sequence)
-  if @frames.get(at) is some(next) and next.sequence == frame.sequence { return false }
-  @frames.insert(at, frame)
+  if @is_too_old(frame) or @has_number_of(frame) { return false }
+  @frames.insert(@frames.partition_point(held => held.sequence < frame.sequence), frame)
   true
 }
 
@@ -73,7 +82,7 @@ pub fn History.add_all(edit self, reported: [Frame]) -> Int {
   added
 }
 
-// What `add_all` would leave, for claims to name.
+// What `add_all` would leave.
 pub fn History.with_added(self, reported: [Frame]) -> History {
   var after = copy self
   _ = after.add_all(reported)

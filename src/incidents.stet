@@ -11,7 +11,7 @@ import ./access { LockedTree, Person }
 import ./delivery
 import ./history { Frame, Sequence }
 import ./rule { Rule }
-import ./watch { Span, Standing, Trip }
+import ./watch { Recovery, Span, Standing, Trip }
 
 pub fn add_routes(edit router: http.Router<Text>) {
   router.read("GET /incidents", list_incidents)
@@ -58,20 +58,45 @@ pub fn open(edit tx: Tx, tree: LockedTree, unit: Str, trip: Trip) -> Int {
     """))
 }
 
-pub fn mark_recovered(edit tx: Tx, tree: LockedTree, id: Int, run: Span) {
+pub fn mark_recovered(edit tx: Tx, tree: LockedTree, id: Int, recovery: Recovery) {
   tx.must_change("""
     update {access.incidents_of(tree)} set status = 'recovered', recovered_at = now(),
-      recovered_from = {run.first}, recovered_through = {run.last}
+      recovered_from = {recovery.run.first}, recovered_through = {recovery.run.last},
+      run_numbers = {recovery.numbers}::bigint[]
     where id = {id}
     """)
+}
+
+// Saves the numbers of the frames that lie in a recovered incident's run, and returns those that
+// hadn't been reported before. A recovery that was saved without its `run_numbers` has no known
+// gaps.
+pub fn fill_gaps(
+  edit tx: Tx,
+  tree: LockedTree,
+  id: Int,
+  run: Span,
+  frames: [Frame],
+) -> Set<Sequence> {
+  numbers = frames.filter(frame => run.covers(frame)).map(frame => frame.sequence)
+  if numbers.is_empty() { return Set() }
+
+  Set.of(tx.execute_all<Sequence>("""
+    insert into {access.filled_gaps(tree)} (incident_id, sequence)
+    select incident.id, number from {access.incidents()}, unnest({numbers}::bigint[]) as number
+    where incident.id = {id} and incident.run_numbers is not null
+      and number not in (select unnest(run_numbers) from {access.incidents()} where id = {id})
+    on conflict do nothing returning sequence
+    """))
 }
 
 pub fn undo_recovery(edit tx: Tx, tree: LockedTree, id: Int) {
   tx.must_change("""
     update {access.incidents_of(tree)} set status = 'open', recovered_at = null,
-      recovered_from = null, recovered_through = null
+      recovered_from = null, recovered_through = null, run_numbers = null
     where id = {id}
     """)
+
+  tx.execute("delete from {access.filled_gaps(tree)} where incident_id = {id}")
 }
 
 // ## Closing

@@ -87,6 +87,45 @@ test "a unit whose recovery is taken back recovers at once if its last M frames 
   })
 }
 
+test "a number that was ever reported in a run is a repeat, even if its frame was ignored" {
+  with_desk(at => {
+    _ = upload(at.collector, bad([1, 2]) + good([10, 20, 30]))
+    expect upload(at.collector, good([25])).body == one_added
+    _ = upload(at.collector, good([31, 32, 33]))
+    expect upload(at.collector, good([15])).body == one_ignored
+
+    // The first two are outside the run, and the first 16 is good.
+    late = bad([9, 31]) + good([16]) + bad([10, 15, 16, 20, 25, 30])
+    expect upload(at.collector, late).int_at("added") == 0 and run_of(at) == (10, 30)
+    expect upload(at.collector, bad([17, 18, 18])).int_at("added") == 2 and run_of(at) == (31, 33)
+  })
+}
+
+test "the numbers of an earlier numbering's run aren't repeats in a later one's" {
+  with_desk(at => {
+    for _ in 0..2 {
+      expect at.operator.delete("/trees/1/frames").status() == 204
+      _ = upload(at.collector, bad([1, 2, 7]) + good([3, 5, 6, 8]))
+      expect upload(at.collector, bad([4])).body == one_added and statuses(at) == ["open"]
+    }
+  })
+}
+
+test "a recovery that was saved without its numbers is only taken back by a frame that's held" {
+  with_desk(at => {
+    _ = upload(at.collector, bad([1, 2]) + good([10, 20, 30, 31]))
+    with db.Pool = db.new_pool(), db.Db = test_db.of_scene() {
+      db.transaction(tx => {
+        tree = access.lock_tree(edit tx, 1)
+        tx.must_change("update {access.incidents_of(tree)} set run_numbers = null")
+      })
+    }
+
+    expect upload(at.collector, bad([10])).body == one_ignored and run_of(at) == (10, 30)
+    expect upload(at.collector, bad([25])).body == one_added and statuses(at) == ["open"]
+  })
+}
+
 test "a new rule applies from the unit's next report, and an incident keeps the one it broke" {
   with_desk(at => {
     _ = at.operator.patch("/trees/1", `{"rule":{"tolerance_ns":1000}}`)

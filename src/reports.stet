@@ -30,7 +30,7 @@ data Report is Json { unit: Name, sequence: Sequence, offset_ns: Offset }
 type Reports = List<Report> where it.size <= max_reports, "can't have over 10,000 reports"
 data Upload is Json { port: Name, reports: Reports }
 
-// `ignored` counts repeats, and frames from before those that a unit's history still has.
+// `ignored` counts repeats, and frames that came too late to count.
 // `opened` has the ids of new incidents.
 data Receipt is Json { added: Int = 0, ignored: Int = 0, opened: List<Int> = [] }
 
@@ -53,7 +53,7 @@ data Unit is Row { history: json.AsText<History>, latest_incident: Int? }
 
 fn record_frames(edit tx: Tx, tree: LockedTree, name: Str, frames: [Frame], edit receipt: Receipt) {
   // The unit is judged by its own tree's rule, and an incident changes only as that finds.
-  claim before watch.observe(_, rule, _, reported) { rule == tree.rule and reported == frames }
+  claim before watch.observe(_, rule, _, reported, _) { rule == tree.rule and reported == frames }
   claim before incidents.open(_, on, unit_name, trip) {
     on == tree
       and unit_name == name
@@ -61,8 +61,8 @@ fn record_frames(edit tx: Tx, tree: LockedTree, name: Str, frames: [Frame], edit
       and seen.findings.has(:tripped(trip))
   }
 
-  claim before incidents.mark_recovered(_, _, _, run) {
-    last watch.observe returned seen and seen.findings.has(:recovered(run))
+  claim before incidents.mark_recovered(_, _, _, recovery) {
+    last watch.observe returned seen and seen.findings.has(:recovered(recovery))
   }
 
   claim before incidents.undo_recovery(_, _, _) {
@@ -83,7 +83,12 @@ fn record_frames(edit tx: Tx, tree: LockedTree, name: Str, frames: [Frame], edit
   ) else Unit { history: json.AsText(History()), latest_incident: none }
 
   standing = incidents.standing(edit tx, unit.latest_incident)
-  seen = watch.observe(edit unit.history.value, tree.rule, standing, frames)
+  gaps = match standing {
+    :recovered(run) => incidents.fill_gaps(edit tx, tree, unit.incident(), run, frames)
+    :clear | :rogue => Set()
+  }
+
+  seen = watch.observe(edit unit.history.value, tree.rule, standing, frames, gaps)
   receipt.added += seen.added
   receipt.ignored += frames.size - seen.added
 
@@ -97,7 +102,7 @@ fn record_frames(edit tx: Tx, tree: LockedTree, name: Str, frames: [Frame], edit
         unit.latest_incident = id
         receipt.opened.push(id)
       }
-      :recovered(run) => incidents.mark_recovered(edit tx, tree, unit.incident(), run)
+      :recovered(recovery) => incidents.mark_recovered(edit tx, tree, unit.incident(), recovery)
       :recovery_undone => incidents.undo_recovery(edit tx, tree, unit.incident())
     }
   }

@@ -10,13 +10,18 @@ const worst_count = 5
 // The first and last sequence numbers of the frames that were judged together.
 pub data Span { first: Sequence, last: Sequence }
 
+pub fn Span.covers(self, frame: Frame) -> Bool { @first <= frame.sequence <= @last }
+
 // Where a unit stands, by its latest incident. It's clear if it has none, or that one is closed.
 pub type Standing = clear | rogue | recovered(Span)
 
 pub data Trip { span: Span, bad_frames: Int, worst: List<Frame> }
 
+// `numbers` are those of the run's M frames.
+pub data Recovery { run: Span, numbers: List<Sequence> }
+
 // `:recovery_undone` means that a late frame has spoiled the run that a recovery rested on.
-pub type Finding = tripped(Trip) | recovered(Span) | recovery_undone
+pub type Finding = tripped(Trip) | recovered(Recovery) | recovery_undone
 
 pub data Observation { added: Int, findings: List<Finding> }
 
@@ -52,16 +57,23 @@ pub spec fn are_worst_of(worst: [Frame], bad: [Frame]) -> Bool {
     }
 }
 
-pub spec fn is_recovery_at(run: Span, rule: Rule, frames: [Frame], end: Int) -> Bool {
-  has_m_in_window(rule, frames, end) and is_span_of(run, last_m(rule, frames, end))
+pub spec fn is_recovery_at(recovery: Recovery, rule: Rule, frames: [Frame], end: Int) -> Bool {
+  window = last_m(rule, frames, end)
+  has_m_in_window(rule, frames, end)
+    and is_span_of(recovery.run, window)
+    and recovery.numbers == window.map(frame => frame.sequence)
 }
 
-// Whether a bad frame has joined the run, in going from the frames `before` to those `after`.
-pub spec fn gains_bad_frame(run: Span, rule: Rule, before: [Frame], after: [Frame]) -> Bool {
-  any frame in after {
-    run.first <= frame.sequence <= run.last
-      and not is_in_window(rule, frame)
-      and not before.has(frame)
+pub spec fn is_in_run(standing: Standing, frame: Frame) -> Bool {
+  standing is :recovered(run) and run.first <= frame.sequence <= run.last
+}
+
+// Whether an upload adds this frame, if it's bad and is the upload's first with its number.
+pub spec fn is_new(frame: Frame, held: History, standing: Standing, gaps: Set<Sequence>) -> Bool {
+  if frame.sequence <= (held.forgotten_through else -1) {
+    is_in_run(standing, frame) and gaps.has(frame.sequence)
+  } else {
+    every other in held.frames { other.sequence != frame.sequence }
   }
 }
 
@@ -73,7 +85,7 @@ pub spec fn holds_last_m(held: History, rule: Rule) -> Bool {
 pub spec fn sequence_of(finding: Finding) -> Int {
   match finding {
     :tripped(trip) => trip.span.last
-    :recovered(run) => run.last
+    :recovered(recovery) => recovery.run.last
     :recovery_undone => -1
   }
 }
@@ -94,15 +106,20 @@ pub spec fn is_rogue_at(standing: Standing, findings: [Finding], sequence: Int) 
 // ## Judging an upload
 
 // Adds the reported frames to the unit's history, and returns what follows from them, in order.
+//
+// A recovery outlasts the frames of its run, so the history can't always tell a new frame there
+// from a repeat. `gaps` has the numbers in that run which this upload is the first to report.
 pub fn observe(
   edit held: History,
   rule: Rule,
   standing: Standing,
   reported: [Frame],
+  gaps: Set<Sequence>,
 ) -> Observation {
   spec all = (old held).with_added(reported)
   spec frames = all.frames
   spec latest = (old held).frames.last()?.sequence else -1
+  spec firsts = History().with_added(reported).frames
 
   // Each trip and recovery is true of the window that it records, and that window was the unit's
   // last M: it doesn't end before the frame that was already the latest.
@@ -114,8 +131,9 @@ pub fn observe(
   }
 
   claim every finding in result.findings {
-    if finding is :recovered(run) {
-      run.last >= latest and any end in 1..=frames.size { is_recovery_at(run, rule, frames, end) }
+    if finding is :recovered(recovery) {
+      recovery.run.last >= latest
+        and any end in 1..=frames.size { is_recovery_at(recovery, rule, frames, end) }
     }
   }
 
@@ -132,9 +150,13 @@ pub fn observe(
     }
   }
 
-  // A recovery is undone exactly when the upload adds a bad frame to its run.
-  claim result.findings.has(:recovery_undone)
-    == (standing is :recovered(run) and gains_bad_frame(run, rule, (old held).frames, frames))
+  // A recovery is undone exactly when the upload has a new bad frame in its run, however late.
+  claim result.findings.has(:recovery_undone) == any frame in reported {
+    history.is_first_report(frame, reported)
+      and not is_in_window(rule, frame)
+      and is_in_run(standing, frame)
+      and is_new(frame, old held, standing, gaps)
+  }
 
   // No relapse goes unreported, however the rule has changed: frames from after a recovery can only
   // make the unit rogue by a new trip.
@@ -159,7 +181,6 @@ pub fn observe(
   // The last M frames are kept for the next upload, and the unit is left as they say.
   claim held.frames == frames.last_items(rule.m)
   claim held.forgotten_through == history.forgotten_after(all, rule.m)
-  claim result.added == frames.size - (old held).frames.size
   claim if has_n_bad_of_last_m(rule, held.frames, held.frames.size) {
     is_rogue_after(standing, result.findings)
   }
@@ -167,6 +188,14 @@ pub fn observe(
   claim if has_m_in_window(rule, held.frames, held.frames.size) {
     not is_rogue_after(standing, result.findings)
   }
+
+  // A frame that's too old to be held is only added if it undoes a recovery.
+  claim result.added
+    == frames.size - (old held).frames.size + firsts.count(frame => {
+      frame.sequence <= (all.forgotten_through else -1)
+        and not is_in_window(rule, frame)
+        and is_new(frame, old held, standing, gaps)
+    })
 
   // Unless M has been raised, no window that's judged is cut short by forgetting.
   claim if holds_last_m(old held, rule) {
@@ -180,11 +209,11 @@ pub fn observe(
     result.findings.all(finding => finding is :recovered(_))
   }
 
-  held_before = held.frames
-  latest_before = held_before.last()?.sequence else -1
-  added = held.add_all(reported)
+  latest_before = held.frames.last()?.sequence else -1
+  new_bad = new_bad_frames(held, rule, standing, reported, gaps)
+  added = held.add_all(reported) + new_bad.count(frame => held.is_too_old(frame))
 
-  is_undone = standing is :recovered(run) and is_spoiled(run, rule, held_before, held.frames)
+  is_undone = standing is :recovered(run) and new_bad.any(frame => run.covers(frame))
   var findings: List<Finding> = if is_undone { [:recovery_undone] } else { [] }
 
   // A window that ends before the frame that was already the latest isn't the unit's last M.
@@ -208,10 +237,22 @@ pub fn observe(
   Observation { added, findings }
 }
 
-// The frames that were already in the run have passed, even if the tolerance is now tighter.
-fn is_spoiled(run: Span, rule: Rule, before: [Frame], after: [Frame]) -> Bool {
-  after.any(frame => {
-    run.first <= frame.sequence <= run.last and rule.is_outside(frame) and not before.has(frame)
+// The bad frames that an upload adds, in order. One that was already held has passed, even if the
+// tolerance is now tighter.
+fn new_bad_frames(
+  held: History,
+  rule: Rule,
+  standing: Standing,
+  reported: [Frame],
+  gaps: Set<Sequence>,
+) -> List<Frame> {
+  History().with_added(reported).frames.filter(frame => {
+    rule.is_outside(frame)
+      and if held.is_too_old(frame) {
+        standing is :recovered(run) and run.covers(frame) and gaps.has(frame.sequence)
+      } else {
+        not held.has_number_of(frame)
+      }
   })
 }
 
@@ -220,7 +261,9 @@ fn finding_at(turn: Turn, rule: Rule, frames: [Frame]) -> Finding {
 
   window = frames[..turn.end].last_items(rule.m)
   span = Span { first: window[0].sequence, last: window[window.size - 1].sequence }
-  if not turn.is_rogue { return :recovered(span) }
+  if not turn.is_rogue {
+    return :recovered(Recovery { run: span, numbers: window.map(frame => frame.sequence) })
+  }
 
   bad = window.filter(frame => rule.is_outside(frame))
   :tripped(Trip { span, bad_frames: bad.size, worst: worst_of(bad) })

@@ -2,14 +2,20 @@ import random
 
 const two_of_three = Rule { tolerance_ns: 100, n: 2, m: 3 }
 
-type Unit { held: History = History(), standing: Standing = :clear }
+type Unit {
+  held: History = History(),
+  standing: Standing = :clear,
+  reported: Set<Sequence> = Set(),
+}
 
 fn Unit.upload(edit self, rule: Rule, frames: [Frame]) -> List<Finding> {
-  findings = observe(edit @held, rule, @standing, frames).findings
+  numbers = Set.of(frames.map(frame => frame.sequence))
+  findings = observe(edit @held, rule, @standing, frames, numbers.difference(@reported)).findings
+  @reported.add_all(numbers)
   for finding in findings {
     @standing = match finding {
       :tripped(_) | :recovery_undone => :rogue
-      :recovered(run) => :recovered(run)
+      :recovered(recovery) => :recovered(recovery.run)
     }
   }
 
@@ -37,7 +43,8 @@ test "a late bad frame undoes the recovery that it interrupts, and doesn't trip 
   var unit = Unit {}
   expect unit.upload(two_of_three, [bad(1), bad(2), good(3), good(6), good(7)]).size == 2
   expect unit.upload(two_of_three, [bad(4), bad(5)]) == [:recovery_undone]
-  expect unit.upload(two_of_three, [good(8)]) == [:recovered(Span { first: 6, last: 8 })]
+  expect unit.upload(two_of_three, [good(8)])
+    == [:recovered(Recovery { run: Span { first: 6, last: 8 }, numbers: [6, 7, 8] })]
 }
 
 test "after M is raised, old frames that are sent again don't stand in for forgotten ones" {
@@ -91,8 +98,8 @@ test "in any order of arrival, findings agree with all of the frames that were e
           expect not is_rogue
           expect n <= trip.bad_frames == last_through(is_bad, trip.span.last, m).count(it => it)
         }
-        :recovered(run) =>
-          expect is_rogue and last_through(is_bad, run.last, m) == List.filled(m, false)
+        :recovered(recovery) =>
+          expect is_rogue and last_through(is_bad, recovery.run.last, m) == List.filled(m, false)
         :recovery_undone => expect not is_rogue
       }
 

@@ -14,7 +14,7 @@ spec fn is_finding_of(finding: Finding, turn: Turn, rule: Rule, frames: [Frame])
     and sequence_of(finding) == frames[turn.end - 1].sequence
     and match finding {
       :tripped(trip) => turn.is_rogue and is_trip_at(trip, rule, frames, turn.end)
-      :recovered(run) => not turn.is_rogue and is_recovery_at(run, rule, frames, turn.end)
+      :recovered(recovery) => not turn.is_rogue and is_recovery_at(recovery, rule, frames, turn.end)
       :recovery_undone => false
     }
 }
