@@ -73,11 +73,12 @@ pub fn with_desk(scene: fn(Desk)) {
 }
 
 data Report is Json { unit: Text, sequence: Int, offset_ns: Int }
+data Upload is Json { port: Text, boot: Int?, reports: List<Report> }
 
 // Reports frames of the unit "a" on port 0/1, each as its number and its offset.
-pub fn upload(by: TestClient, frames: [(Int, Int)]) -> Reply {
+pub fn upload(by: TestClient, frames: [(Int, Int)], boot: Int? = none) -> Reply {
   reports = frames.map(((sequence, offset_ns)) => Report { unit: "a", sequence, offset_ns })
-  by.post("/reports", json.object().put("port", "0/1").put("reports", reports).finish())
+  by.post("/reports", json.encode(Upload { port: "0/1", boot, reports }))
 }
 
 pub fn good(numbers: [Int]) -> List<(Int, Int)> { numbers.map(number => (number, 0)) }
@@ -92,4 +93,10 @@ pub fn report(by: TestClient, unit: Str, first: Int, picture: Str) -> Reply {
   })
 
   by.post("/reports", json.object().put("port", "0/1").put("reports", reports).finish())
+}
+
+// The numbers of the frames that tree 1 holds for the unit.
+pub fn held_by(at: Desk, unit: Str) -> List<Int> {
+  shown = at.staff.get("/trees/1/units/{unit}")
+  List.filled_by(shown.int_at("frames.size"), i => shown.int_at("frames.{i}.sequence"))
 }

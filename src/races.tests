@@ -2,7 +2,7 @@
 // request is sent a little later each round, so that it meets each of the upload's statements.
 import tasks
 import server/scenarios { Reply, set_peer, wait }
-import ./desk { Desk, report, with_desk }
+import ./desk { Desk, held_by, report, with_desk }
 
 with scenarios
 
@@ -37,11 +37,6 @@ fn race<T: Owned>(
 }
 
 fn incidents_of(at: Desk, unit: Str) -> Reply { at.staff.get("/incidents?unit={unit}") }
-
-fn held_by(at: Desk, unit: Str) -> List<Int> {
-  shown = at.staff.get("/trees/1/units/{unit}")
-  List.filled_by(shown.int_at("frames.size"), i => shown.int_at("frames.{i}.sequence"))
-}
 
 // Leaves the unit recovered on frames 3, 5 and 6, so that a bad frame 4 would undo that.
 fn recover_around_a_gap(at: Desk, unit: Str) -> Int {
