@@ -10,6 +10,7 @@ with scenarios
 data Rule is Json { tolerance_ns: Int, n: Int, m: Int }
 data Frame is Json { sequence: Int, offset_ns: Int }
 data Report is Json { unit: Text, sequence: Int, offset_ns: Int }
+data Upload is Json { port: Text, boot: Int?, reports: List<Report> }
 data Receipt is Json { added: Int = 0, ignored: Int = 0, opened: List<Int> = [] }
 type Status = open | recovered | closed
 
@@ -34,14 +35,28 @@ type Unit {
   latest: Int? = none,
 }
 
-type Tree { rule: Rule = Rule { tolerance_ns: 100, n: 2, m: 3 }, units: Map<Text, Unit> = Map() }
+// `heard` has the units that the tree's latest upload added a frame to.
+type Tree {
+  rule: Rule = Rule { tolerance_ns: 100, n: 2, m: 3 },
+  boot: Int = 0,
+  units: Map<Text, Unit> = Map(),
+  heard: Set<Text> = Set(),
+}
 
 // A tree's or an incident's id is one more than its position.
 type Model { trees: List<Tree> = [Tree {}, Tree {}], incidents: List<Incident> = [] }
 
-fn Model.upload(edit self, tree_id: Int, reports: [Report]) -> Receipt {
+// Returns none if the upload is refused.
+fn Model.upload(edit self, tree_id: Int, sent: Upload) -> Receipt? {
+  @trees[tree_id - 1].heard = Set()
+  if sent.boot is some(boot) {
+    if boot < @trees[tree_id - 1].boot { return none }
+    if boot > @trees[tree_id - 1].boot { @forget(tree_id) }
+    @trees[tree_id - 1].boot = boot
+  }
+
   var receipt = Receipt {}
-  for name, of_unit in reports.group_by(report => copy report.unit) {
+  for name, of_unit in sent.reports.group_by(report => copy report.unit) {
     var unit = copy @trees[tree_id - 1].units.get_or_insert(name, Unit {})
     rule = @trees[tree_id - 1].rule
     was_latest = unit.frames.last()?.sequence else -1
@@ -58,6 +73,7 @@ fn Model.upload(edit self, tree_id: Int, reports: [Report]) -> Receipt {
       }
 
       receipt.added += 1
+      @trees[tree_id - 1].heard.add(name)
       frame = Frame { sequence: report.sequence, offset_ns: report.offset_ns }
       if not is_too_late { unit.frames.push(frame) }
       if spoils_run and unit.latest is some(at) { @incidents[at].undo_recovery() }
@@ -118,6 +134,7 @@ fn Model.close(edit self, id: Int) -> Int {
 }
 
 fn Model.forget(edit self, tree_id: Int) {
+  @trees[tree_id - 1].boot = 0
   for _, edit unit in @trees[tree_id - 1].units {
     is_open = unit.latest is some(at) and @incidents[at].status is :open
     unit = Unit { latest: if is_open { unit.latest } else { none } }
@@ -127,10 +144,42 @@ fn Model.forget(edit self, tree_id: Int) {
 fn expect_the_same(at: Desk, model: Model, tree_id: Int) {
   listed = json.decode<List<Incident>>(at.staff.get("/incidents").json_at("items"))
   expect listed.reversed() == model.incidents
+  expect at.staff.get("/trees/{tree_id}").int_at("boot") == model.trees[tree_id - 1].boot
   for name, unit in model.trees[tree_id - 1].units {
     expect at.staff.get("/trees/{tree_id}/units/{name}").json_at("frames")
       == json.encode(unit.frames)
   }
+}
+
+data Listed is Json { name: Text, reported_at: Moment }
+
+fn units_of(at: Desk, tree_id: Int) -> List<Listed> {
+  json.decode<List<Listed>>(at.staff.get("/trees/{tree_id}/units").json_at("items"))
+}
+
+fn expect_the_same_upload(
+  at: Desk,
+  edit model: Model,
+  tree_id: Int,
+  sent: Upload,
+  is_sent_twice: Bool,
+) {
+  before = units_of(at, tree_id)
+  reply = at.collector.post("/reports", json.encode(sent))
+  if model.upload(tree_id, sent) is some(receipt) {
+    expect reply.body == json.encode(receipt)
+
+    // It's safe to send again.
+    if is_sent_twice {
+      expect at.collector.post("/reports", json.encode(sent)).body
+        == json.encode(Receipt { ignored: sent.reports.size })
+    }
+  } else {
+    expect reply.status() == 409
+  }
+
+  moved = units_of(at, tree_id).filter(unit => not before.has(unit)).map(unit => copy unit.name)
+  expect Set.of(moved) == model.trees[tree_id - 1].heard
 }
 
 fn some_offset(edit rng: random.Rng) -> Int {
@@ -188,18 +237,20 @@ test "uploads, closes, new rules and forgetting agree with a plain model" (seed:
           expect at.staff.post("/incidents/{id}/close", "").status() == model.close(id)
         }
         else => {
+          current = model.trees[tree_id - 1].boot
+          boot: Int? = match rng.below(16) {
+            0 => current + 1 + rng.below(2)
+            1 => max(current - 1, 0)
+            2..=8 => current
+            else => none
+          }
+
+          if (boot else 0) > current { lowest[tree_id - 1] = 0 }
           reports =
             some_reports(edit rng, lowest[tree_id - 1]) + model.late_reports(edit rng, tree_id)
-          body = json.object().put("port", "0/{tree_id}").put("reports", reports).finish()
-          expect at.collector.post("/reports", body).body
-            == json.encode(model.upload(tree_id, reports))
+          sent = Upload { port: "0/{tree_id}", boot, reports }
+          expect_the_same_upload(at, edit model, tree_id, sent, is_sent_twice: rng.below(4) == 0)
           lowest[tree_id - 1] += rng.below(5)
-
-          // It's safe to send again.
-          if rng.below(4) == 0 {
-            expect at.collector.post("/reports", body).body
-              == json.encode(Receipt { ignored: reports.size })
-          }
         }
       }
 

@@ -91,6 +91,23 @@ test "an upload brings back no frame that's being forgotten, and its incident is
   })
 }
 
+test "frames of two boots that are uploaded at once are never judged together" {
+  sweep((at, round) => {
+    boot = 2 * round + 1
+    (earlier, later) = race(
+      round,
+      () => desk.upload(at.collector, desk.bad([1]), boot),
+      () => desk.upload(at.collector, desk.bad([2]), boot + 1),
+    )
+
+    expect earlier.status() is 200 | 409
+    expect later.int_at("added") == 1 and held_by(at, "a") == [2]
+    expect incidents_of(at, "a").int_at("items.size") == 0
+    expect at.staff.get("/trees/1").int_at("boot") == boot + 1
+    earlier.status() == 200
+  })
+}
+
 test "an upload that undoes a recovery either stops a close or finds the incident closed" {
   sweep((at, round) => {
     unit = "u{round}"
