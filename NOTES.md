@@ -1,7 +1,6 @@
 # Notes
 
 ## Open questions
-- **Do sequence numbers wrap, or start again when a terminal restarts?** If so, the desk ignores that tree's reports until an operator has its frames forgotten, and only the collector's receipts show it. And an upload from before the forgetting that's sent again counts afresh. A boot number in each upload would cure that.
 - **Which are the "worst offsets seen"?** Here they're those of the window that tripped the rule, so a far worse one in the next frame of the same upload isn't shown. They could instead be the worst up to when the mail is sent.
 - **How does an admin lose access?** No admin can remove another, so that takes an edit to the database. The first admin could outrank the others.
 
@@ -12,6 +11,7 @@
 4. An incident closes only after M consecutive in-window frames. Within one numbering, a new bad frame inside a recovery's run always takes it back, if it comes before the close or the next trip.
 5. A closed incident stays closed. A later trip opens a new one.
 6. A collector reports only on its own terminal's trees, and only while its key is live. Only operators change a tree's rule or its mailing list.
+7. Frames sent under different boots are never judged together. An upload with no `boot` counts as sent under the tree's.
 
 ## Other rules
 - An offset is in whole nanoseconds, early or late. One of exactly the tolerance is in the window.
@@ -27,7 +27,8 @@
 - A bad frame with a new number inside the run that a recovery rests on makes the incident `open` again, with no new mail. If the unit's last M are all in the window, it recovers at once on those. That doesn't happen once the incident is closed, the unit has a newer one, or the tree's frames have been forgotten.
 - Every such frame of one upload is added, and not just the first. A number in the run is only new the first time that it's reported, even if that frame was good and was ignored as too late.
 - A recovery that was saved before the desk kept each run's numbers is only taken back by a frame that's later than all the forgotten ones.
-- A collector's sequence numbers mustn't wrap. If they start again, its frames are ignored as old until an operator has the tree's frames forgotten.
+- If a port's numbers start again and its collector doesn't raise `boot`, its frames are ignored as old until an operator has the tree's frames forgotten.
+- When a tree's frames are forgotten, by an operator or by a higher `boot`, an open incident stays open and a recovered one can still be closed. After an operator's forgetting any `boot` is taken, so an earlier upload that's sent again counts afresh.
 - A new rule applies to each unit from its next report, and to the frames that are still held. Raising M doesn't bring back forgotten ones. It takes no recovery back, so a recovered unit that breaks it gets a new incident.
 - An incident and its mail show the five worst offsets of the window that tripped the rule. Later frames don't change them.
 - A mail goes to the list as it is at the time of the try, and goes even if its incident has recovered or closed by then.
@@ -39,4 +40,4 @@
 - An admin can't remove an admin, even themselves.
 - Terminals, trees, units, incidents and notes are never deleted.
 - Collectors have no quota of units, incidents or mails.
-- An upload is saved whole or not at all. It has at most 10,000 reports, 1,024 units and 4 MiB. M is at most 1,000, a mailing list has 1 to 100 addresses, a name has at most 100 bytes, a note has at most 10,000 characters, and sequence numbers and offsets are under 2^53.
+- An upload is saved whole or not at all. It has at most 10,000 reports, 1,024 units and 4 MiB. M is at most 1,000, a mailing list has 1 to 100 addresses, a name has at most 100 bytes, a note has at most 10,000 characters, and sequence numbers, boots and offsets are under 2^53.

@@ -46,9 +46,9 @@ Bodies are JSON, and callers send a session's token or a collector's key as a be
 | `GET`, `POST /terminals/:id/keys`, `DELETE /terminals/:id/keys/:key_id` | operator | `label`, and your own `password`. The `key` is shown once |
 | `POST /trees` | operator | `terminal_id`, `port`, `rule` and `mailing_list` |
 | `PATCH /trees/:id` | operator | `mailing_list`, or any part of `rule` |
-| `DELETE /trees/:id/frames` | operator | Forgets the tree's frames, for a terminal that has begun counting again |
-| `POST /reports` | collector | `port` and `reports`. The reply counts the frames `added` and `ignored`, and lists the incidents `opened`. It's safe to send again |
-| `GET /trees/:id/units`, `/trees/:id/units/:name` | staff | A tree's units, and one unit's last M frames |
+| `DELETE /trees/:id/frames` | operator | Forgets the tree's frames, and puts its `boot` back to 0 |
+| `POST /reports` | collector | `port`, `reports` and an optional `boot`. The reply counts the frames `added` and `ignored`, and lists the incidents `opened`. It's safe to send again |
+| `GET /trees/:id/units`, `/trees/:id/units/:name` | staff | A tree's units, and one unit's last M frames. A unit's `reported_at` is when a frame of it was last added |
 | `GET /incidents`, `/incidents/:id` | staff | Newest first. Filter by `status`, `mail`, `tree_id` or `unit` |
 | `POST /incidents/:id/close` | staff | 409 while the incident is `open` |
 | `GET`, `POST /incidents/:id/notes` | staff | `text` |
@@ -58,6 +58,8 @@ Bodies are JSON, and callers send a session's token or a collector's key as a be
 A list has `items`. If it also has a `next`, pass that as `?after=` for the following page.
 
 The desk holds each unit's last M frames. A frame is too late, and is `ignored`, if its number is no higher than one that has dropped out of those. There's one exception: while the unit's latest incident is `recovered`, a bad frame with a new number inside its run is `added` however late it is, and takes the recovery back.
+
+A collector raises its `boot`, a whole number, whenever the port's numbering restarts or wraps. Each tree shows its own, which is 0 at first. An upload with a higher one first has the tree's frames forgotten, and its `boot` becomes the tree's. One with a lower one gets 409 `old_boot`, and saves nothing. An equal or missing one goes on with the tree's numbering.
 
 An incident's `status` is `open`, then `recovered` once its unit has sent M in-window frames in a row, and then `closed`. Its `mail` is one of these, and the last three need a person's attention:
 
@@ -77,6 +79,7 @@ An incident's `status` is `open`, then `recovered` once its unit has sent M in-w
 - A recovery is undone exactly when the upload has a bad frame with a new number inside its run, however late. Where the run's frames are no longer held, the database says which numbers are new, and that's only tested. Frames from after the run can only make the unit rogue by a new trip, however the rule has changed. A unit with no bad frame never trips.
 - Forgetting all but the last M frames doesn't change how a later window is judged, unless M has been raised, and then it can only hide a trip or a recovery.
 - An upload opens one incident for each trip and queues one mail for each incident, and marks or undoes a recovery only where one was found (src/reports.stet).
+- An upload that gives a `boot` only records frames if that's the tree's, or is higher and it has first called for the tree's frames to be forgotten. No other upload calls for that.
 
 Apart from undoing a recovery, a frame that comes too late is never judged, so it can't trip the rule, even where it would have if it had come in order.
 
@@ -89,7 +92,7 @@ These proofs stop at the SQL, since a proof sees which functions are called and 
 
 That relies on the database's row locks, and on a try reporting that nobody got the mail only when that's so. Reading the relay's answers and saving each step of a try are only tested. So is that a mail goes at all, to the right list and with the right text.
 
-**Checked by the compiler:** writing a tree's units or incidents takes the value that locking the tree returns, and changing a tree takes an operator. Only uploads call the functions that open an incident, mark it recovered or undo that, and only the proved function completes a mail.
+**Checked by the compiler:** writing a tree's units or incidents takes the value that locking the tree returns, and changing a tree's rule or list takes an operator. Its `boot` is only set by the function that forgets its frames. Only uploads call the functions that open an incident, mark it recovered or undo that, and only the proved function completes a mail.
 
 **Checked by the database on every write:**
 - A unit has at most one open incident, an incident closes only from `recovered`, and a closed one never changes.
@@ -97,6 +100,6 @@ That relies on the database's row locks, and on a try reporting that nobody got 
 
 **Only tested:** besides the above, closing, changing a rule, forgetting a tree's frames, who may call what, and that passwords, tokens and keys aren't logged or saved. The tests include:
 - the whole server against a plain model, with frames in any order
-- uploads that race each other, a change of rule, forgetting, a close and a key's revocation
+- uploads that race each other, a change of rule, forgetting, a new boot, a close and a key's revocation
 - a crash at each point of a slow delivery, and a sample of about a fifth of all other single faults
 - every route as every kind of caller, two real servers on one database, and the largest uploads, alone and several at once

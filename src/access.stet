@@ -73,16 +73,16 @@ pub Trees is row_ids.Table {
 pub fn trees() -> sql.Rows<Trees> { Trees.rows().read_only() }
 pub fn trees_for(_: Operator) -> sql.Writable<Trees, sql.Everyone> { Trees.rows() }
 
-// A tree whose row this transaction has locked, and its rule as of that lock. A tree's units and
-// incidents can only be changed with one, so those changes take turns.
-pub type LockedTree { pub readonly id: Int, pub readonly rule: Rule }
+// A tree whose row this transaction has locked, and its rule and boot as of that lock. A tree's
+// boot, units and incidents can only be changed with one, so those changes take turns.
+pub type LockedTree { pub readonly id: Int, pub readonly rule: Rule, pub readonly boot: Int }
 
-data TreeRow is sql.Row { id: Int, rule: Rule }
+data TreeRow is sql.Row { id: Int, rule: Rule, boot: Int }
 
 // Fails with 404 if there's no such tree.
 pub fn lock_tree(edit tx: db.Tx, id: Int) -> LockedTree {
   tree = error.found(tx.find_for_update<TreeRow>(Trees.rows(), id))
-  LockedTree { id: tree.id, rule: tree.rule }
+  LockedTree { id: tree.id, rule: tree.rule, boot: tree.boot }
 }
 
 // A collector only reaches the trees of its own terminal.
@@ -93,7 +93,12 @@ pub fn lock_own_tree(edit tx: db.Tx, collector: Collector, port: Str) -> LockedT
     """)
     else fail error.not_found("This terminal has no tree on that port.")
 
-  LockedTree { id: tree.id, rule: tree.rule }
+  LockedTree { id: tree.id, rule: tree.rule, boot: tree.boot }
+}
+
+// The one part of a tree that a collector can change.
+pub fn set_boot(edit tx: db.Tx, tree: LockedTree, boot: Int) {
+  tx.must_change("update {Trees.rows()} set boot = {boot} where id = {tree.id}")
 }
 
 pub type Units {}

@@ -157,5 +157,6 @@ pub Migrations is db.Schema {
           primary key (incident_id, sequence))
         """,
     ),
+    db.step("add_tree_boot", "alter table tree add column boot bigint not null default 0"),
   ]
 }

@@ -30,6 +30,9 @@ claim never uses incidents.open except [reports.record_frames]
 claim never uses incidents.mark_recovered except [reports.record_frames]
 claim never uses incidents.undo_recovery except [reports.record_frames]
 
+// A tree's boot never changes without its frames being forgotten.
+claim never uses access.set_boot except [units.restart_numbering]
+
 fn add_routes(edit router: http.Router<Text>, mailer: Mailer) {
   from mailer
 

@@ -10,6 +10,7 @@ import ./alerts
 import ./history { Frame, History, Offset, Sequence }
 import ./incidents
 import ./names { Name }
+import ./units
 import ./watch
 
 const max_reports = 10_000
@@ -28,18 +29,40 @@ pub fn add_routes(edit router: http.Router<Text>) {
 
 data Report is Json { unit: Name, sequence: Sequence, offset_ns: Offset }
 type Reports = List<Report> where it.size <= max_reports, "can't have over 10,000 reports"
-data Upload is Json { port: Name, reports: Reports }
+
+// The collector raises this whenever the port's numbering restarts or wraps.
+type Boot = Int where 0 <= it <= history.max_exact
+
+data Upload is Json { port: Name, boot: Boot?, reports: Reports }
 
 // `ignored` counts repeats, and frames that came too late to count.
 // `opened` has the ids of new incidents.
 data Receipt is Json { added: Int = 0, ignored: Int = 0, opened: List<Int> = [] }
 
 fn upload(caller: http.SignedIn<Text>, edit tx: Tx, sent: Upload) -> Receipt {
+  // Frames never join those of another boot, and only a higher boot has any forgotten.
+  claim before record_frames(_, on, _, _, _) {
+    boot = sent.boot else on.boot
+    boot == on.boot or units.restart_numbering(_, on, boot) returned _
+  }
+
+  claim before units.restart_numbering(_, on, boot) {
+    sent.boot == some(boot) and boot > on.boot and record_frames never called
+  }
+
   collector = access.admit_collector(edit tx, caller)
   by_unit = sent.reports.group_by(report => copy report.unit)
   error.check(by_unit.size <= max_units, "An upload can't name over {max_units} units.")
 
   tree = access.lock_own_tree(edit tx, collector, sent.port)
+  if sent.boot is some(boot) {
+    if boot < tree.boot {
+      fail error.conflict("The port has reported under a higher boot.", code: "old_boot")
+    }
+
+    if boot > tree.boot { units.restart_numbering(edit tx, tree, boot) }
+  }
+
   var receipt = Receipt {}
   for name, reports in by_unit {
     frames = reports.map(report => Frame { sequence: report.sequence, offset_ns: report.offset_ns })
@@ -111,7 +134,8 @@ fn record_frames(edit tx: Tx, tree: LockedTree, name: Str, frames: [Frame], edit
     insert into {access.units_of(tree)} (tree_id, name, history, latest_incident, reported_at)
     values ({tree.id}, {name}, {unit.history}, {unit.latest_incident}, now())
     on conflict (tree_id, name) do update set history = excluded.history,
-      latest_incident = excluded.latest_incident, reported_at = excluded.reported_at
+      latest_incident = excluded.latest_incident,
+      reported_at = case when {seen.added > 0} then excluded.reported_at else unit.reported_at end
     """)
 }
 

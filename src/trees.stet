@@ -30,6 +30,7 @@ data Tree is Json, Row {
   port: Text,
   rule: Rule,
   mailing_list: List<Text>,
+  boot: Int,
 }
 
 fn list_trees(_: Person, paging: owned.Wanted<100>) -> Page<Tree> {

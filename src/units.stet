@@ -6,7 +6,7 @@ import server/db { Page, Tx }
 import server/http
 import server/owned
 import server/verbs { Verbs }
-import ./access { Operator, Person }
+import ./access { LockedTree, Operator, Person }
 import ./history { Frame, History }
 
 pub fn add_routes(edit router: http.Router<Text>) {
@@ -32,10 +32,16 @@ fn show_frames(_: Person, id: Int, name: http.WithSlashes) -> Frames {
   Frames { frames: error.found(saved).value.frames }
 }
 
-// For a terminal that has begun counting again, whose frames would all be ignored as too old. An
-// open incident stays open. Any other is left behind, since its frames' numbers will be used again.
 fn forget_frames(_: Operator, edit tx: Tx, id: Int) {
   tree = access.lock_tree(edit tx, id)
+  restart_numbering(edit tx, tree, boot: 0)
+}
+
+// Forgets the frames of a port that has begun counting again, or its new ones would all be ignored
+// as too old. An open incident stays open. Any other is left behind, since its frames' numbers will
+// be used again.
+pub fn restart_numbering(edit tx: Tx, tree: LockedTree, boot: Int) {
+  access.set_boot(edit tx, tree, boot)
   tx.execute("""
     update {access.units_of(tree)} set history = {json.AsText(History())},
       latest_incident = (
