@@ -2,7 +2,7 @@ import server/scenarios {
   Checkpoint, becomes_true, checkpoint, kill, last_as_reply, move_clock, set_peer, start, wait,
 }
 import server/test_db
-import ./desk { Desk, report, with_desk }
+import ./desk { Desk, good, report, upload, with_desk, worst_of }
 
 with scenarios
 
@@ -36,6 +36,48 @@ test "an incident mails everyone on the list once, with the unit, its port and t
     _ = report(at.collector, "ALCL0001", 10, "xx")
     expect becomes_true(5s, () => mail_status(at, 2) == "sent")
     expect since.outgoing_calls("MAIL a@example.com").size == 2
+  })
+}
+
+test "an incident's worst offsets go on past its trip, as far as its recovery" {
+  with_desk(at => {
+    _ = at.operator.patch("/trees/1", `{"rule":{"m":5}}`)
+    since = checkpoint()
+    _ = upload(at.collector, [(1, 101), (2, 102), (3, 9000), (4, -12000)])
+    shown = at.staff.get("/incidents/1")
+    expect ["tripped_from", "tripped_through", "bad_frames"].map(name => shown.int_at(name))
+      == [1, 2, 2]
+    expect worst_of(at, 1) == [(4, -12000), (3, 9000), (2, 102), (1, 101)]
+    expect becomes_true(5s, () => mail_status(at, 1) == "sent")
+    expect last_as_reply(since.outgoing_calls("MAIL")).body.lines().last_items(4) == [
+      "  -12000 ns in frame 4",
+      "  9000 ns in frame 3",
+      "  102 ns in frame 2",
+      "  101 ns in frame 1",
+    ]
+
+    _ = upload(at.collector, [(5, -9000), (6, 300)])
+    worst = [(4, -12000), (3, 9000), (5, -9000), (6, 300), (2, 102)]
+    expect worst_of(at, 1) == worst
+
+    _ = upload(at.collector, good([7, 8, 9, 10, 11]) + [(12, 50000)])
+    expect at.staff.get("/incidents/1").text_at("status") == "recovered"
+    expect worst_of(at, 1) == worst
+    wait(1m)
+    expect since.outgoing_calls("MAIL").size == 1
+  })
+}
+
+test "a mail that has had to wait gives the worst offsets as they are when it's tried" {
+  with_desk(at => {
+    since = checkpoint()
+    set_peer("smtp", :down)
+    _ = report(at.collector, "a", 1, "xx")
+    wait(5s)
+    _ = upload(at.collector, [(3, 9000)])
+    set_peer("smtp", :ok)
+    expect becomes_true(1m, () => mail_status(at, 1) == "sent")
+    expect last_as_reply(since.outgoing_calls("MAIL")).body.contains("9000 ns in frame 3")
   })
 }
 

@@ -100,3 +100,11 @@ pub fn held_by(at: Desk, unit: Str) -> List<Int> {
   shown = at.staff.get("/trees/1/units/{unit}")
   List.filled_by(shown.int_at("frames.size"), i => shown.int_at("frames.{i}.sequence"))
 }
+
+// An incident's worst frames, each as its number and its offset.
+pub fn worst_of(at: Desk, id: Int) -> List<(Int, Int)> {
+  shown = at.staff.get("/incidents/{id}")
+  List.filled_by(shown.int_at("worst_frames.size"), i => {
+    (shown.int_at("worst_frames.{i}.sequence"), shown.int_at("worst_frames.{i}.offset_ns"))
+  })
+}

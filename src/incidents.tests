@@ -1,7 +1,7 @@
 import tasks
 import server/scenarios { becomes_true, checkpoint, wait }
 import server/test_db
-import ./desk { Desk, bad, good, report, upload, with_desk }
+import ./desk { Desk, bad, good, report, upload, with_desk, worst_of }
 
 with scenarios
 
@@ -22,8 +22,7 @@ test "N bad frames of the last M open one incident, which says what was seen" {
     shown = at.staff.get("/incidents/1")
     expect ["terminal", "port", "unit"].map(name => shown.text_at(name)) == ["olt-1", "0/1", "a"]
     expect shown.int_at("tripped_from") == 4 and shown.int_at("tripped_through") == 6
-    expect shown.json_at("worst_frames")
-      == `[{"sequence":6,"offset_ns":506},{"sequence":4,"offset_ns":504}]`
+    expect worst_of(at, 1) == [(12, 512), (11, 511), (8, 508), (7, 507), (6, 506)]
   })
 }
 
@@ -68,6 +67,7 @@ test "a bad frame takes a recovery back even after the frames around it are forg
 
     expect upload(at.collector, [(4, 700)]).body == one_added
     expect statuses(at) == ["open"] and try_close(at, 1) == 409
+    expect worst_of(at, 1) == [(4, 700), (1, 500), (2, 500)]
     expect upload(at.collector, [(4, 700)]).body == one_ignored
 
     _ = upload(at.collector, good([9, 10]))
