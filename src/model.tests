@@ -14,6 +14,7 @@ data Upload is Json { port: Text, boot: Int?, reports: List<Report> }
 data Receipt is Json { added: Int = 0, ignored: Int = 0, opened: List<Int> = [] }
 type Status = open | recovered | closed
 
+// In the model, `worst_frames` has every bad frame that counts, and `shown` picks the five worst.
 data Incident is Json {
   tree_id: Int,
   unit: Text,
@@ -22,6 +23,7 @@ data Incident is Json {
   tripped_from: Int,
   tripped_through: Int,
   bad_frames: Int,
+  worst_frames: List<Frame>,
   recovered_from: Int? = none,
   recovered_through: Int? = none,
 }
@@ -61,7 +63,7 @@ fn Model.upload(edit self, tree_id: Int, sent: Upload) -> Receipt? {
     rule = @trees[tree_id - 1].rule
     was_latest = unit.frames.last()?.sequence else -1
     (run_from, run_through) = @run_of(unit) else (0, -1)
-    for report in of_unit {
+    for report in of_unit.sorted_by(it => it.sequence) {
       is_repeat = unit.reported.has(report.sequence)
       unit.reported.add(report.sequence)
       is_too_late = report.sequence <= unit.forgotten_through
@@ -76,7 +78,12 @@ fn Model.upload(edit self, tree_id: Int, sent: Upload) -> Receipt? {
       @trees[tree_id - 1].heard.add(name)
       frame = Frame { sequence: report.sequence, offset_ns: report.offset_ns }
       if not is_too_late { unit.frames.push(frame) }
-      if spoils_run and unit.latest is some(at) { @incidents[at].undo_recovery() }
+      if unit.latest is some(at) {
+        if spoils_run { @incidents[at].undo_recovery() }
+        if is_bad and frame.sequence < was_latest and @incidents[at].status is :open {
+          @incidents[at].worst_frames.push(frame)
+        }
+      }
     }
 
     unit.frames.sort_by(frame => frame.sequence)
@@ -86,6 +93,10 @@ fn Model.upload(edit self, tree_id: Int, sent: Upload) -> Receipt? {
       window = unit.frames[..i + 1].last_items(rule.m)
       bad_frames = window.count(held => bad.has(held))
       if unit.latest is some(at) and @incidents[at].status is :open {
+        if frame.sequence > was_latest and bad.has(frame) {
+          @incidents[at].worst_frames.push(frame)
+        }
+
         if bad_frames == 0 and window.size == rule.m {
           @incidents[at].status = :recovered
           @incidents[at].recovered_from = window[0].sequence
@@ -101,6 +112,7 @@ fn Model.upload(edit self, tree_id: Int, sent: Upload) -> Receipt? {
           tripped_from,
           tripped_through,
           bad_frames,
+          worst_frames: window.filter(held => bad.has(held)),
         })
 
         receipt.opened.push(@incidents.size)
@@ -125,6 +137,12 @@ fn Incident.undo_recovery(edit self) {
   self = Incident { ..self, status: :open, recovered_from: none, recovered_through: none }
 }
 
+fn Incident.shown(self) -> Incident {
+  by_number = @worst_frames.sorted_by(frame => frame.sequence)
+  by_size = by_number.sorted_by(frame => -frame.offset_ns.abs())
+  Incident { ..self, worst_frames: copy by_size.first_items(5) }
+}
+
 // Returns the status of the reply.
 fn Model.close(edit self, id: Int) -> Int {
   edit incident = @incidents.get(id - 1) else return 404
@@ -143,7 +161,7 @@ fn Model.forget(edit self, tree_id: Int) {
 
 fn expect_the_same(at: Desk, model: Model, tree_id: Int) {
   listed = json.decode<List<Incident>>(at.staff.get("/incidents").json_at("items"))
-  expect listed.reversed() == model.incidents
+  expect listed.reversed() == model.incidents.map(incident => incident.shown())
   expect at.staff.get("/trees/{tree_id}").int_at("boot") == model.trees[tree_id - 1].boot
   for name, unit in model.trees[tree_id - 1].units {
     expect at.staff.get("/trees/{tree_id}/units/{name}").json_at("frames")
@@ -183,7 +201,7 @@ fn expect_the_same_upload(
 }
 
 fn some_offset(edit rng: random.Rng) -> Int {
-  offsets = [0, 0, 0, 100, -100, 101, -250]
+  offsets = [0, 0, 0, 0, 0, 0, 0, 100, -100, 101, -250, 250, 900]
   offsets[rng.below(offsets.size)]
 }
 
