@@ -1,7 +1,6 @@
 # Notes
 
 ## Open questions
-- **Which are the "worst offsets seen"?** Here they're those of the window that tripped the rule, so a far worse one in the next frame of the same upload isn't shown. They could instead be the worst up to when the mail is sent.
 - **How does an admin lose access?** No admin can remove another, so that takes an edit to the database. The first admin could outrank the others.
 
 ## Rules that must always hold
@@ -30,8 +29,10 @@
 - If a port's numbers start again and its collector doesn't raise `boot`, its frames are ignored as old until an operator has the tree's frames forgotten.
 - When a tree's frames are forgotten, by an operator or by a higher `boot`, an open incident stays open and a recovered one can still be closed. After an operator's forgetting any `boot` is taken, so an earlier upload that's sent again counts afresh.
 - A new rule applies to each unit from its next report, and to the frames that are still held. Raising M doesn't bring back forgotten ones. It takes no recovery back, so a recovered unit that breaks it gets a new incident.
-- An incident and its mail show the five worst offsets of the window that tripped the rule. Later frames don't change them.
-- A mail goes to the list as it is at the time of the try, and goes even if its incident has recovered or closed by then.
+- An incident's `worst_frames` are the five worst among its tripping window's bad frames and every bad frame that's added while it's open, including one that takes its recovery back. Of two equal sizes, the lower number comes first. `bad_frames` and the tripping span stay as they were at the trip.
+- For that, an upload counts frame by frame in order of sequence number, so a frame after the recovery is left out, and so is one before the frame that takes it back.
+- An incident that stays open across a forgetting keeps its worst frames, so two of them can have one number.
+- A mail has the list and the worst frames as they are at the time of the try, and goes even if its incident has recovered or closed by then.
 - A mail that may have gone isn't sent again, so an incident can end up with none. Nor is there a second mail for a list member whom the relay put off while it took the mail for the others.
 - A mail fails at once if the relay says that all of its addresses, or the message itself, are bad. Any other refusal is tried again, even a 5xx.
 - A mail that staff retry gets eight fresh tries. An earlier try that had stalled can no longer complete it or change its status.

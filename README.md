@@ -74,7 +74,8 @@ An incident's `status` is `open`, then `recovered` once its unit has sent M in-w
 ## How sure it is
 **Proved of an upload,** for any held frames, rule and reports (src/history.stet, src/rule.stet, src/watch.stet):
 - A unit's frames are held in order of sequence number. Each reported frame is added unless it's a repeat or is no later than one that was forgotten, and a repeat keeps its first offset. Afterward the last M are kept, and just the earlier ones are forgotten.
-- A unit trips only when N of its last M frames are outside tolerance, and recovers only after M in-window frames in a row. Each records the span of just those frames, and a trip records how many were bad and the five worst.
+- A unit trips only when N of its last M frames are outside tolerance, and recovers only after M in-window frames in a row. Each records the span of just those frames, and a trip records how many were bad.
+- A trip's worst frames are the five worst of its window and of the upload's later frames, as far as the recovery. The incident that the unit already had is given just the new bad frames that come while it's open. Merging those with the five that it had saved is only tested.
 - The unit is judged at the frame that was already its latest and at each later one, and nowhere else. No trip or recovery there is missed or put off. They come in order and alternate, so a unit whose last M held frames break the rule always ends up rogue.
 - A recovery is undone exactly when the upload has a bad frame with a new number inside its run, however late. Where the run's frames are no longer held, the database says which numbers are new, and that's only tested. Frames from after the run can only make the unit rogue by a new trip, however the rule has changed. A unit with no bad frame never trips.
 - Forgetting all but the last M frames doesn't change how a later window is judged, unless M has been raised, and then it can only hide a trip or a recovery.

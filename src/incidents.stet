@@ -58,6 +58,21 @@ pub fn open(edit tx: Tx, tree: LockedTree, unit: Str, trip: Trip) -> Int {
     """))
 }
 
+// Keeps the five worst of these bad frames and those that the incident has.
+pub fn add_bad_frames(edit tx: Tx, tree: LockedTree, id: Int, frames: [Frame]) {
+  saved = row.required(
+    tx.one<json.AsText<List<Frame>>>(
+      "select worst_frames from {access.incidents()} where id = {id}"
+    )
+  )
+
+  worst = watch.worst_of(saved.value + frames)
+  if worst == saved.value { return }
+  tx.must_change(
+    "update {access.incidents_of(tree)} set worst_frames = {json.AsText(worst)} where id = {id}"
+  )
+}
+
 pub fn mark_recovered(edit tx: Tx, tree: LockedTree, id: Int, recovery: Recovery) {
   tx.must_change("""
     update {access.incidents_of(tree)} set status = 'recovered', recovered_at = now(),

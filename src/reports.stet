@@ -92,6 +92,10 @@ fn record_frames(edit tx: Tx, tree: LockedTree, name: Str, frames: [Frame], edit
     last watch.observe returned seen and seen.findings.has(:recovery_undone)
   }
 
+  claim before incidents.add_bad_frames(_, _, _, bad) {
+    last watch.observe returned seen and bad == seen.bad_while_open and incidents.open never called
+  }
+
   // Each trip opens one incident, and each incident is given one mail.
   claim if succeeds {
     last watch.observe returned seen
@@ -114,6 +118,9 @@ fn record_frames(edit tx: Tx, tree: LockedTree, name: Str, frames: [Frame], edit
   seen = watch.observe(edit unit.history.value, tree.rule, standing, frames, gaps)
   receipt.added += seen.added
   receipt.ignored += frames.size - seen.added
+  if not seen.bad_while_open.is_empty() {
+    incidents.add_bad_frames(edit tx, tree, unit.incident(), seen.bad_while_open)
+  }
 
   for at, finding in seen.findings {
     invariant incidents.open.calls.size == seen.findings[..at].count(done => done is :tripped(_))
@@ -140,5 +147,5 @@ fn record_frames(edit tx: Tx, tree: LockedTree, name: Str, frames: [Frame], edit
 }
 
 fn Unit.incident(self) -> Int {
-  @latest_incident else panic("only a unit that has tripped recovers")
+  @latest_incident else panic("a unit that isn't clear has an incident")
 }

@@ -15,6 +15,7 @@ pub fn Span.covers(self, frame: Frame) -> Bool { @first <= frame.sequence <= @la
 // Where a unit stands, by its latest incident. It's clear if it has none, or that one is closed.
 pub type Standing = clear | rogue | recovered(Span)
 
+// `worst` is drawn from the span, and from the upload's later frames as far as the next recovery.
 pub data Trip { span: Span, bad_frames: Int, worst: List<Frame> }
 
 // `numbers` are those of the run's M frames.
@@ -23,7 +24,9 @@ pub data Recovery { run: Span, numbers: List<Sequence> }
 // `:recovery_undone` means that a late frame has spoiled the run that a recovery rested on.
 pub type Finding = tripped(Trip) | recovered(Recovery) | recovery_undone
 
-pub data Observation { added: Int, findings: List<Finding> }
+// `bad_while_open` has the new bad frames that count toward the incident which the unit already
+// had.
+pub data Observation { added: Int, findings: List<Finding>, bad_while_open: List<Frame> }
 
 // ## What findings mean
 
@@ -43,7 +46,23 @@ pub spec fn is_trip_at(trip: Trip, rule: Rule, frames: [Frame], end: Int) -> Boo
   has_n_bad_of_last_m(rule, frames, end)
     and is_span_of(trip.span, window)
     and trip.bad_frames == window.count(frame => not is_in_window(rule, frame))
-    and are_worst_of(trip.worst, window.filter(frame => not is_in_window(rule, frame)))
+    and any until in end..=frames.size {
+      since_window = frames[max(end - rule.m, 0)..until]
+      stays_rogue_until(rule, frames, end, until)
+        and are_worst_of(trip.worst, since_window.filter(frame => not is_in_window(rule, frame)))
+    }
+}
+
+// A unit that's rogue at `end` recovers at `until` and no sooner, unless the frames run out there.
+pub spec fn stays_rogue_until(rule: Rule, frames: [Frame], end: Int, until: Int) -> Bool {
+  (until == frames.size or has_m_in_window(rule, frames, until))
+    and every between in end..until { not has_m_in_window(rule, frames, between) }
+}
+
+// Of two offsets of one size, the one with the lower number counts as worse.
+pub spec fn is_as_bad(frame: Frame, other: Frame) -> Bool {
+  (size, other_size) = (frame.offset_ns.abs(), other.offset_ns.abs())
+  size > other_size or (size == other_size and frame.sequence <= other.sequence)
 }
 
 // Five of the bad frames, or all if there are fewer. They're worst first, and none that's left out
@@ -51,9 +70,9 @@ pub spec fn is_trip_at(trip: Trip, rule: Rule, frames: [Frame], end: Int) -> Boo
 pub spec fn are_worst_of(worst: [Frame], bad: [Frame]) -> Bool {
   worst.size == min(bad.size, 5)
     and every frame in worst { worst.count_of(frame) <= bad.count_of(frame) }
-    and every i in 1..worst.size { worst[i - 1].offset_ns.abs() >= worst[i].offset_ns.abs() }
+    and every i in 1..worst.size { is_as_bad(worst[i - 1], worst[i]) }
     and every frame in bad {
-      worst.has(frame) or every shown in worst { shown.offset_ns.abs() >= frame.offset_ns.abs() }
+      worst.has(frame) or every shown in worst { is_as_bad(shown, frame) }
     }
 }
 
@@ -68,13 +87,22 @@ pub spec fn is_in_run(standing: Standing, frame: Frame) -> Bool {
   standing is :recovered(run) and run.first <= frame.sequence <= run.last
 }
 
-// Whether an upload adds this frame, if it's bad and is the upload's first with its number.
-pub spec fn is_new(frame: Frame, held: History, standing: Standing, gaps: Set<Sequence>) -> Bool {
-  if frame.sequence <= (held.forgotten_through else -1) {
-    is_in_run(standing, frame) and gaps.has(frame.sequence)
-  } else {
-    every other in held.frames { other.sequence != frame.sequence }
-  }
+// Whether this is a bad frame that the upload adds.
+pub spec fn is_new_bad(
+  frame: Frame,
+  reported: [Frame],
+  rule: Rule,
+  held: History,
+  standing: Standing,
+  gaps: Set<Sequence>,
+) -> Bool {
+  history.is_first_report(frame, reported)
+    and not is_in_window(rule, frame)
+    and if frame.sequence <= (held.forgotten_through else -1) {
+      is_in_run(standing, frame) and gaps.has(frame.sequence)
+    } else {
+      every other in held.frames { other.sequence != frame.sequence }
+    }
 }
 
 pub spec fn holds_last_m(held: History, rule: Rule) -> Bool {
@@ -152,10 +180,22 @@ pub fn observe(
 
   // A recovery is undone exactly when the upload has a new bad frame in its run, however late.
   claim result.findings.has(:recovery_undone) == any frame in reported {
-    history.is_first_report(frame, reported)
-      and not is_in_window(rule, frame)
-      and is_in_run(standing, frame)
-      and is_new(frame, old held, standing, gaps)
+    is_new_bad(frame, reported, rule, old held, standing, gaps) and is_in_run(standing, frame)
+  }
+
+  // The incident that the unit had is given each new bad frame that comes while it's open, and no
+  // other.
+  claim every frame: Frame {
+    result.bad_while_open.has(frame)
+      == (is_new_bad(frame, reported, rule, old held, standing, gaps)
+        and (standing is :rogue or any undoing in reported {
+          is_new_bad(undoing, reported, rule, old held, standing, gaps)
+            and is_in_run(standing, undoing)
+            and undoing.sequence <= frame.sequence
+        })
+        and every finding in result.findings {
+          if finding is :recovered(recovery) { frame.sequence <= recovery.run.last }
+        })
   }
 
   // No relapse goes unreported, however the rule has changed: frames from after a recovery can only
@@ -193,8 +233,7 @@ pub fn observe(
   claim result.added
     == frames.size - (old held).frames.size + firsts.count(frame => {
       frame.sequence <= (all.forgotten_through else -1)
-        and not is_in_window(rule, frame)
-        and is_new(frame, old held, standing, gaps)
+        and is_new_bad(frame, reported, rule, old held, standing, gaps)
     })
 
   // Unless M has been raised, no window that's judged is cut short by forgetting.
@@ -222,7 +261,8 @@ pub fn observe(
   for at, turn in turns {
     invariant are_findings_of(findings, is_undone, turns[..at], rule, frames)
 
-    findings.push(finding_at(turn, rule, held.frames))
+    until = turns.get(at + 1)?.end else held.frames.size
+    findings.push(finding_at(turn, until, rule, held.frames))
   }
 
   prove every j in 0..frames.size {
@@ -234,7 +274,8 @@ pub fn observe(
   proof rogue_at_agrees(standing, findings, is_undone, turns, rule, frames)
   proof frames_only_move_up((old held).frames, frames)
   held.keep_last(rule.m)
-  Observation { added, findings }
+  bad_while_open = while_open(new_bad, standing, findings)
+  Observation { added, findings, bad_while_open }
 }
 
 // The bad frames that an upload adds, in order. One that was already held has passed, even if the
@@ -256,22 +297,45 @@ fn new_bad_frames(
   })
 }
 
-fn finding_at(turn: Turn, rule: Rule, frames: [Frame]) -> Finding {
-  claim if is_true_turn(turn, rule, frames) { is_finding_of(result, turn, rule, frames) }
+// Those of the new bad frames that come while the unit's incident is open: from the start, or from
+// the one that undoes its recovery, until it next recovers.
+fn while_open(new_bad: [Frame], standing: Standing, findings: [Finding]) -> List<Frame> {
+  first = match standing {
+    :clear => return []
+    :rogue => 0
+    :recovered(run) => new_bad.first_where(frame => run.covers(frame))?.sequence else return []
+  }
 
-  window = frames[..turn.end].last_items(rule.m)
+  last = match findings.first_where(finding => finding is :recovered(_)) {
+    some(:recovered(recovery)) => recovery.run.last
+    else => history.max_exact
+  }
+
+  new_bad.filter(frame => first <= frame.sequence <= last)
+}
+
+// `until` is the end of the next turn, or of the frames.
+fn finding_at(turn: Turn, until: Size, rule: Rule, frames: [Frame]) -> Finding {
+  claim if is_true_turn(turn, rule, frames)
+      and (not turn.is_rogue or stays_rogue_until(rule, frames, turn.end, until)) {
+    is_finding_of(result, turn, rule, frames)
+  }
+
+  start = max(turn.end - rule.m, 0)
+  window = frames[start..turn.end]
   span = Span { first: window[0].sequence, last: window[window.size - 1].sequence }
   if not turn.is_rogue {
     return :recovered(Recovery { run: span, numbers: window.map(frame => frame.sequence) })
   }
 
-  bad = window.filter(frame => rule.is_outside(frame))
-  :tripped(Trip { span, bad_frames: bad.size, worst: worst_of(bad) })
+  bad_frames = window.count(frame => rule.is_outside(frame))
+  worst = worst_of(frames[start..until].filter(frame => rule.is_outside(frame)))
+  :tripped(Trip { span, bad_frames, worst })
 }
 
-fn worst_of(take bad: List<Frame>) -> List<Frame> {
+pub fn worst_of(take bad: List<Frame>) -> List<Frame> {
   claim are_worst_of(result, old bad)
 
-  bad.sort_by(frame => -frame.offset_ns.abs())
+  bad.sort_by(frame => (-frame.offset_ns.abs(), frame.sequence))
   copy bad.first_items(worst_count)
 }

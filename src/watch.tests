@@ -6,20 +6,23 @@ type Unit {
   held: History = History(),
   standing: Standing = :clear,
   reported: Set<Sequence> = Set(),
+  worst: List<List<Frame>> = [],  // of each incident
 }
 
 fn Unit.upload(edit self, rule: Rule, frames: [Frame]) -> List<Finding> {
   numbers = Set.of(frames.map(frame => frame.sequence))
-  findings = observe(edit @held, rule, @standing, frames, numbers.difference(@reported)).findings
+  seen = observe(edit @held, rule, @standing, frames, numbers.difference(@reported))
   @reported.add_all(numbers)
-  for finding in findings {
+  if @worst.pop() is some(saved) { @worst.push(worst_of(saved + seen.bad_while_open)) }
+  for finding in seen.findings {
+    if finding is :tripped(trip) { @worst.push(trip.worst) }
     @standing = match finding {
       :tripped(_) | :recovery_undone => :rogue
       :recovered(recovery) => :recovered(recovery.run)
     }
   }
 
-  findings
+  seen.findings
 }
 
 fn bad(sequence: Sequence) -> Frame { Frame { sequence, offset_ns: 500 } }
@@ -61,6 +64,18 @@ test "a trip keeps the five worst offsets, early or late" {
   expect unit.upload(Rule { tolerance_ns: 100, n: 6, m: 9 }, frames) is [:tripped(trip)]
     and trip.bad_frames == 6
     and trip.worst.map(frame => frame.offset_ns) == [-900, 800, 400, 300, -200]
+}
+
+test "a late bad frame counts toward the worst only from the one that undoes the recovery" {
+  var unit = Unit {}
+  _ = unit.upload(two_of_three, [bad(1), bad(2), good(10), good(20), good(30), bad(40)])
+  _ = unit.upload(two_of_three, [bad(35), bad(25), bad(5)])
+  expect unit.worst == [[bad(1), bad(2), bad(25), bad(35)]]
+
+  unit = Unit {}
+  _ = unit.upload(two_of_three, [bad(1), bad(2), good(10), good(20), good(30)])
+  _ = unit.upload(two_of_three, [bad(15), bad(5)])
+  expect unit.worst == [[bad(1), bad(2), bad(15)]]
 }
 
 // ## Against a model
@@ -117,6 +132,11 @@ test "in any order of arrival, findings agree with all of the frames that were e
   }
 }
 
+// A trip only has the worst frames of its own upload, so those are compared by incident.
+fn without_worst(finding: Finding) -> Finding {
+  if finding is :tripped(trip) { :tripped(Trip { ..trip, worst: [] }) } else { finding }
+}
+
 test "frames that arrive in order give the same findings however they're split into uploads" (
   a: Small,
   b: Small,
@@ -133,7 +153,8 @@ test "frames that arrive in order give the same findings however they're split i
     findings += in_parts.upload(rule, frames[start..])
   }
 
-  expect at_once.upload(rule, frames.reversed()) == findings
+  expect at_once.upload(rule, frames.reversed()).map(without_worst) == findings.map(without_worst)
+  expect at_once.worst == in_parts.worst
 }
 
 test "under changing rules, a recovered unit is judged as if its incident had been closed" (
