@@ -1,5 +1,5 @@
-import server/scenarios
-import ./desk { hire, logged_in, password_of, try_password, with_server }
+import server/scenarios { kill, start }
+import ./desk { hire, logged_in, password_of, path_of, try_password, with_server }
 
 with scenarios
 
@@ -24,6 +24,28 @@ test "only an admin adds, lists and removes accounts" {
     expect root.delete(path).status() == 204
     expect olga.post("/logout", "").status() == 401
     expect root.delete("/accounts/{listed.text_at("items.0.id")}").status() == 403
+  })
+}
+
+test "an admin can remove another, who stays out, but can't remove themselves" {
+  with_server(() => {
+    (root, ann, olga) = (logged_in("root"), hire("ann", "admin"), hire("olga", "operator"))
+    terminal = desk.add_terminal(root, "olt-1")
+    _ = desk.add_tree(root, terminal, "0/1")
+    collector = desk.with_key(desk.add_key(root, "root", terminal))
+
+    herself = ann.delete(path_of(ann, "ann"))
+    expect herself.status() == 403 and herself.text_at("code") == "outranked"
+    expect olga.delete(path_of(ann, "ann")).status() == 403
+    expect ann.delete("/accounts/nobody").status() == 404
+    expect ann.delete(path_of(ann, "root")).status() == 204
+    expect root.get("/trees").status() == 401
+    expect desk.report(collector, "a", 1, ".").status() == 200
+
+    kill()
+    start([])
+    expect try_password("root", password_of("root")).status() == 401
+    expect ann.get("/accounts").int_at("items.size") == 2
   })
 }
 

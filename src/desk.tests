@@ -32,6 +32,15 @@ pub fn add_account(by: TestClient, name: Str, role: Str) -> Reply {
   by.post("/accounts", body.finish())
 }
 
+data Account is Json { id: Text, name: Text }
+
+// The path of the account that has this name.
+pub fn path_of(admin: TestClient, name: Str) -> Text {
+  listed = json.decode<List<Account>>(admin.get("/accounts").json_at("items"))
+  account = listed.first_where(it => it.name == name) else panic("there's no such account")
+  "/accounts/{account.id}"
+}
+
 pub fn hire(name: Str, role: Str) -> TestClient {
   expect add_account(logged_in("root"), name, role).status() == 201
   logged_in(name)
