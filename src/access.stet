@@ -25,7 +25,7 @@ pub type Person = http.SignedIn<Text>
 pub type Operator = verbs.HasRole<Text, 1>
 pub type Admin = http.Staff<Text>
 
-expect Int(Role.operator) == 1
+expect Int(Role.operator) == 1 and Int(Role.admin) == 2
 
 pub type Collector { terminal_id: Int }
 

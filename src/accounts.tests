@@ -49,6 +49,16 @@ test "an admin can remove another, who stays out, but can't remove themselves" {
   })
 }
 
+test "whatever their role, a person who is removed loses every session and their password" {
+  role = each(Role.all)
+  with_server(() => {
+    (root, sessions) = (logged_in("root"), [hire("ann", role.name), logged_in("ann")])
+    expect root.delete(path_of(root, "ann")).status() == 204
+    for ann in sessions { expect ann.get("/trees").status() == 401 }
+    expect try_password("ann", password_of("ann")).status() == 401
+  })
+}
+
 test "logging out or changing a password ends the session" {
   with_server(() => {
     sam = hire("sam", "staff")

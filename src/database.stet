@@ -158,5 +158,11 @@ pub Migrations is db.Schema {
         """,
     ),
     db.step("add_tree_boot", "alter table tree add column boot bigint not null default 0"),
+    // An admin's role is 2.
+    db_rules.on_delete(
+      "an_admin_remains",
+      "st_member",
+      "old.role <> 2 or exists (select 1 from st_member where role = 2)",
+    ),
   ]
 }

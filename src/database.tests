@@ -1,6 +1,9 @@
-// What the database itself refuses of an incident's mail, whoever sends the statement.
+// What the database itself refuses of a mail or an account, whoever sends the statement.
 import sql
+import server/members
+import server/members_sql
 import server/scenarios { kill, set_peer }
+import server/session
 import server/test_db
 import ./access
 import ./desk { report, with_desk }
@@ -71,5 +74,18 @@ test "a pending mail can't be stranded, or use a try's number again" {
     expect breaks(a_constraint, "update {alerts} set due_at = null")
     expect breaks(a_constraint, "update {alerts} set status = 'lost'")
     expect breaks("only_pending_mail_is_tried", "update {alerts} set tries = 0")
+  })
+}
+
+test "the last admin can't be deleted" {
+  with_desk(_ => {
+    with db.Pool = db.new_pool(),
+        db.Db = test_db.of_scene(),
+        session.Sessions = session_sql.in_db() {
+      root = members_sql.by_name("root") else panic("the settings name them")
+      expect db.transaction(tx => {
+        members.remove_account(edit tx, root.id, members.allowed_by_app(), access.accounts)
+      }) fails e and "{e}".contains("an_admin_remains")
+    }
   })
 }

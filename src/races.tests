@@ -1,5 +1,6 @@
-// Uploads against the other requests that change a tree. The database is slowed, and the other
-// request is sent a little later each round, so that it meets each of the upload's statements.
+// Uploads against the other requests that change a tree, and admins against each other. The
+// database is slowed, and the other request is sent a little later each round, so that it meets
+// each of the first one's statements.
 import tasks
 import server/scenarios { Reply, set_peer, wait }
 import ./desk { Desk, held_by, report, with_desk }
@@ -140,5 +141,28 @@ test "no upload is saved after its key's revocation has been answered" {
     outcome = (upload.status(), seen_after_revoking, incidents_of(at, unit).int_at("items.size"))
     expect outcome == (200, 3, 3) or outcome == (401, 0, 0)
     upload.status() == 200
+  })
+}
+
+test "when the only two admins remove each other, just one of them is left" {
+  with_desk(_ => {
+    set_peer("sql", :slow(latency))
+    var name = "root", wins = 0
+    for round in 0..rounds {
+      (admin, rival_name) = (desk.logged_in(name), "admin{round}")
+      expect desk.add_account(admin, rival_name, "admin").status() == 201
+      rival = desk.logged_in(rival_name)
+      (own_path, rival_path) = (desk.path_of(admin, name), desk.path_of(admin, rival_name))
+      (by_admin, by_rival) =
+        race(round, () => admin.delete(rival_path), () => rival.delete(own_path))
+
+      has_won = by_admin.status() == 204
+      expect (by_admin.status(), by_rival.status()) == if has_won { (204, 401) } else { (401, 204) }
+      expect (admin.get("/accounts").status(), rival.get("/accounts").status())
+        == if has_won { (200, 401) } else { (401, 200) }
+      if has_won { wins += 1 } else { name = rival_name }
+    }
+
+    expect 0 < wins < rounds
   })
 }
