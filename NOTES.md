@@ -1,7 +1,6 @@
 # Notes
 
 ## Open questions
-- **How does an admin lose access?** No admin can remove another, so that takes an edit to the database. The first admin could outrank the others.
 
 ## Rules that must always hold
 1. A unit is declared rogue only when at least N of its last M frames fell outside tolerance, in order of sequence number. A frame that's reported twice counts once.
@@ -11,6 +10,7 @@
 5. A closed incident stays closed. A later trip opens a new one.
 6. A collector reports only on its own terminal's trees, and only while its key is live. Only operators change a tree's rule or its mailing list.
 7. Frames sent under different boots are never judged together. An upload with no `boot` counts as sent under the tree's.
+8. One admin always remains.
 
 ## Other rules
 - An offset is in whole nanoseconds, early or late. One of exactly the tolerance is in the window.
@@ -38,7 +38,8 @@
 - A mail that staff retry gets eight fresh tries. An earlier try that had stalled can no longer complete it or change its status.
 - Closing a closed incident succeeds and changes nothing. Notes can be added to it.
 - A session lasts a week. A terminal's key works until it's revoked, even if the account that made it is removed.
-- An admin can't remove an admin, even themselves.
+- Any admin may remove any other account, which ends its sessions. Removing yourself gets 403. If two admins remove each other at once, the later request gets 401.
+- The admin from the settings isn't added again once they've been removed.
 - Terminals, trees, units, incidents and notes are never deleted.
 - Collectors have no quota of units, incidents or mails.
 - An upload is saved whole or not at all. It has at most 10,000 reports, 1,024 units and 4 MiB. M is at most 1,000, a mailing list has 1 to 100 addresses, a name has at most 100 bytes, a note has at most 10,000 characters, and sequence numbers, boots and offsets are under 2^53.

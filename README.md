@@ -40,7 +40,7 @@ Bodies are JSON, and callers send a session's token or a collector's key as a be
 |-|-|-|
 | `POST /login` | anyone | `name` and `password`. The reply has a `token` |
 | `POST /logout`, `POST /password` | staff | The second takes `password` and `new_password` |
-| `GET`, `POST /accounts`, `DELETE /accounts/:id` | admin | `name`, `password` and `role` |
+| `GET`, `POST /accounts`, `DELETE /accounts/:id` | admin | `name`, `password` and `role`. An admin can remove anyone but themselves |
 | `GET /terminals`, `/trees`, `/trees/:id` | staff | |
 | `POST /terminals` | operator | `name` |
 | `GET`, `POST /terminals/:id/keys`, `DELETE /terminals/:id/keys/:key_id` | operator | `label`, and your own `password`. The `key` is shown once |
@@ -97,10 +97,11 @@ That relies on the database's row locks, and on a try reporting that nobody got 
 
 **Checked by the database on every write:**
 - A unit has at most one open incident, an incident closes only from `recovered`, and a closed one never changes.
+- The last admin can't be deleted.
 - A mail that's `sent` or `partly_sent` keeps that status, and no mail is deleted. Only a `pending` one gets a new try, and only a `failed` one gets a fresh set. The database does let `unconfirmed` go back to `pending` or `failed`, since it can't tell whether the try learned that nobody got the mail.
 
 **Only tested:** besides the above, closing, changing a rule, forgetting a tree's frames, who may call what, and that passwords, tokens and keys aren't logged or saved. The tests include:
 - the whole server against a plain model, with frames in any order
-- uploads that race each other, a change of rule, forgetting, a new boot, a close and a key's revocation
+- uploads that race each other, a change of rule, forgetting, a new boot, a close and a key's revocation, and two admins who remove each other
 - a crash at each point of a slow delivery, and a sample of about a fifth of all other single faults
 - every route as every kind of caller, two real servers on one database, and the largest uploads, alone and several at once

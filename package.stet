@@ -9,6 +9,9 @@ limits src/main.stet
   only src/access may use server/tables
   nobody may use db.unchecked
 
+  // This covers every account, so its caller has to check who may do what.
+  only src/accounts may use members.allowed_by_app
+
   // These would send a mail without first saving the mark that stops a second one.
   only src/alerts may use server/mail
   nobody may use mail.send, mail.send_with, mail.try_send, mail.try_send_smtp

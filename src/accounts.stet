@@ -1,5 +1,6 @@
 // People's accounts and sessions. The first admin comes from the settings, and adds the others.
 import backoff
+import error
 import json { Json }
 import server/account { Password }
 import server/db { Tx }
@@ -81,6 +82,12 @@ fn list_accounts(_: Admin) -> Accounts {
   }
 }
 
+// The library's own permission for staff doesn't cover their peers, so the rule is checked here. If
+// two admins remove each other at once, one's change fails with 401, since their session has ended.
 fn remove_account(admin: Admin, edit tx: Tx, id: Str) {
-  members.remove_account(edit tx, id, members.as_staff(admin), accounts)
+  if id == admin.id {
+    fail error.forbidden("You can't remove yourself.", code: "outranked")
+  }
+
+  members.remove_account(edit tx, id, members.allowed_by_app(), accounts)
 }
