@@ -31,6 +31,13 @@ pub spec fn has_m_in_window(rule: Rule, frames: [Frame], end: Int) -> Bool {
   rule.m <= end <= frames.size and every i in end - rule.m..end { is_in_window(rule, frames[i]) }
 }
 
+// A unit that's rogue at `end` recovers at `until` and no sooner, unless the frames run out there.
+pub spec fn stays_rogue_until(rule: Rule, frames: [Frame], end: Int, until: Int) -> Bool {
+  end <= until
+    and (until == frames.size or has_m_in_window(rule, frames, until))
+    and every between in end..until { not has_m_in_window(rule, frames, between) }
+}
+
 // What the held frames show is true of all that the unit has sent, whatever came before them. And
 // if M are held, they show all that there is to see.
 pub proof fn forgotten_frames_change_nothing(
@@ -115,6 +122,13 @@ pub fn Rule.turns(self, frames: [Frame], first_end: Size, was_rogue: Bool) -> Li
 
   claim every end in first_end..=frames.size {
     if has_m_in_window(self, frames, end) { not is_rogue_at(was_rogue, result, end) }
+  }
+
+  // A trip lasts until the next turn, which is the first recovery after it.
+  claim every i, turn in result {
+    if turn.is_rogue {
+      stays_rogue_until(self, frames, turn.end, result.get(i + 1)?.end else frames.size)
+    }
   }
 
   // A unit that's jamming its tree now is never left alone, and a healthy one isn't left accused.

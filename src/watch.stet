@@ -2,7 +2,9 @@
 part proofs/watch
 
 import ./history { Frame, History, Sequence }
-import ./rule as rules { Rule, Turn, has_m_in_window, has_n_bad_of_last_m, is_in_window }
+import ./rule as rules {
+  Rule, Turn, has_m_in_window, has_n_bad_of_last_m, is_in_window, stays_rogue_until,
+}
 
 // How many offsets an incident keeps, and its mail shows.
 const worst_count = 5
@@ -51,12 +53,6 @@ pub spec fn is_trip_at(trip: Trip, rule: Rule, frames: [Frame], end: Int) -> Boo
       stays_rogue_until(rule, frames, end, until)
         and are_worst_of(trip.worst, since_window.filter(frame => not is_in_window(rule, frame)))
     }
-}
-
-// A unit that's rogue at `end` recovers at `until` and no sooner, unless the frames run out there.
-pub spec fn stays_rogue_until(rule: Rule, frames: [Frame], end: Int, until: Int) -> Bool {
-  (until == frames.size or has_m_in_window(rule, frames, until))
-    and every between in end..until { not has_m_in_window(rule, frames, between) }
 }
 
 // Of two offsets of one size, the one with the lower number counts as worse.
@@ -115,6 +111,12 @@ pub spec fn sequence_of(finding: Finding) -> Int {
     :tripped(trip) => trip.span.last
     :recovered(recovery) => recovery.run.last
     :recovery_undone => -1
+  }
+}
+
+pub spec fn precedes_any_recovery(frame: Frame, findings: [Finding]) -> Bool {
+  every finding in findings {
+    if finding is :recovered(recovery) { frame.sequence <= recovery.run.last }
   }
 }
 
@@ -193,9 +195,7 @@ pub fn observe(
             and is_in_run(standing, undoing)
             and undoing.sequence <= frame.sequence
         })
-        and every finding in result.findings {
-          if finding is :recovered(recovery) { frame.sequence <= recovery.run.last }
-        })
+        and precedes_any_recovery(frame, result.findings))
   }
 
   // No relapse goes unreported, however the rule has changed: frames from after a recovery can only
@@ -231,10 +231,11 @@ pub fn observe(
 
   // A frame that's too old to be held is only added if it undoes a recovery.
   claim result.added
-    == frames.size - (old held).frames.size + firsts.count(frame => {
-      frame.sequence <= (all.forgotten_through else -1)
-        and is_new_bad(frame, reported, rule, old held, standing, gaps)
-    })
+    == frames.size
+      - (old held).frames.size
+      + firsts
+        .filter(frame => is_new_bad(frame, reported, rule, old held, standing, gaps))
+        .count(frame => frame.sequence <= (all.forgotten_through else -1))
 
   // Unless M has been raised, no window that's judged is cut short by forgetting.
   claim if holds_last_m(old held, rule) {
@@ -287,6 +288,15 @@ fn new_bad_frames(
   reported: [Frame],
   gaps: Set<Sequence>,
 ) -> List<Frame> {
+  claim is_ascending(result)
+  claim every frame: Frame {
+    result.has(frame) == is_new_bad(frame, reported, rule, held, standing, gaps)
+  }
+
+  claim result == History()
+    .with_added(reported).frames
+    .filter(frame => is_new_bad(frame, reported, rule, held, standing, gaps))
+
   History().with_added(reported).frames.filter(frame => {
     rule.is_outside(frame)
       and if held.is_too_old(frame) {
@@ -300,6 +310,16 @@ fn new_bad_frames(
 // Those of the new bad frames that come while the unit's incident is open: from the start, or from
 // the one that undoes its recovery, until it next recovers.
 fn while_open(new_bad: [Frame], standing: Standing, findings: [Finding]) -> List<Frame> {
+  proved require is_ascending(new_bad), are_in_order(findings)
+  claim every frame: Frame {
+    result.has(frame)
+      == (new_bad.has(frame)
+        and (standing is :rogue or any undoing in new_bad {
+          is_in_run(standing, undoing) and undoing.sequence <= frame.sequence
+        })
+        and precedes_any_recovery(frame, findings))
+  }
+
   first = match standing {
     :clear => return []
     :rogue => 0

@@ -41,6 +41,12 @@ spec fn is_ascending(frames: [Frame]) -> Bool {
   }
 }
 
+spec fn are_in_order(findings: [Finding]) -> Bool {
+  every j in 0..findings.size {
+    every i in 0..j { sequence_of(findings[i]) < sequence_of(findings[j]) }
+  }
+}
+
 proof fn findings_follow_turns(
   standing: Standing,
   findings: [Finding],
@@ -59,10 +65,7 @@ proof fn findings_follow_turns(
 
   require every i, turn in turns { turn.is_rogue != rules.is_rogue_after(was_rogue, turns[..i]) }
 
-  claim every j in 0..findings.size {
-    every i in 0..j { sequence_of(findings[i]) < sequence_of(findings[j]) }
-  }
-
+  claim are_in_order(findings)
   claim every i, finding in findings {
     (finding is :recovered(_)) == is_rogue_after(standing, findings[..i])
   }
