@@ -10,8 +10,8 @@ relay = Relay()
 with server(relay) as process:
     admin, key = set_up()
 
-    def timed(what, port, reports):
-        body, began = upload(port, reports), time.monotonic()
+    def timed(what, port, reports, **more):
+        body, began = upload(port, reports) | more, time.monotonic()
         receipt = ok("POST", "/reports", key, body)
         print(f"{what}: {time.monotonic() - began:.2f} s")
         return receipt
@@ -35,7 +35,25 @@ with server(relay) as process:
     assert len(timed("1,024 full units", "wide", reports)["opened"]) == 1024
     assert call("POST", "/reports", key, upload("wide", [(u, 0, 0) for u in units + ["more"]]))[0] == 400
     assert len(ok("GET", f"/trees/{wide}/units/{units[0]}", admin)["frames"]) == 1000
+
+    # They all go on sending bad frames, and then a new boot has their histories forgotten.
+    reports = [(units[i % 1024], base + i // 1024 + 1500, LARGEST) for i in range(10_000)]
+    assert timed("1,024 open incidents", "wide", reports)["added"] == 10_000
+    reports = [(units[i % 1024], i // 1024, LARGEST) for i in range(10_000)]
+    assert timed("a new boot", "wide", reports, boot=LARGEST)["added"] == 10_000
+    assert ok("GET", "/incidents/2", admin)["worst_frames"][0] == {"sequence": 0, "offset_ns": LARGEST}
     ok("DELETE", f"/trees/{wide}/frames", admin)
+
+    # The longest run, with wide gaps that are filled long after its frames are forgotten.
+    add_tree(admin, "gaps", 1, 1000)
+    reports = [("a", i * 1000, 0 if i else 500) for i in range(2001)]
+    [incident] = ok("POST", "/reports", key, upload("gaps", reports))["opened"]
+    gaps = [number for number in range(1000, 200_000) if number % 1000]
+    for first in range(0, 100_000, 10_000):
+        ok("POST", "/reports", key, upload("gaps", [("a", n, 0) for n in gaps[first : first + 10_000]]))
+    reports = [("a", n, 500) for n in gaps[95_000:105_000]]
+    assert timed("late frames", "gaps", reports) == {"added": 5000, "ignored": 5000, "opened": []}
+    assert ok("GET", f"/incidents/{incident}", admin)["recovered_from"] == 1_001_000
 
     # The most incidents that one upload can open.
     add_tree(admin, "flapping", 1, 1)
