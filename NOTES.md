@@ -1,6 +1,7 @@
 # Notes
 
 ## Open questions
+None.
 
 ## Rules that must always hold
 1. A unit is declared rogue only when at least N of its last M frames fell outside tolerance, in order of sequence number. A frame that's reported twice counts once.
@@ -22,7 +23,7 @@
 - An upload is judged frame by frame, so a trip in the middle of one opens an incident even if the unit has recovered by its end.
 - The desk marks an incident `recovered`, and staff close it. If the unit trips again first, that's a new incident with its own mail.
 - A silent unit's incident can't be closed, even if the unit has been unplugged. Staff can add a note to it.
-- A late frame counts only if it's among the unit's last M. So bad frames that arrive after M newer ones open no incident.
+- A late frame counts toward a trip only if it's among the unit's last M. So bad frames that arrive after M newer ones open no incident.
 - A bad frame with a new number inside the run that a recovery rests on makes the incident `open` again, with no new mail. If the unit's last M are all in the window, it recovers at once on those. That doesn't happen once the incident is closed, the unit has a newer one, or the tree's frames have been forgotten.
 - Every such frame of one upload is added, and not just the first. A number in the run is only new the first time that it's reported, even if that frame was good and was ignored as too late.
 - A recovery that was saved before the desk kept each run's numbers is only taken back by a frame that's later than all the forgotten ones.
@@ -38,7 +39,7 @@
 - A mail that staff retry gets eight fresh tries. An earlier try that had stalled can no longer complete it or change its status.
 - Closing a closed incident succeeds and changes nothing. Notes can be added to it.
 - A session lasts a week. A terminal's key works until it's revoked, even if the account that made it is removed.
-- Any admin may remove any other account, which ends its sessions. Removing yourself gets 403. If two admins remove each other at once, the later request gets 401.
+- Any admin may remove any other account, which ends its sessions. Removing yourself gets 403. If two admins remove each other at once, one of them gets 401.
 - The admin from the settings isn't added again once they've been removed.
 - Terminals, trees, units, incidents and notes are never deleted.
 - Collectors have no quota of units, incidents or mails.

@@ -73,9 +73,9 @@ An incident's `status` is `open`, then `recovered` once its unit has sent M in-w
 
 ## How sure it is
 **Proved of an upload,** for any held frames, rule and reports (src/history.stet, src/rule.stet, src/watch.stet):
-- A unit's frames are held in order of sequence number. Each reported frame is added unless it's a repeat or is no later than one that was forgotten, and a repeat keeps its first offset. Afterward the last M are kept, and just the earlier ones are forgotten.
+- A unit's frames are held in order of sequence number. Each reported frame joins them unless it's a repeat or is no later than one that was forgotten, and a repeat keeps its first offset. Afterward the last M are kept, and just the earlier ones are forgotten.
 - A unit trips only when N of its last M frames are outside tolerance, and recovers only after M in-window frames in a row. Each records the span of just those frames, and a trip records how many were bad.
-- A trip's worst frames are the five worst of its window and of the upload's later frames, as far as the recovery. The incident that the unit already had is given just the new bad frames that come while it's open. Merging those with the five that it had saved is only tested.
+- A trip's worst frames are the five worst of its window and of the upload's later frames, as far as the recovery. For the incident that the unit already had, the upload picks out exactly the new bad frames that come while it's open. Merging those into the five that it has saved is only tested.
 - The unit is judged at the frame that was already its latest and at each later one, and nowhere else. No trip or recovery there is missed or put off. They come in order and alternate, so a unit whose last M held frames break the rule always ends up rogue.
 - A recovery is undone exactly when the upload has a bad frame with a new number inside its run, however late. Where the run's frames are no longer held, the database says which numbers are new, and that's only tested. Frames from after the run can only make the unit rogue by a new trip, however the rule has changed. A unit with no bad frame never trips.
 - Forgetting all but the last M frames doesn't change how a later window is judged, unless M has been raised, and then it can only hide a trip or a recovery.
@@ -93,14 +93,14 @@ These proofs stop at the SQL, since a proof sees which functions are called and 
 
 That relies on the database's row locks, and on a try reporting that nobody got the mail only when that's so. Reading the relay's answers and saving each step of a try are only tested. So is that a mail goes at all, to the right list and with the right text.
 
-**Checked by the compiler:** writing a tree's units or incidents takes the value that locking the tree returns, and changing a tree's rule or list takes an operator. Its `boot` is only set by the function that forgets its frames. Only uploads call the functions that open an incident, mark it recovered or undo that, and only the proved function completes a mail.
+**Checked by the compiler:** writing a tree's units or incidents takes the value that locking the tree returns, and changing a tree's rule or list takes an operator. An upload can only set the `boot` through the function that forgets the tree's frames. Only uploads call the functions that open an incident, mark it recovered or undo that, and only the proved function completes a mail.
 
 **Checked by the database on every write:**
 - A unit has at most one open incident, an incident closes only from `recovered`, and a closed one never changes.
 - The last admin can't be deleted.
 - A mail that's `sent` or `partly_sent` keeps that status, and no mail is deleted. Only a `pending` one gets a new try, and only a `failed` one gets a fresh set. The database does let `unconfirmed` go back to `pending` or `failed`, since it can't tell whether the try learned that nobody got the mail.
 
-**Only tested:** besides the above, closing, changing a rule, forgetting a tree's frames, who may call what, and that passwords, tokens and keys aren't logged or saved. The tests include:
+**Only tested:** besides the above, closing, changing a rule, forgetting a tree's frames, `reported_at`, removing an account, who may call what, and that passwords, tokens and keys aren't logged or saved. The tests include:
 - the whole server against a plain model, with frames in any order
 - uploads that race each other, a change of rule, forgetting, a new boot, a close and a key's revocation, and two admins who remove each other
 - a crash at each point of a slow delivery, and a sample of about a fifth of all other single faults

@@ -74,7 +74,7 @@ pub fn trees() -> sql.Rows<Trees> { Trees.rows().read_only() }
 pub fn trees_for(_: Operator) -> sql.Writable<Trees, sql.Everyone> { Trees.rows() }
 
 // A tree whose row this transaction has locked, and its rule and boot as of that lock. A tree's
-// boot, units and incidents can only be changed with one, so those changes take turns.
+// units and incidents can only be changed with one, so those changes take turns.
 pub type LockedTree { pub readonly id: Int, pub readonly rule: Rule, pub readonly boot: Int }
 
 data TreeRow is sql.Row { id: Int, rule: Rule, boot: Int }

@@ -30,7 +30,7 @@ claim never uses incidents.open except [reports.record_frames]
 claim never uses incidents.mark_recovered except [reports.record_frames]
 claim never uses incidents.undo_recovery except [reports.record_frames]
 
-// A tree's boot never changes without its frames being forgotten.
+// An upload can't change a tree's boot without forgetting its frames.
 claim never uses access.set_boot except [units.restart_numbering]
 
 fn add_routes(edit router: http.Router<Text>, mailer: Mailer) {
