@@ -44,8 +44,8 @@ Bodies are JSON, and callers send a session's token or a collector's key as a be
 | `GET /terminals`, `/trees`, `/trees/:id` | staff | |
 | `POST /terminals` | operator | `name` |
 | `GET`, `POST /terminals/:id/keys`, `DELETE /terminals/:id/keys/:key_id` | operator | `label`, and your own `password`. The `key` is shown once |
-| `POST /trees` | operator | `terminal_id`, `port`, `rule` and `mailing_list` |
-| `PATCH /trees/:id` | operator | `mailing_list`, or any part of `rule` |
+| `POST /trees` | operator | `terminal_id`, `port`, `rule`, `mailing_list` and an optional `storm_seconds` |
+| `PATCH /trees/:id` | operator | `mailing_list`, `storm_seconds`, or any part of `rule` |
 | `DELETE /trees/:id/frames` | operator | Forgets the tree's frames, and puts its `boot` back to 0 |
 | `POST /reports` | collector | `port`, `reports` and an optional `boot`. The reply counts the frames `added` and `ignored`, and lists the incidents `opened`. It's safe to send again |
 | `GET /trees/:id/units`, `/trees/:id/units/:name` | staff | A tree's units, and one unit's last M frames. A unit's `reported_at` is when a frame of it was last added |

@@ -164,5 +164,12 @@ pub Migrations is db.Schema {
       "st_member",
       "old.role <> 2 or exists (select 1 from st_member where role = 2)",
     ),
+    db.step(
+      "add_tree_storm_seconds",
+      """
+        alter table tree add column storm_seconds bigint not null default 0
+          check (storm_seconds between 0 and 3600)
+        """,
+    ),
   ]
 }

@@ -24,12 +24,16 @@ type Address = Text where smtp.Address.parse(it) is not none, "must be an email 
 // The whole list gets one mail, and a relay needn't take more than 100 recipients for that.
 type MailingList = List<Address> where 1 <= it.size <= 100, "must have 1 to 100 addresses"
 
+// How close together a tree's incidents have to open to be one storm. With 0, it has no storms.
+pub type StormSeconds = Int where 0 <= it <= 3_600
+
 data Tree is Json, Row {
   id: Id<Trees>,
   terminal_id: Int,
   port: Text,
   rule: Rule,
   mailing_list: List<Text>,
+  storm_seconds: StormSeconds,
   boot: Int,
 }
 
@@ -41,23 +45,30 @@ fn show_tree(_: Person, id: Int) -> Tree {
   error.found(db.one<Tree>("select * from {access.trees()} where id = {id}"))
 }
 
-data NewTree is Json { terminal_id: Int, port: Name, rule: Rule, mailing_list: MailingList }
+data NewTree is Json {
+  terminal_id: Int,
+  port: Name,
+  rule: Rule,
+  mailing_list: MailingList,
+  storm_seconds: StormSeconds = 0,
+}
 
 fn add_tree(operator: Operator, edit tx: Tx, new: NewTree) -> Created<Tree> {
   terminal = tx.one<Int>("select id from {access.terminals()} where id = {new.terminal_id}")
     else fail error.not_found("There's no such terminal.")
 
   added = tx.execute_one<Tree>("""
-    insert into {access.trees_for(operator)} (terminal_id, port, tolerance_ns, n, m, mailing_list)
+    insert into {access.trees_for(operator)} (terminal_id, port, tolerance_ns, n, m, mailing_list,
+      storm_seconds)
     values ({terminal}, {new.port}, {new.rule.tolerance_ns}, {new.rule.n}, {new.rule.m},
-      {new.mailing_list}::text[])
+      {new.mailing_list}::text[], {new.storm_seconds})
     on conflict (terminal_id, port) do nothing returning *
     """)
 
   Created(added else fail error.conflict("That port has a tree.", code: "port_taken"))
 }
 
-data Policy is Json, Row { rule: Rule, mailing_list: MailingList }
+data Policy is Json, Row { rule: Rule, mailing_list: MailingList, storm_seconds: StormSeconds }
 data Editable is Row { id: Int, policy: Policy }
 
 // A new rule applies to each unit from its next report.

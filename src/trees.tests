@@ -40,3 +40,22 @@ test "a patch changes only what it names, and has to leave a rule that makes sen
     expect changed.json_at("mailing_list") == `["noc@example.com"]`
   })
 }
+
+test "storm_seconds is 0 unless an operator gives a whole number up to 3,600" {
+  with_server(() => {
+    (olga, sam) = (hire("olga", "operator"), hire("sam", "staff"))
+    expect desk.add_tree(olga, desk.add_terminal(olga, "olt-1"), "0/1").int_at("storm_seconds") == 0
+
+    rest: Str = `"terminal_id":1,"port":"0/2","rule":{"tolerance_ns":0,"n":1,"m":1},"mailing_list":["a@example.com"]`
+    for seconds in ["-1", "3601", "1.5", "null"] {
+      expect olga.post("/trees", "\{{rest},\"storm_seconds\":{seconds}}").status() == 400
+      expect olga.patch("/trees/1", "\{\"storm_seconds\":{seconds}}").status() == 400
+    }
+
+    expect olga.post("/trees", "\{{rest},\"storm_seconds\":3600}").int_at("storm_seconds") == 3600
+    expect olga.patch("/trees/1", `{"storm_seconds":60}`).int_at("storm_seconds") == 60
+    expect sam.patch("/trees/1", `{"storm_seconds":30}`).status() == 403
+    expect olga.patch("/trees/1", `{"mailing_list":["b@example.com"]}`).status() == 200
+    expect sam.get("/trees/1").int_at("storm_seconds") == 60
+  })
+}
