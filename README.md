@@ -49,10 +49,11 @@ Bodies are JSON, and callers send a session's token or a collector's key as a be
 | `DELETE /trees/:id/frames` | operator | Forgets the tree's frames, and puts its `boot` back to 0 |
 | `POST /reports` | collector | `port`, `reports` and an optional `boot`. The reply counts the frames `added` and `ignored`, and lists the incidents `opened`. It's safe to send again |
 | `GET /trees/:id/units`, `/trees/:id/units/:name` | staff | A tree's units, and one unit's last M frames. A unit's `reported_at` is when a frame of it was last added |
-| `GET /incidents`, `/incidents/:id` | staff | Newest first. Filter by `status`, `mail`, `tree_id` or `unit` |
+| `GET /incidents`, `/incidents/:id` | staff | Newest first. Filter by `status`, `mail`, `tree_id`, `storm_id` or `unit` |
 | `POST /incidents/:id/close` | staff | 409 while the incident is `open` |
 | `GET`, `POST /incidents/:id/notes` | staff | `text` |
 | `POST /incidents/:id/mail/retry` | staff | 409 unless the mail has `failed` |
+| `GET /storms`, `/storms/:id` | staff | Newest first. Filter by `tree_id` |
 | `GET /healthz` | anyone | |
 
 A list has `items`. If it also has a `next`, pass that as `?after=` for the following page.
@@ -70,6 +71,11 @@ An incident's `status` is `open`, then `recovered` once its unit has sent M in-w
 | `partly_sent` | The relay took it for only some of the list. It isn't sent again |
 | `unconfirmed` | It may have gone, but the relay's answer hasn't been heard. It isn't sent again. Every mail is in this state for a moment, while the relay answers |
 | `failed` | It reached nobody, and staff may retry it |
+
+### Storms
+A rogue unit jams its neighbors, so they trip too. Give a tree a `storm_seconds` from 1 to 3,600, and each incident that opens less than that long after the one before it joins the same storm. With 0, which is the default, the tree has no storms. Changing it ends the current one.
+
+An incident shows its `storm_id`, or null. A storm shows its `id`, `tree_id`, `terminal`, `port` and `began_at`, and how many of its incidents are `open`, `recovered` and `closed`.
 
 ## How sure it is
 **Proved of an upload,** for any held frames, rule and reports (src/history.stet, src/rule.stet, src/watch.stet):

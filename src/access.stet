@@ -73,16 +73,24 @@ pub Trees is row_ids.Table {
 pub fn trees() -> sql.Rows<Trees> { Trees.rows().read_only() }
 pub fn trees_for(_: Operator) -> sql.Writable<Trees, sql.Everyone> { Trees.rows() }
 
-// A tree whose row this transaction has locked, and its rule and boot as of that lock. A tree's
-// units and incidents can only be changed with one, so those changes take turns.
-pub type LockedTree { pub readonly id: Int, pub readonly rule: Rule, pub readonly boot: Int }
+// A tree whose row this transaction has locked, and its settings and boot as of that lock. A tree's
+// units, incidents and storms can only be changed with one, so those changes take turns.
+pub type LockedTree {
+  pub readonly id: Int,
+  pub readonly rule: Rule,
+  pub readonly storm_seconds: Int,
+  pub readonly boot: Int,
+}
 
-data TreeRow is sql.Row { id: Int, rule: Rule, boot: Int }
+data TreeRow is sql.Row { id: Int, rule: Rule, storm_seconds: Int, boot: Int }
+
+fn TreeRow.locked(self) -> LockedTree {
+  LockedTree { id: @id, rule: @rule, storm_seconds: @storm_seconds, boot: @boot }
+}
 
 // Fails with 404 if there's no such tree.
 pub fn lock_tree(edit tx: db.Tx, id: Int) -> LockedTree {
-  tree = error.found(tx.find_for_update<TreeRow>(Trees.rows(), id))
-  LockedTree { id: tree.id, rule: tree.rule, boot: tree.boot }
+  error.found(tx.find_for_update<TreeRow>(Trees.rows(), id)).locked()
 }
 
 // A collector only reaches the trees of its own terminal.
@@ -93,7 +101,7 @@ pub fn lock_own_tree(edit tx: db.Tx, collector: Collector, port: Str) -> LockedT
     """)
     else fail error.not_found("This terminal has no tree on that port.")
 
-  LockedTree { id: tree.id, rule: tree.rule, boot: tree.boot }
+  tree.locked()
 }
 
 // The one part of a tree that a collector can change.
@@ -131,6 +139,19 @@ pub type FilledGaps {}
 FilledGaps is tables.Shared { name = "filled_gap" }
 
 pub fn filled_gaps(_: LockedTree) -> sql.Writable<FilledGaps, sql.Everyone> { FilledGaps.rows() }
+
+pub type Storms {}
+
+Storms is tables.Shared {
+  name = "storm"
+  fixed = ["tree_id"]
+}
+
+pub fn storms() -> sql.Rows<Storms> { Storms.rows().read_only() }
+
+pub fn storms_of(tree: LockedTree) -> sql.Writable<Storms, sql.Everyone> {
+  Storms.rows().where("tree_id = {tree.id}")
+}
 
 pub type Alerts {}
 Alerts is tables.Shared { name = "alert" }

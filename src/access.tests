@@ -4,11 +4,11 @@ import ./desk { with_desk }
 with scenarios
 
 test "neither a stranger nor a collector can read anything" {
-  with_desk(at => {
+  desk.with_storms(at => {
     _ = desk.report(at.collector, "a", 1, "xx")
     paths: List<Str> = [
       "/terminals", "/trees", "/trees/1", "/trees/1/units", "/trees/1/units/a", "/incidents",
-      "/incidents/1", "/incidents/1/notes",
+      "/incidents/1", "/incidents/1/notes", "/storms", "/storms/1",
     ]
 
     for path in paths {
@@ -32,7 +32,8 @@ fn callers_of(route: Str) -> List<Caller> {
     "POST /logout" | "POST /password" | "GET /terminals" | "GET /trees" | "GET /trees/:id"
       | "GET /trees/:id/units" | "GET /trees/:id/units/:name*" | "GET /incidents"
       | "GET /incidents/:id" | "POST /incidents/:id/close" | "GET /incidents/:id/notes"
-      | "POST /incidents/:id/notes" | "POST /incidents/:id/mail/retry" => staff_and_above
+      | "POST /incidents/:id/notes" | "POST /incidents/:id/mail/retry" | "GET /storms"
+      | "GET /storms/:id" => staff_and_above
     "POST /terminals" | "GET /terminals/:id/keys" | "POST /terminals/:id/keys"
       | "DELETE /terminals/:id/keys/:key_id" | "POST /trees" | "PATCH /trees/:id"
       | "DELETE /trees/:id/frames" => [:operator, :admin]

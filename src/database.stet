@@ -171,5 +171,28 @@ pub Migrations is db.Schema {
           check (storm_seconds between 0 and 3600)
         """,
     ),
+    db.step(
+      "create_storm",
+      """
+        create table storm (
+          id bigserial primary key,
+          tree_id bigint not null references tree,
+          began_at timestamptz not null,
+          newest_opened_at timestamptz not null,
+          was_ended boolean not null default false);
+        create index storm_by_tree on storm (tree_id, id)
+        """,
+    ),
+    db.step(
+      "add_incident_storm",
+      "alter table incident add column storm_id bigint references storm",
+    ),
+    db.step(
+      "index_incident_by_storm",
+      """
+        create index concurrently if not exists incident_by_storm on incident (storm_id, id)
+        where storm_id is not null
+        """,
+    ),
   ]
 }

@@ -81,6 +81,19 @@ pub fn with_desk(scene: fn(Desk)) {
   })
 }
 
+pub fn set_storm_seconds(at: Desk, seconds: Int, tree_id: Int = 1) {
+  body = json.object().put("storm_seconds", seconds).finish()
+  expect at.operator.patch("/trees/{tree_id}", body).status() == 200
+}
+
+// Like `with_desk`, and the tree's `storm_seconds` is 60.
+pub fn with_storms(scene: fn(Desk)) {
+  with_desk(at => {
+    set_storm_seconds(at, 60)
+    scene(at)
+  })
+}
+
 data Report is Json { unit: Text, sequence: Int, offset_ns: Int }
 data Upload is Json { port: Text, boot: Int?, reports: List<Report> }
 
@@ -88,6 +101,25 @@ data Upload is Json { port: Text, boot: Int?, reports: List<Report> }
 pub fn upload(by: TestClient, frames: [(Int, Int)], boot: Int? = none) -> Reply {
   reports = frames.map(((sequence, offset_ns)) => Report { unit: "a", sequence, offset_ns })
   by.post("/reports", json.encode(Upload { port: "0/1", boot, reports }))
+}
+
+// Reports frames in one upload, each as its unit, its number and its offset.
+pub fn upload_units(at: Desk, frames: [(Str, Int, Int)], port: Str = "0/1") -> Reply {
+  reports = frames.map(((unit, sequence, offset_ns)) => Report { unit, sequence, offset_ns })
+  at.collector.post("/reports", json.encode(Upload { port, boot: none, reports }))
+}
+
+// Reports frames 1 and 2 of each unit at its offset, in one upload.
+pub fn trip(at: Desk, units: [(Str, Int)], port: Str = "0/1") -> Reply {
+  var frames = List<(Str, Int, Int)>()
+  for (unit, offset_ns) in units { frames += [(unit, 1, offset_ns), (unit, 2, offset_ns)] }
+  upload_units(at, frames, port)
+}
+
+// A field of every incident as JSON, oldest first.
+pub fn each_incidents(at: Desk, field: Str) -> List<Text> {
+  listed = at.staff.get("/incidents")
+  List.filled_by(listed.int_at("items.size"), i => listed.json_at("items.{i}.{field}")).reversed()
 }
 
 pub fn good(numbers: [Int]) -> List<(Int, Int)> { numbers.map(number => (number, 0)) }

@@ -58,6 +58,11 @@ pub fn open(edit tx: Tx, tree: LockedTree, unit: Str, trip: Trip) -> Int {
     """))
 }
 
+// For the incidents that this transaction has opened.
+pub fn put_in_storm(edit tx: Tx, tree: LockedTree, ids: [Int], storm_id: Int) {
+  tx.execute("update {access.incidents_of(tree)} set storm_id = {storm_id} where id = any({ids})")
+}
+
 // Keeps the five worst of these bad frames and those that the incident has.
 pub fn add_bad_frames(edit tx: Tx, tree: LockedTree, id: Int, frames: [Frame]) {
   saved = row.required(
@@ -144,6 +149,7 @@ pub data Incident {
   terminal: Text,
   port: Text,
   tree_id: Int,
+  storm_id: Int?,
   unit: Text,
   status: Status,
   opened_at: Moment,
@@ -180,6 +186,7 @@ pub fn find(edit tx: Tx, id: Int) -> Incident? { tx.find<Incident>(described(), 
 data Filter is http.Query {
   status: Status? = none,
   tree_id: Int? = none,
+  storm_id: Int? = none,
   unit: Text? = none,
   mail: delivery.Status? = none,
 }
@@ -188,6 +195,7 @@ fn list_incidents(_: Person, filter: Filter, paging: owned.Wanted<100>) -> Page<
   var rows = described()
   if filter.status is some(status) { rows = rows.where("status = {status}") }
   if filter.tree_id is some(tree_id) { rows = rows.where("tree_id = {tree_id}") }
+  if filter.storm_id is some(storm_id) { rows = rows.where("storm_id = {storm_id}") }
   if filter.unit is some(unit) { rows = rows.where("unit = {unit}") }
   if filter.mail is some(mail) { rows = rows.where("mail = {mail}") }
   db.page<Incident>(rows, "id desc", paging.page())

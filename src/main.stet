@@ -20,6 +20,7 @@ import ./trees
 import ./reports
 import ./units
 import ./incidents
+import ./storms
 import ./notes
 
 // No mail is completed except by the function that's proved to commit the mark first.
@@ -42,6 +43,7 @@ fn add_routes(edit router: http.Router<Text>, mailer: Mailer) {
   reports.add_routes(edit router)
   units.add_routes(edit router)
   incidents.add_routes(edit router)
+  storms.add_routes(edit router)
   notes.add_routes(edit router)
   alerts.add_routes(edit router)
   router.background(() => alerts.run(mailer))

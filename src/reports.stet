@@ -10,6 +10,7 @@ import ./alerts
 import ./history { Frame, History, Offset, Sequence }
 import ./incidents
 import ./names { Name }
+import ./storms
 import ./units
 import ./watch
 
@@ -67,6 +68,10 @@ fn upload(caller: http.SignedIn<Text>, edit tx: Tx, sent: Upload) -> Receipt {
   for name, reports in by_unit {
     frames = reports.map(report => Frame { sequence: report.sequence, offset_ns: report.offset_ns })
     record_frames(edit tx, tree, name, frames, edit receipt)
+  }
+
+  if tree.storm_seconds > 0 and not receipt.opened.is_empty() {
+    storms.gather(edit tx, tree, receipt.opened)
   }
 
   receipt

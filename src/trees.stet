@@ -11,6 +11,7 @@ import server/verbs { Verbs }
 import ./access { Operator, Person, Trees }
 import ./names { Name }
 import ./rule { Rule }
+import ./storms
 
 pub fn add_routes(edit router: http.Router<Text>) {
   router.read("GET /trees", list_trees)
@@ -75,6 +76,12 @@ data Editable is Row { id: Int, policy: Policy }
 fn change_tree(operator: Operator, edit tx: Tx, id: Int, patch: http.Patch<Policy>) -> Tree {
   trees = access.trees_for(operator)
   before = error.found(tx.find_for_update<Editable>(trees, id))
-  tx.save(trees, before, Editable { id, policy: patch.applied_to(before.policy) })
+  policy = patch.applied_to(before.policy)
+  if policy.storm_seconds != before.policy.storm_seconds {
+    tree = access.lock_tree(edit tx, id)
+    storms.end_latest(edit tx, tree)
+  }
+
+  tx.save(trees, before, Editable { id, policy })
   error.found(tx.find<Tree>(trees, id))
 }
