@@ -77,6 +77,8 @@ A rogue unit jams its neighbors, so they trip too. Give a tree a `storm_seconds`
 
 An incident shows its `storm_id`, or null. A storm shows its `id`, `tree_id`, `terminal`, `port` and `began_at`, and how many of its incidents are `open`, `recovered` and `closed`.
 
+Its `suspects` are the five units with the worst offsets, each with its `unit`, `offset_ns` and `incident_id`. They're drawn from the storm's incidents, and from any older one that gained a bad frame while open, in an upload that began or added to the storm. **This ranking is a guess.** The unit with the largest offset may not be the one that's jamming the others, and a unit stays a suspect after it has recovered.
+
 ## How sure it is
 **Proved of an upload,** for any held frames, rule and reports (src/history.stet, src/rule.stet, src/watch.stet):
 - A unit's frames are held in order of sequence number. Each reported frame joins them unless it's a repeat or is no later than one that was forgotten, and a repeat keeps its first offset. Afterward the last M are kept, and just the earlier ones are forgotten.

@@ -153,6 +153,15 @@ pub fn storms_of(tree: LockedTree) -> sql.Writable<Storms, sql.Everyone> {
   Storms.rows().where("tree_id = {tree.id}")
 }
 
+pub type OlderEvidence {}
+OlderEvidence is tables.Shared { name = "older_evidence" }
+
+pub fn older_evidence() -> sql.Rows<OlderEvidence> { OlderEvidence.rows().read_only() }
+
+pub fn older_evidence_for(_: LockedTree) -> sql.Writable<OlderEvidence, sql.Everyone> {
+  OlderEvidence.rows()
+}
+
 pub type Alerts {}
 Alerts is tables.Shared { name = "alert" }
 

@@ -194,5 +194,15 @@ pub Migrations is db.Schema {
         where storm_id is not null
         """,
     ),
+    // The incidents that count toward a storm's suspects without being in it.
+    db.step(
+      "create_older_evidence",
+      """
+        create table older_evidence (
+          storm_id bigint not null references storm,
+          incident_id bigint not null references incident,
+          primary key (storm_id, incident_id))
+        """,
+    ),
   ]
 }

@@ -64,14 +64,14 @@ fn upload(caller: http.SignedIn<Text>, edit tx: Tx, sent: Upload) -> Receipt {
     if boot > tree.boot { units.restart_numbering(edit tx, tree, boot) }
   }
 
-  var receipt = Receipt {}
+  var receipt = Receipt {}, gained_bad = List<Int>()
   for name, reports in by_unit {
     frames = reports.map(report => Frame { sequence: report.sequence, offset_ns: report.offset_ns })
-    record_frames(edit tx, tree, name, frames, edit receipt)
+    if record_frames(edit tx, tree, name, frames, edit receipt) is some(id) { gained_bad.push(id) }
   }
 
   if tree.storm_seconds > 0 and not receipt.opened.is_empty() {
-    storms.gather(edit tx, tree, receipt.opened)
+    storms.gather(edit tx, tree, receipt.opened, gained_bad)
   }
 
   receipt
@@ -79,7 +79,14 @@ fn upload(caller: http.SignedIn<Text>, edit tx: Tx, sent: Upload) -> Receipt {
 
 data Unit is Row { history: json.AsText<History>, latest_incident: Int? }
 
-fn record_frames(edit tx: Tx, tree: LockedTree, name: Str, frames: [Frame], edit receipt: Receipt) {
+// Returns the incident that the unit already had, if that gained a bad frame while it was open.
+fn record_frames(
+  edit tx: Tx,
+  tree: LockedTree,
+  name: Str,
+  frames: [Frame],
+  edit receipt: Receipt,
+) -> Int? {
   // The unit is judged by its own tree's rule, and an incident changes only as that finds.
   claim before watch.observe(_, rule, _, reported, _) { rule == tree.rule and reported == frames }
   claim before incidents.open(_, on, unit_name, trip) {
@@ -123,8 +130,9 @@ fn record_frames(edit tx: Tx, tree: LockedTree, name: Str, frames: [Frame], edit
   seen = watch.observe(edit unit.history.value, tree.rule, standing, frames, gaps)
   receipt.added += seen.added
   receipt.ignored += frames.size - seen.added
-  if not seen.bad_while_open.is_empty() {
-    incidents.add_bad_frames(edit tx, tree, unit.incident(), seen.bad_while_open)
+  gained_bad: Int? = if seen.bad_while_open.is_empty() { none } else { unit.incident() }
+  if gained_bad is some(id) {
+    incidents.add_bad_frames(edit tx, tree, id, seen.bad_while_open)
   }
 
   for at, finding in seen.findings {
@@ -149,6 +157,8 @@ fn record_frames(edit tx: Tx, tree: LockedTree, name: Str, frames: [Frame], edit
       latest_incident = excluded.latest_incident,
       reported_at = case when {seen.added > 0} then excluded.reported_at else unit.reported_at end
     """)
+
+  gained_bad
 }
 
 fn Unit.incident(self) -> Int {

@@ -11,6 +11,7 @@ import server/row
 import server/verbs { Verbs }
 import ./access { LockedTree, Person }
 import ./incidents
+import ./suspects { Suspect }
 
 pub fn add_routes(edit router: http.Router<Text>) {
   router.query("GET /storms", list_storms)
@@ -32,12 +33,14 @@ fn find_latest(edit tx: Tx, tree: LockedTree) -> Latest? {
   )
 }
 
-// Puts the incidents that an upload has opened in a storm.
-pub fn gather(edit tx: Tx, tree: LockedTree, opened: [Int]) {
+// Puts the incidents that an upload has opened in a storm. `gained_bad` has the older ones that it
+// gave a bad frame while they were open.
+pub fn gather(edit tx: Tx, tree: LockedTree, opened: [Int], gained_bad: [Int]) {
   // This is when the transaction began, as each incident's `opened_at` is.
   opened_at = row.required(tx.one<Moment>("select now()"))
   id = join_or_begin(edit tx, tree, opened_at)
   incidents.put_in_storm(edit tx, tree, opened, id)
+  suspects.add_evidence(edit tx, tree, id, gained_bad)
 }
 
 // Returns the id of the storm for incidents that opened at this time.
@@ -83,10 +86,18 @@ fn count_incidents(edit tx: Tx, id: Int) -> Counts {
     """))
 }
 
-data Storm is Json { heading: format.Flat<Heading>, counts: format.Flat<Counts> }
+data Storm is Json {
+  heading: format.Flat<Heading>,
+  counts: format.Flat<Counts>,
+  suspects: List<Suspect>,
+}
 
 fn describe(edit tx: Tx, heading: Heading) -> Storm {
-  Storm { heading: format.Flat(heading), counts: format.Flat(count_incidents(edit tx, heading.id)) }
+  Storm {
+    heading: format.Flat(heading),
+    counts: format.Flat(count_incidents(edit tx, heading.id)),
+    suspects: suspects.of_storm(edit tx, heading.id),
+  }
 }
 
 data Filter is http.Query { tree_id: Int? = none }
