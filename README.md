@@ -54,6 +54,7 @@ Bodies are JSON, and callers send a session's token or a collector's key as a be
 | `GET`, `POST /incidents/:id/notes` | staff | `text` |
 | `POST /incidents/:id/mail/retry` | staff | 409 unless the mail has `failed` |
 | `GET /storms`, `/storms/:id` | staff | Newest first. Filter by `tree_id` |
+| `POST /storms/:id/close` | staff | Closes its `recovered` incidents. The reply counts those it `closed`, and those still `open` |
 | `GET /healthz` | anyone | |
 
 A list has `items`. If it also has a `next`, pass that as `?after=` for the following page.

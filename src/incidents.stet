@@ -131,14 +131,21 @@ fn close(person: Person, edit tx: Tx, id: Int) {
     :open =>
       fail error.conflict("The unit hasn't sent M in-window frames in a row.", code: "still_rogue")
     :closed => {}
-    :recovered => {
-      name = access.name_of(edit tx, person)
-      tx.must_change("""
-        update {access.incidents_of(tree)} set status = 'closed', closed_at = now(), closed_by = {name}
-        where id = {id}
-        """)
-    }
+    :recovered => _ = close_recovered(edit tx, person, access.incidents_of(tree).where("id = {id}"))
   }
+}
+
+// Closes those of the incidents that have recovered, and returns how many that was.
+pub fn close_recovered(
+  edit tx: Tx,
+  person: Person,
+  incidents: sql.Writable<access.Incidents, sql.Everyone>,
+) -> Int {
+  name = access.name_of(edit tx, person)
+  tx.execute_and_count("""
+    update {incidents} set status = 'closed', closed_at = now(), closed_by = {name}
+    where status = 'recovered'
+    """)
 }
 
 // ## Reading

@@ -125,6 +125,25 @@ test "an upload that undoes a recovery either stops a close or finds the inciden
   })
 }
 
+test "so does one that races the closing of a storm" {
+  sweep((at, round) => {
+    // Each round has a storm of its own.
+    desk.set_storm_seconds(at, 60 + round)
+    unit = "u{round}"
+    id = recover_around_a_gap(at, unit)
+    (upload, closing) = race(
+      round,
+      () => report(at.collector, unit, 4, "x"),
+      () => at.staff.post("/storms/{round + 1}/close", ""),
+    )
+
+    status = at.staff.get("/incidents/{id}").text_at("status")
+    outcome = (upload.status(), closing.int_at("closed"), closing.int_at("open"), status)
+    expect outcome == (200, 0, 1, "open") or outcome == (200, 1, 0, "closed")
+    status == "open"
+  })
+}
+
 test "no upload is saved after its key's revocation has been answered" {
   sweep((at, round) => {
     unit = "u{round}"

@@ -16,6 +16,7 @@ import ./suspects { Suspect }
 pub fn add_routes(edit router: http.Router<Text>) {
   router.query("GET /storms", list_storms)
   router.query("GET /storms/:id", show_storm)
+  router.change("POST /storms/:id/close", close)
 }
 
 // ## Gathering
@@ -60,6 +61,19 @@ fn join_or_begin(edit tx: Tx, tree: LockedTree, opened_at: Moment) -> Int {
 pub fn end_latest(edit tx: Tx, tree: LockedTree) {
   latest = find_latest(edit tx, tree) else return
   tx.must_change("update {access.storms_of(tree)} set was_ended = true where id = {latest.id}")
+}
+
+// ## Closing
+
+// `closed` counts just the incidents that this request closed.
+data Closing is Json { closed: Int, open: Int }
+
+fn close(person: Person, edit tx: Tx, id: Int) -> Closing {
+  tree_id = error.found(tx.one<Int>("select tree_id from {access.storms()} where id = {id}"))
+  tree = access.lock_tree(edit tx, tree_id)
+  its_incidents = access.incidents_of(tree).where("storm_id = {id}")
+  closed = incidents.close_recovered(edit tx, person, its_incidents)
+  Closing { closed, open: count_incidents(edit tx, id).open }
 }
 
 // ## Reading

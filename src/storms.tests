@@ -111,3 +111,26 @@ test "taking a recovery back doesn't prolong a storm" {
     expect storm_ids(at) == "1 2"
   })
 }
+
+test "closing a storm closes its recovered incidents as if by hand, and no others" {
+  with_storms(at => {
+    _ = report(at.collector, "older", 1, "xx")
+    move_clock(5m)
+    _ = desk.upload_units(at, [("older", 3, 900), ("b", 1, 130), ("b", 2, 130)])
+    _ = report(at.collector, "older", 4, "...")
+    _ = desk.upload(at.collector, desk.bad([1, 2, 6, 7]) + desk.good([3, 4, 5, 8, 10, 11]))
+    expect at.operator.post("/incidents/3/close", "").status() == 204
+
+    closing = at.staff.post("/storms/2/close", "")
+    expect closing.status() == 200 and closing.body == `{"closed":1,"open":1}`
+    expect at.staff.post("/storms/2/close", "").body == `{"closed":0,"open":1}`
+    expect desk.each_incidents(at, "closed_by") == ["null", "null", `"olga"`, `"sam"`]
+    expect counts_of(at, 1) == [0, 1, 0] and counts_of(at, 2) == [1, 0, 2]
+    expect at.staff.post("/storms/3/close", "").status() == 404
+
+    // The recovery can no longer be taken back, and the storm goes on.
+    _ = report(at.collector, "a", 9, "x")
+    _ = report(at.collector, "a", 12, "xx")
+    expect counts_of(at, 2) == [2, 0, 2]
+  })
+}
