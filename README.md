@@ -67,7 +67,7 @@ An incident's `status` is `open`, then `recovered` once its unit has sent M in-w
 
 | `mail` | |
 |-|-|
-| `pending` | It's still to go. There are eight tries, over about two hours |
+| `pending` | It's still to go, or is waiting its turn in a storm. There are eight tries, over about two hours |
 | `sent` | The relay took it for the whole list |
 | `partly_sent` | The relay took it for only some of the list. It isn't sent again |
 | `unconfirmed` | It may have gone, but the relay's answer hasn't been heard. It isn't sent again. Every mail is in this state for a moment, while the relay answers |
@@ -79,6 +79,10 @@ A rogue unit jams its neighbors, so they trip too. Give a tree a `storm_seconds`
 An incident shows its `storm_id`, or null. A storm shows its `id`, `tree_id`, `terminal`, `port` and `began_at`, and how many of its incidents are `open`, `recovered` and `closed`.
 
 Its `suspects` are the five units with the worst offsets, each with its `unit`, `offset_ns` and `incident_id`. They're drawn from the storm's incidents, and from any older one that gained a bad frame while open, in an upload that began or added to the storm. **This ranking is a guess.** The unit with the largest offset may not be the one that's jamming the others, and a unit stays a suspect after it has recovered.
+
+A storm's incidents share mails. The first is due at once. Incidents that open after a mail's first try wait for the next, which is due `storm_seconds` after that try. Each mail names the suspects, and has a line for each unit with an incident in it, up to 200. An incident's `mail` and `mail_tries` are those of its mail, and retrying by any of a mail's incidents retries it for them all.
+
+A build from before storms can't show or mail a storm's incidents properly, so upgrade every copy before setting `storm_seconds`.
 
 ## How sure it is
 **Proved of an upload,** for any held frames, rule and reports (src/history.stet, src/rule.stet, src/watch.stet):

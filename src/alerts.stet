@@ -1,4 +1,4 @@
-// Sends each incident's mail in the background. delivery.stet says why it goes at most once.
+// Sends incidents' mails in the background. delivery.stet says why each goes at most once.
 import error
 import settings
 import smtp
@@ -10,9 +10,10 @@ import server/jobs_sql
 import server/mail
 import server/row
 import server/verbs { Verbs }
-import ./access { Person }
+import ./access { LockedTree, Person }
 import ./delivery { Delivery, Outcome }
 import ./incidents { Incident }
+import ./suspects { Summary }
 
 pub type Mailer { relay: mail.Relay, sender: smtp.Address }
 
@@ -32,14 +33,59 @@ pub fn Mailer.from_settings() -> Mailer {
   Mailer { relay, sender }
 }
 
-// An alert's id is its incident's, so an incident can't have two.
-data Alert is Row { id: Int, delivery: Delivery }
-
-// Call this in the transaction that opens the incident.
-pub fn add(edit tx: Tx, incident_id: Int) {
-  tx.insert(access.alerts(), Alert { id: incident_id, delivery: Delivery(Clock.now()) })
+// An alert is one mail. Its id is that of its first incident, which outside a storm is its only
+// one.
+data Alert is Row {
+  id: Int,
+  delivery: Delivery,
+  storm_id: Int? = none,
+  first_tried_at: Moment? = none,
 }
 
+// Gives an incident a mail of its own. Call this in the transaction that opens it.
+pub fn add(edit tx: Tx, incident_id: Int) {
+  insert(edit tx, Alert { id: incident_id, delivery: Delivery(Clock.now()) })
+}
+
+// Returns the id of the mail for an upload's new incidents in a storm. It can't be tried until the
+// transaction ends, so put them in it before then.
+pub fn share(
+  edit tx: Tx,
+  tree: LockedTree,
+  storm_id: Int,
+  first_incident: Int,
+  opened_at: Moment,
+) -> Int {
+  gap = Duration.from_seconds(tree.storm_seconds)
+  latest = lock_latest(edit tx, storm_id)
+  if latest is some(alert) {
+    var after = copy alert
+    if after.delivery.join(opened_at + gap) {
+      save(edit tx, alert, after)
+      return alert.id
+    }
+  }
+
+  delivery = Delivery(due_time(latest?.first_tried_at, opened_at, gap))
+  insert(edit tx, Alert { id: first_incident, delivery, storm_id })
+  first_incident
+}
+
+// When a storm's new mail is due. The one before it may have been tried after `opened_at`, while
+// the upload was being saved, and that mustn't put this one off.
+fn due_time(previous_tried_at: Moment?, opened_at: Moment, gap: Duration) -> Moment {
+  tried_at = previous_tried_at else return opened_at
+  min(tried_at, opened_at) + gap
+}
+
+// A mail is only started once the one before it has been tried, so no other can be untried.
+fn lock_latest(edit tx: Tx, storm_id: Int) -> Alert? {
+  tx.one<Alert>(
+    "select * from {access.alerts()} where storm_id = {storm_id} order by id desc limit 1 for update"
+  )
+}
+
+fn insert(edit tx: Tx, alert: Alert) { tx.insert(access.alerts(), alert) }
 fn lock(edit tx: Tx, id: Int) -> Alert? { tx.find_for_update<Alert>(access.alerts(), id) }
 fn save(edit tx: Tx, before: Alert, after: Alert) { tx.save(access.alerts(), before, after) }
 
@@ -48,7 +94,11 @@ pub fn add_routes(edit router: http.Router<Text>) {
 }
 
 fn retry(_: Person, edit tx: Tx, id: Int) {
-  alert = error.found(lock(edit tx, id))
+  alert_id = error.found(
+    tx.one<Int>("select coalesce(alert_id, id) from {access.incidents()} where id = {id}")
+  )
+
+  alert = row.required(lock(edit tx, alert_id))
   var after = copy alert
   if not after.delivery.retry(Clock.now()) {
     fail error.conflict("Only a mail that has failed can be tried again.", code: "not_failed")
@@ -70,13 +120,15 @@ pub fn run(mailer: Mailer) {
   )
 }
 
-data Try { number: Size, incident: Incident, mailing_list: List<Text> }
+// `incident` is the mail's first.
+data Try { number: Size, incident: Incident, storm: Summary?, mailing_list: List<Text> }
 data Answer { try_number: Size, outcome: Outcome }
 
 // A try that was cut short needs nothing special, since the mark shows how far it got.
 fn begin(edit tx: Tx, alert: Alert, _was_cut_short: Bool) -> Try? {
   var after = copy alert
   number = after.delivery.begin_try()
+  if number == 1 { after.first_tried_at = Clock.now() }
   save(edit tx, alert, after)
 
   incident = row.required(incidents.find(edit tx, alert.id))
@@ -84,7 +136,8 @@ fn begin(edit tx: Tx, alert: Alert, _was_cut_short: Bool) -> Try? {
     tx.one<List<Text>>("select mailing_list from {access.trees()} where id = {incident.tree_id}")
   )
 
-  Try { number: try number, incident, mailing_list }
+  storm = alert.storm_id.map(storm_id => suspects.summarize(edit tx, storm_id, alert.id))
+  Try { number: try number, incident, storm, mailing_list }
 }
 
 fn send(mailer: Mailer, current: Try) -> Answer {
@@ -96,7 +149,7 @@ fn send(mailer: Mailer, current: Try) -> Answer {
   claim result.try_number == current.number
 
   id = current.incident.id
-  message = compose(mailer.sender, current.mailing_list, current.incident)
+  message = compose(mailer.sender, current)
   verdict =
     mail.try_send_smtp_if(mailer.relay, "", message, confirm: () => mark(id, current.number))
   if verdict is :give_up(e, _) | :retry(e) | :busy(e) | :outcome_unknown(e) {
@@ -106,7 +159,7 @@ fn send(mailer: Mailer, current: Try) -> Answer {
   Answer { try_number: current.number, outcome: outcome_of(verdict) }
 }
 
-// Confirms that the incident is still unmailed, and commits the mark before the mail is completed.
+// Confirms that the mail is still unsent, and commits the mark before the mail is completed.
 fn mark(id: Int, try_number: Size) -> Bool {
   claim if succeeds and result {
     last lock(_, id) returned some(alert)
@@ -142,20 +195,33 @@ fn end(edit tx: Tx, found: Alert?, answer: Answer) {
   save(edit tx, alert, after)
 }
 
-fn compose(sender: smtp.Address, mailing_list: [Text], incident: Incident) -> smtp.Mail {
-  to = mailing_list.map(listed => {
+fn compose(sender: smtp.Address, current: Try) -> smtp.Mail {
+  to = current.mailing_list.map(listed => {
     address =
       smtp.Address.parse(listed) else panic("a tree's addresses are checked as they're saved")
     smtp.Mailbox { name: "", address }
   })
 
-  worst =
-    incident.worst_frames.value.map(frame => "  {frame.offset_ns} ns in frame {frame.sequence}")
+  (subject, text) = match current.storm {
+    some(storm) if not storm.is_one_incident() => about_storm(storm, current.incident)
+    else => about_incident(current.incident)
+  }
+
   smtp.Mail {
     sender: smtp.Mailbox { name: "Rogue ONU Alert Desk", address: sender },
     to,
-    subject: "Rogue ONU {incident.unit} on {incident.terminal} port {incident.port} (incident {incident.id})",
-    text: """
+    subject,
+    text,
+  }
+}
+
+// Returns the subject and the text.
+fn about_incident(incident: Incident) -> (Text, Text) {
+  worst =
+    incident.worst_frames.value.map(frame => "  {frame.offset_ns} ns in frame {frame.sequence}")
+  (
+    "Rogue ONU {incident.unit} on {incident.terminal} port {incident.port} (incident {incident.id})",
+    """
       A unit is transmitting outside its window.
 
       Unit:     {incident.unit}
@@ -170,5 +236,43 @@ fn compose(sender: smtp.Address, mailing_list: [Text], incident: Incident) -> sm
       {worst.join("\n")}
 
       """,
+  )
+}
+
+fn about_storm(storm: Summary, first: Incident) -> (Text, Text) {
+  suspected = storm.suspects.map(suspect => {
+    "  {suspect.unit}: {suspect.offset_ns} ns (incident {suspect.incident_id})"
+  })
+
+  var lines = storm.lines.map(line => {
+    count = counted(line.incidents, "incident", "incidents")
+    "  {line.worst.unit}: {count}, worst offset {line.worst.offset_ns} ns"
+  })
+
+  if storm.units_left > 0 {
+    lines.push("{counted(storm.units_left, "more unit is", "more units are")} left out.")
   }
+
+  (
+    "Rogue ONU {storm.suspects[0].unit} on {first.terminal} port {first.port} (storm {storm.storm_id}, {storm.incidents} new)",
+    """
+      This tree has a storm of incidents, which one rogue unit may have caused.
+
+      Terminal: {first.terminal}
+      Port:     {first.port}
+      Storm:    {storm.storm_id}
+
+      Suspects, as a guess from their worst offsets:
+      {suspected.join("\n")}
+
+      New in this mail:
+      {lines.join("\n")}
+
+      """,
+  )
+}
+
+// Unlike `with_noun`, this has no commas, as the mail's other numbers have none.
+fn counted(count: Int, singular: Str, plural: Str) -> Text {
+  "{count} {if count == 1 { singular } else { plural }}"
 }

@@ -204,5 +204,38 @@ pub Migrations is db.Schema {
           primary key (storm_id, incident_id))
         """,
     ),
+    db.step(
+      "add_alert_storm",
+      """
+        alter table alert add column storm_id bigint references storm,
+          add column first_tried_at timestamptz;
+        create index alert_by_storm on alert (storm_id, id) where storm_id is not null;
+        create unique index one_untried_mail on alert (storm_id)
+          where storm_id is not null and tries = 0
+        """,
+    ),
+    // An incident outside a storm has no `alert_id`, and its mail has its own id. This isn't a
+    // foreign key, since checking one would keep the mail's row locked through a long upload.
+    db.step(
+      "add_incident_alert",
+      """
+        alter table incident add column alert_id bigint,
+          add constraint storms_share_mail check ((alert_id is null) = (storm_id is null))
+        """,
+    ),
+    db.step(
+      "index_incident_by_alert",
+      """
+        create index concurrently if not exists incident_by_alert
+        on incident ((coalesce(alert_id, id)))
+        """,
+    ),
+    // Until it has statistics, the planner passes that index over.
+    db.step("analyze_incident", "analyze incident"),
+    db_rules.on_update(
+      "storm_and_mail_are_fixed",
+      "incident",
+      "old.storm_id is null or (new.storm_id = old.storm_id and new.alert_id = old.alert_id)",
+    ),
   ]
 }

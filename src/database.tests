@@ -89,3 +89,21 @@ test "the last admin can't be deleted" {
     }
   })
 }
+
+test "a storm's incident can't be moved to another mail, or be left with none" {
+  desk.with_storms(at => {
+    _ = desk.trip(at, [("a", 130), ("b", 130)])
+    kill()
+    tree = with db.Pool = db.new_pool(), db.Db = test_db.of_scene() {
+      db.transaction(tx => access.lock_tree(edit tx, 1))
+    }
+
+    incidents = access.incidents_of(tree)
+    expect breaks("storm_and_mail_are_fixed", "update {incidents} set alert_id = 2")
+    expect breaks(
+      "storm_and_mail_are_fixed",
+      "update {incidents} set alert_id = null, storm_id = null",
+    )
+    expect breaks(a_constraint, "update {incidents} set alert_id = null")
+  })
+}

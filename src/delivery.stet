@@ -1,4 +1,4 @@
-// How far an incident's one mail has got, and what may happen to it next.
+// How far a mail has got, and what may happen to it next.
 //
 // A relay only delivers a mail once it has the line that completes it. A try saves a mark just
 // before it sends that line, and only that try can take the mark back, on learning that the mail
@@ -44,6 +44,13 @@ pub spec fn may_have_gone(delivery: Delivery) -> Bool {
 // Whether this is the latest try, and the mail hasn't been given a fresh set since it began.
 fn Delivery.is_current(self, try_number: Size) -> Bool {
   try_number == @tries and @tries_left < max_tries
+}
+
+// Returns whether another incident may join the mail. If so, the mail is due by `deadline`.
+pub fn Delivery.join(edit self, deadline: Moment) -> Bool {
+  if @tries > 0 { return false }
+  @due_at = min(@due_at else deadline, deadline)
+  true
 }
 
 // Returns the number of a new try, or none if there are to be no more.

@@ -59,8 +59,11 @@ pub fn open(edit tx: Tx, tree: LockedTree, unit: Str, trip: Trip) -> Int {
 }
 
 // For the incidents that this transaction has opened.
-pub fn put_in_storm(edit tx: Tx, tree: LockedTree, ids: [Int], storm_id: Int) {
-  tx.execute("update {access.incidents_of(tree)} set storm_id = {storm_id} where id = any({ids})")
+pub fn put_in_storm(edit tx: Tx, tree: LockedTree, ids: [Int], storm_id: Int, alert_id: Int) {
+  tx.execute("""
+    update {access.incidents_of(tree)} set storm_id = {storm_id}, alert_id = {alert_id}
+    where id = any({ids})
+    """)
 }
 
 // Keeps the five worst of these bad frames and those that the incident has.
@@ -182,7 +185,7 @@ fn described() -> sql.Rows<Incident> {
     select incident.*, terminal.name as terminal, tree.port,
       alert.status as mail, alert.tries as mail_tries
     from {access.incidents()}
-    join {access.alerts()} on alert.id = incident.id
+    join {access.alerts()} on alert.id = coalesce(incident.alert_id, incident.id)
     join {access.trees()} on tree.id = incident.tree_id
     join {access.terminals()} on terminal.id = tree.terminal_id
     """

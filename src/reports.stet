@@ -70,7 +70,8 @@ fn upload(caller: http.SignedIn<Text>, edit tx: Tx, sent: Upload) -> Receipt {
     if record_frames(edit tx, tree, name, frames, edit receipt) is some(id) { gained_bad.push(id) }
   }
 
-  if tree.storm_seconds > 0 and not receipt.opened.is_empty() {
+  // This comes last, since it locks a mail that may be about to fall due.
+  if tree.storm_seconds != 0 and not receipt.opened.is_empty() {
     storms.gather(edit tx, tree, receipt.opened, gained_bad)
   }
 
@@ -108,11 +109,12 @@ fn record_frames(
     last watch.observe returned seen and bad == seen.bad_while_open and incidents.open never called
   }
 
-  // Each trip opens one incident, and each incident is given one mail.
+  // Each trip opens one incident, and on a tree without storms each incident is given its own mail.
   claim if succeeds {
     last watch.observe returned seen
       and incidents.open.calls.size == seen.findings.count(finding => finding is :tripped(_))
-      and alerts.add.calls.size == incidents.open.calls.size
+      and alerts.add.calls.size
+        == if tree.storm_seconds == 0 { incidents.open.calls.size } else { 0 }
   }
 
   claim before alerts.add(_, id) { last incidents.open returned opened and opened == id }
@@ -141,7 +143,7 @@ fn record_frames(
     match finding {
       :tripped(trip) => {
         id = incidents.open(edit tx, tree, name, trip)
-        alerts.add(edit tx, id)
+        if tree.storm_seconds == 0 { alerts.add(edit tx, id) }
         unit.latest_incident = id
         receipt.opened.push(id)
       }

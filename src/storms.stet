@@ -10,6 +10,7 @@ import server/owned
 import server/row
 import server/verbs { Verbs }
 import ./access { LockedTree, Person }
+import ./alerts
 import ./incidents
 import ./suspects { Suspect }
 
@@ -34,14 +35,15 @@ fn find_latest(edit tx: Tx, tree: LockedTree) -> Latest? {
   )
 }
 
-// Puts the incidents that an upload has opened in a storm. `gained_bad` has the older ones that it
-// gave a bad frame while they were open.
+// Puts the incidents that an upload has opened in a storm, and in one of its mails. `gained_bad`
+// has the older ones that it gave a bad frame while they were open.
 pub fn gather(edit tx: Tx, tree: LockedTree, opened: [Int], gained_bad: [Int]) {
   // This is when the transaction began, as each incident's `opened_at` is.
   opened_at = row.required(tx.one<Moment>("select now()"))
   id = join_or_begin(edit tx, tree, opened_at)
-  incidents.put_in_storm(edit tx, tree, opened, id)
   suspects.add_evidence(edit tx, tree, id, gained_bad)
+  alert_id = alerts.share(edit tx, tree, id, opened[0], opened_at)
+  incidents.put_in_storm(edit tx, tree, opened, id, alert_id)
 }
 
 // Returns the id of the storm for incidents that opened at this time.

@@ -1,0 +1,217 @@
+// The mails that a storm's incidents share.
+import json
+import server/scenarios {
+  Checkpoint, Reply, becomes_true, checkpoint, kill, last_as_reply, move_clock, set_peer, start,
+  wait,
+}
+import ./desk { Desk, report, trip, upload_units, with_storms }
+
+with scenarios
+
+fn trip_three(at: Desk) { _ = trip(at, [("a", 130), ("b", -5000), ("c", 130)]) }
+
+// Each incident's `mail` and `mail_tries`, oldest first.
+fn mail_states(at: Desk) -> Text {
+  (states, tries) = (desk.each_incidents(at, "mail"), desk.each_incidents(at, "mail_tries"))
+  List.filled_by(states.size, i => "{states[i].replace(`"`, "")} {tries[i]}").join(", ")
+}
+
+// Waits until there have been just this many mails, and returns the last.
+fn mail_number(number: Int, since: Checkpoint, limit: Duration = 2s) -> Reply {
+  expect becomes_true(limit, () => since.outgoing_calls("MAIL").size >= number)
+  wait(100ms)  // The relay's answer is saved in this time.
+  expect since.outgoing_calls("MAIL").size == number
+  last_as_reply(since.outgoing_calls("MAIL"))
+}
+
+// Whether the last mail came this long after the first, give or take a poll.
+fn came_after(gap: Duration, since: Checkpoint) -> Bool {
+  mails = since.outgoing_calls("MAIL")
+  gap - 100ms <= Duration.from_ms(mails[mails.size - 1].at - mails[0].at) <= gap + 1s
+}
+
+test "a storm's first mail goes at once, and later incidents wait for the next" {
+  with_storms(at => {
+    since = checkpoint()
+    trip_three(at)
+    expect mail_number(1, since).header("subject")
+      == "Rogue ONU b on olt-1 port 0/1 (storm 1, 3 new)"
+    expect mail_states(at) == "sent 1, sent 1, sent 1"
+
+    wait(10s)
+    _ = desk.upload(at.collector, desk.good([3, 4, 5]) + [(6, 200), (7, 200)])
+    wait(10s)
+    _ = trip(at, [("d", 150)])
+    expect mail_states(at) == "sent 1, sent 1, sent 1, pending 0, pending 0"
+    expect at.staff.get("/incidents?mail=pending&storm_id=1").int_at("items.size") == 2
+
+    second = mail_number(2, since, 1m)
+    expect came_after(60s, since)
+    expect second.header("subject") == "Rogue ONU b on olt-1 port 0/1 (storm 1, 2 new)"
+    expect second.body.lines()[2..] == [
+      "Terminal: olt-1",
+      "Port:     0/1",
+      "Storm:    1",
+      "",
+      "Suspects, as a guess from their worst offsets:",
+      "  b: -5000 ns (incident 2)",
+      "  a: 200 ns (incident 4)",
+      "  d: 150 ns (incident 5)",
+      "  c: 130 ns (incident 3)",
+      "",
+      "New in this mail:",
+      "  a: 1 incident, worst offset 200 ns",
+      "  d: 1 incident, worst offset 150 ns",
+    ]
+
+    expect at.staff.post("/storms/1/close", "").body == `{"closed":1,"open":4}`
+    expect at.staff.get("/incidents/1").text_at("closed_by") == "sam"
+    expect at.staff.post("/storms/1/close", "").body == `{"closed":0,"open":4}`
+
+    opened_at = json.decode<Moment>(at.staff.get("/incidents/5").json_at("opened_at"))
+    wait(opened_at + 61s - Moment.from_ms(checkpoint().at))
+    _ = trip(at, [("e", 300)])
+    expect at.staff.get("/storms/2").json_at("suspects")
+      == `[{"unit":"e","offset_ns":300,"incident_id":6}]`
+    third = mail_number(3, since)
+    expect third.header("subject") == "Rogue ONU e on olt-1 port 0/1 (incident 6)"
+    expect third.body.lines().last_items(3)
+      == ["Worst offsets:", "  300 ns in frame 1", "  300 ns in frame 2"]
+  })
+}
+
+test "without storms, the same upload makes a mail for each incident" {
+  desk.with_desk(at => {
+    since = checkpoint()
+    trip_three(at)
+    _ = mail_number(3, since)
+    expect since.outgoing_calls("MAIL").map(mail => mail.header("subject")).sorted() == [
+      "Rogue ONU a on olt-1 port 0/1 (incident 1)",
+      "Rogue ONU b on olt-1 port 0/1 (incident 2)",
+      "Rogue ONU c on olt-1 port 0/1 (incident 3)",
+    ]
+  })
+}
+
+test "a mail names a culprit that tripped before the storm, but has no line for it" {
+  with_storms(at => {
+    since = checkpoint()
+    _ = trip(at, [("x", 150)])
+    expect mail_number(1, since).header("subject") == "Rogue ONU x on olt-1 port 0/1 (incident 1)"
+    move_clock(5m)
+    _ = upload_units(at, [
+      ("y", 1, 120),
+      ("y", 2, 120),
+      ("z", 1, 120),
+      ("z", 2, 120),
+      ("x", 3, 8000),
+    ])
+    mail = mail_number(2, since)
+    expect mail.header("subject") == "Rogue ONU x on olt-1 port 0/1 (storm 2, 2 new)"
+    expect mail.body.lines().last_items(3) == [
+      "New in this mail:",
+      "  y: 1 incident, worst offset 120 ns",
+      "  z: 1 incident, worst offset 120 ns",
+    ]
+
+    expect mail_states(at) == "sent 1, sent 1, sent 1"
+  })
+}
+
+test "a lone unit's mail is a storm's if it has several incidents, and only counts its own" {
+  with_storms(at => {
+    since = checkpoint()
+    _ = trip(at, [("a", 9000)])
+    _ = mail_number(1, since)
+    _ = report(at.collector, "a", 3, "...xx...xx")
+    _ = upload_units(at, [("a", 13, -700)])
+    mail = mail_number(2, since, 61s)
+    expect mail.header("subject") == "Rogue ONU a on olt-1 port 0/1 (storm 1, 2 new)"
+    expect mail.body.lines().last_items(4) == [
+      "  a: 9000 ns (incident 1)",
+      "",
+      "New in this mail:",
+      "  a: 2 incidents, worst offset -700 ns",
+    ]
+  })
+}
+
+test "a mail's incidents are fixed at its first try, and its later tries don't put off the next" {
+  with_storms(at => {
+    set_peer("smtp", :down)
+    trip_three(at)
+    wait(15s)
+    _ = trip(at, [("d", 9000)])
+    expect mail_states(at) == "pending 2, pending 2, pending 2, pending 0"
+
+    since = checkpoint()
+    set_peer("smtp", :ok)
+    expect mail_number(1, since, 30s).header("subject")
+      == "Rogue ONU d on olt-1 port 0/1 (storm 1, 3 new)"
+    expect mail_number(2, since, 22s).header("subject")
+      == "Rogue ONU d on olt-1 port 0/1 (storm 1, 1 new)"
+    expect mail_states(at) == "sent 3, sent 3, sent 3, sent 1"
+  })
+}
+
+test "a failed mail is retried once, by any of its incidents" {
+  with_storms(at => {
+    set_peer("smtp", :status(550))
+    trip_three(at)
+    expect becomes_true(2s, () => mail_states(at) == "failed 1, failed 1, failed 1")
+    _ = trip(at, [("d", 150)])
+    expect at.staff.get("/incidents?mail=failed").int_at("items.size") == 3
+    expect at.staff.post("/incidents/4/mail/retry", "").status() == 409
+    expect at.staff.post("/incidents/5/mail/retry", "").status() == 404
+
+    since = checkpoint()
+    set_peer("smtp", :ok)
+    expect at.staff.post("/incidents/3/mail/retry", "").status() == 204
+    expect mail_number(1, since).header("subject").ends_with("(storm 1, 3 new)")
+    expect mail_states(at) == "sent 2, sent 2, sent 2, pending 0"
+    expect at.staff.post("/incidents/1/mail/retry", "").status() == 409
+
+    set_peer("smtp", :drop)
+    expect mail_number(2, since, 1m).header("subject").ends_with("(storm 1, 1 new)")
+    set_peer("smtp", :ok)
+    wait(3m)
+    expect mail_states(at) == "sent 2, sent 2, sent 2, unconfirmed 1"
+    expect since.outgoing_calls("MAIL").size == 2
+  })
+}
+
+test "a waiting mail outlasts its storm and a restart" {
+  with_storms(at => {
+    since = checkpoint()
+    trip_three(at)
+    _ = mail_number(1, since)
+    _ = trip(at, [("d", 150)])
+    desk.set_storm_seconds(at, 0)
+    kill()
+    start([])
+
+    _ = trip(at, [("e", 300)])
+    expect at.staff.get("/incidents/5").json_at("storm_id") == "null"
+    expect mail_number(2, since).header("subject") == "Rogue ONU e on olt-1 port 0/1 (incident 5)"
+    expect mail_number(3, since, 1m).header("subject")
+      == "Rogue ONU b on olt-1 port 0/1 (storm 1, 1 new)"
+    expect came_after(60s, since)
+    wait(2m)
+    expect since.outgoing_calls("MAIL").size == 3
+  })
+}
+
+test "a mail has lines for 200 units, and says how many are left" {
+  with_storms(at => {
+    since = checkpoint()
+    count = each(200, 201)
+    names = List.filled_by(count, i => "u{i.zero_pad(3)}")
+    _ = trip(at, names.map(name => (name[..], if name == "u199" { 900 } else { 500 })))
+    lines = mail_number(1, since).body
+      .lines()
+      .filter(line => line.contains("worst offset ") or line.contains("left"))
+    expect lines[0] == "  u199: 1 incident, worst offset 900 ns"
+    expect lines[199..]
+      == ["  u198: 1 incident, worst offset 500 ns", "1 more unit is left out."][..count - 199]
+  })
+}
