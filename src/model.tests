@@ -2,7 +2,7 @@
 // what the proofs don't see: the statements that save each finding and read it back.
 import json { Json }
 import random
-import server/scenarios { becomes_true, checkpoint }
+import server/scenarios { Checkpoint, becomes_true, checkpoint, move_clock, wait }
 import ./desk { Desk, with_desk }
 
 with scenarios
@@ -17,6 +17,7 @@ type Status = open | recovered | closed
 // In the model, `worst_frames` has every bad frame that counts, and `shown` picks the five worst.
 data Incident is Json {
   tree_id: Int,
+  storm_id: Int? = none,
   unit: Text,
   rule: Rule,
   status: Status = :open,
@@ -41,12 +42,29 @@ type Unit {
 type Tree {
   rule: Rule = Rule { tolerance_ns: 100, n: 2, m: 3 },
   boot: Int = 0,
+  storm_seconds: Int = 0,
+  storm_id: Int? = none,
   units: Map<Text, Unit> = Map(),
   heard: Set<Text> = Set(),
 }
 
-// A tree's or an incident's id is one more than its position.
-type Model { trees: List<Tree> = [Tree {}, Tree {}], incidents: List<Incident> = [] }
+// `evidence` and `waiting` hold incidents' ids. Those that are waiting are in the untried mail.
+type Storm {
+  tree_id: Int,
+  seconds: Int,
+  newest_at: Int = 0,
+  evidence: Set<Int> = Set(),
+  waiting: List<Int> = [],
+  last_tried_at: Int? = none,
+}
+
+// The id of a tree, an incident or a storm is one more than its position. `now` is in seconds.
+type Model {
+  trees: List<Tree> = [Tree {}, Tree {}],
+  incidents: List<Incident> = [],
+  storms: List<Storm> = [],
+  now: Int = 0,
+}
 
 // Returns none if the upload is refused.
 fn Model.upload(edit self, tree_id: Int, sent: Upload) -> Receipt? {
@@ -57,6 +75,7 @@ fn Model.upload(edit self, tree_id: Int, sent: Upload) -> Receipt? {
     @trees[tree_id - 1].boot = boot
   }
 
+  bad_counts = @incidents.map(incident => incident.worst_frames.size)
   var receipt = Receipt {}
   for name, of_unit in sent.reports.group_by(report => copy report.unit) {
     var unit = copy @trees[tree_id - 1].units.get_or_insert(name, Unit {})
@@ -123,7 +142,120 @@ fn Model.upload(edit self, tree_id: Int, sent: Upload) -> Receipt? {
     @trees[tree_id - 1].units[name] = unit
   }
 
+  older = List.filled_by(bad_counts.size, i => i + 1)
+  gained = older.filter(id => @incidents[id - 1].worst_frames.size > bad_counts[id - 1])
+  @gather(tree_id, receipt.opened, gained)
   receipt
+}
+
+fn Model.gather(edit self, tree_id: Int, opened: [Int], gained: [Int]) {
+  edit tree = @trees[tree_id - 1]
+  if tree.storm_seconds == 0 or opened.is_empty() { return }
+  id = match tree.storm_id {
+    some(latest) if @now - @storms[latest - 1].newest_at < tree.storm_seconds => latest
+    else => {
+      @storms.push(Storm { tree_id, seconds: tree.storm_seconds })
+      @storms.size
+    }
+  }
+
+  tree.storm_id = id
+  edit storm = @storms[id - 1]
+  storm.newest_at = @now
+  storm.evidence.extend(opened + gained)
+  storm.waiting.extend(opened)
+  for incident_id in opened { @incidents[incident_id - 1].storm_id = id }
+}
+
+data Suspect is Json { unit: Text, offset_ns: Int, incident_id: Int }
+
+data ShownStorm is Json {
+  tree_id: Int,
+  open: Int,
+  recovered: Int,
+  closed: Int,
+  suspects: List<Suspect>,
+}
+
+// Each of these incidents' units, worst first.
+fn Model.ranked(self, ids: [Int]) -> List<Suspect> {
+  var worst = Map<Text, Suspect>()
+  for incident_id in ids.sorted() {
+    incident = @incidents[incident_id - 1].shown()
+    offset_ns = incident.worst_frames[0].offset_ns
+    if offset_ns.abs() > (worst.get(incident.unit)?.offset_ns else 0).abs() {
+      worst[incident.unit] = Suspect { unit: incident.unit, offset_ns, incident_id }
+    }
+  }
+
+  worst.values().sorted_by(it => copy it.unit).sorted_by(it => -it.offset_ns.abs())
+}
+
+fn Model.suspects(self, id: Int) -> List<Suspect> {
+  copy @ranked(@storms[id - 1].evidence.keys()).first_items(5)
+}
+
+fn Model.shown_storm(self, id: Int) -> ShownStorm {
+  own = @incidents.filter(incident => incident.storm_id == id)
+  ShownStorm {
+    tree_id: @storms[id - 1].tree_id,
+    open: own.count(incident => incident.status is :open),
+    recovered: own.count(incident => incident.status is :recovered),
+    closed: own.count(incident => incident.status is :closed),
+    suspects: @suspects(id),
+  }
+}
+
+// Returns the body of the reply.
+fn Model.close_storm(edit self, id: Int) -> Text {
+  before = @shown_storm(id)
+  for at in 0..@incidents.size {
+    if @incidents[at].storm_id == id { _ = @close(at + 1) }
+  }
+
+  json.object().put("closed", before.recovered).put("open", before.open).finish()
+}
+
+// Tries each storm's mail that's due. Returns each one's subject and indented lines.
+fn Model.send_due(edit self) -> List<List<Text>> {
+  var mails = List<List<Text>>()
+  for at in 0..@storms.size {
+    storm = copy @storms[at]
+    is_early = storm.last_tried_at is some(tried_at) and @now < tried_at + storm.seconds
+    if storm.waiting.is_empty() or is_early { continue }
+    mails.push(@storm_mail(at + 1))
+    @storms[at] = Storm { ..storm, waiting: [], last_tried_at: @now }
+  }
+
+  mails
+}
+
+fn Model.storm_mail(self, id: Int) -> List<Text> {
+  (storm, suspects) = (@storms[id - 1], @suspects(id))
+  if storm.waiting is [only] and suspects.map(it => copy it.unit) == [@incidents[only - 1].unit] {
+    return @plain_mail(only)
+  }
+
+  var mail: List<Text> = [
+    "Rogue ONU {suspects[0].unit} on olt-1 port 0/{storm.tree_id} (storm {id}, {storm.waiting.size} new)",
+  ]
+
+  for it in suspects {
+    mail.push("  {it.unit}: {it.offset_ns} ns (incident {it.incident_id})")
+  }
+
+  for it in @ranked(storm.waiting) {
+    count = storm.waiting.count(incident_id => @incidents[incident_id - 1].unit == it.unit)
+    mail.push("  {it.unit}: {count.with_noun("incident")}, worst offset {it.offset_ns} ns")
+  }
+
+  mail
+}
+
+fn Model.plain_mail(self, id: Int) -> List<Text> {
+  incident = @incidents[id - 1].shown()
+  ["Rogue ONU {incident.unit} on olt-1 port 0/{incident.tree_id} (incident {id})"]
+    + incident.worst_frames.map(frame => "  {frame.offset_ns} ns in frame {frame.sequence}")
 }
 
 // The first and last numbers of the run, if the unit's latest incident is recovered.
@@ -162,6 +294,8 @@ fn Model.forget(edit self, tree_id: Int) {
 fn expect_the_same(at: Desk, model: Model, tree_id: Int) {
   listed = json.decode<List<Incident>>(at.staff.get("/incidents").json_at("items"))
   expect listed.reversed() == model.incidents.map(incident => incident.shown())
+  storms = json.decode<List<ShownStorm>>(at.staff.get("/storms").json_at("items"))
+  expect storms.reversed() == List.filled_by(model.storms.size, i => model.shown_storm(i + 1))
   expect at.staff.get("/trees/{tree_id}").int_at("boot") == model.trees[tree_id - 1].boot
   for name, unit in model.trees[tree_id - 1].units {
     expect at.staff.get("/trees/{tree_id}/units/{name}").json_at("frames")
@@ -281,5 +415,71 @@ test "uploads, closes, new rules and forgetting agree with a plain model" (seed:
       () => at.staff.get("/incidents?mail=sent").int_at("items.size") == count,
     )
     expect since.outgoing_calls("MAIL").size == count
+  })
+}
+
+// Waits for the mails that are due, and expects no other.
+fn expect_the_same_mail(edit model: Model, since: Checkpoint, opened_before: Int) {
+  wait(700ms)
+  var expected = model.send_due()
+  for at in opened_before..model.incidents.size {
+    if model.incidents[at].storm_id is none { expected.push(model.plain_mail(at + 1)) }
+  }
+
+  sent = since.outgoing_calls("MAIL").map(mail => {
+    indented = mail.body.lines().filter(line => line.starts_with("  "))
+    [mail.header("subject")] + indented.map(line => "{line}")
+  })
+
+  expect sent.sorted() == expected.sorted()
+}
+
+// The clock moves by 400 s at a time, and the model leaves out the minute or so that the steps take
+// in all. No `storm_seconds` here is near enough to a multiple of 400 for that to matter.
+test "storms, their suspects and their mails agree with the model" (seed: u32) {
+  set_time_limit(15m)
+  with_desk(at => {
+    expect desk.add_tree(at.operator, 1, "0/2").status() == 201
+    var rng = random.new(seed), model = Model {}, lowest = 0
+    for step in 0..36 {
+      (since, opened_before) = (checkpoint(), model.incidents.size)
+      tree_id = if step == 1 or (step > 1 and rng.below(4) == 0) { 2 } else { 1 }
+      match if step < 2 { 0 } else { rng.below(16) } {
+        0 => {
+          seconds = [0, 200, 600, 600, 1000][rng.below(5)]
+          desk.set_storm_seconds(at, seconds, tree_id)
+          edit tree = model.trees[tree_id - 1]
+          if seconds != tree.storm_seconds { tree.storm_id = none }
+          tree.storm_seconds = seconds
+        }
+        1 => {
+          expect at.operator.delete("/trees/{tree_id}/frames").status() == 204
+          model.forget(tree_id)
+        }
+        2 => if not model.storms.is_empty() {
+          id = 1 + rng.below(model.storms.size)
+          expect at.staff.post("/storms/{id}/close", "").body == model.close_storm(id)
+        }
+        3..=6 => {
+          move_clock(400s)
+          wait(2s)  // The server notices in this time.
+          model.now += 400
+        }
+        else => {
+          var reports = model.late_reports(edit rng, tree_id)
+          for unit in ["a", "B", "c", "d", "e", "f", "g"] {
+            if rng.below(2) == 0 { continue }
+            reports += some_reports(edit rng, lowest).map(it => Report { ..it, unit })
+          }
+
+          sent = Upload { port: "0/{tree_id}", boot: none, reports }
+          expect_the_same_upload(at, edit model, tree_id, sent, is_sent_twice: rng.below(4) == 0)
+          lowest += 6
+        }
+      }
+
+      expect_the_same_mail(edit model, since, opened_before)
+      expect_the_same(at, model, tree_id)
+    }
   })
 }
