@@ -1,20 +1,25 @@
 // Helpers for the scenes, which run the real server beside an empty database, on a simulated
 // network and clock.
 import json { Json }
+import sql
 import server/db { Schema }
 import server/scenarios { Reply, TestClient, anonymous, as_user, mail_relay_address }
 import server/test_db
 import ./database
 import ./main
 
-pub fn with_server(scene: fn()) {
+pub fn with_server(scene: fn()) { with_server_on(database.Migrations.steps, [], scene) }
+
+// The database starts with just these migrations and rows, and the server runs the other
+// migrations.
+pub fn with_server_on(steps: [db.Step], inserts: [Sql], scene: fn()) {
   settings = [
     "ADMIN_NAME=root",
     "ADMIN_PASSWORD={password_of("root")}",
     "SMTP={mail_relay_address("smtp")}",
     "MAIL_FROM=desk@example.com",
   ]
-  test_db.run(main.main, database.Migrations.steps, settings: settings.map(it => it[..]), scene)
+  test_db.run(main.main, steps, settings: settings.map(it => it[..]), inserts: inserts, scene)
 }
 
 pub fn password_of(name: Str) -> Text { "the password of {name}" }

@@ -71,6 +71,25 @@ test "an upload is judged wholly by one rule, and never by one whose change has 
   })
 }
 
+test "an upload that races a change of storm_seconds leaves no storm going on from before it" {
+  sweep((at, round) => {
+    desk.set_storm_seconds(at, 60)
+    (upload, _) = race(
+      round,
+      () => report(at.collector, "u{round}", 1, "xx"),
+      () => at.operator.patch("/trees/1", `{"storm_seconds":0}`),
+    )
+
+    desk.set_storm_seconds(at, 60)
+    [raced, later] = [upload, report(at.collector, "v{round}", 1, "xx")].map(reply => {
+      at.staff.get("/incidents/{reply.int_at("opened.0")}").json_at("storm_id")
+    }) else panic("there are two")
+
+    expect later != raced and later != "null"
+    raced != "null"
+  })
+}
+
 test "an upload brings back no frame that's being forgotten, and its incident isn't lost" {
   sweep((at, round) => {
     unit = "u{round}"

@@ -1,9 +1,13 @@
 // The mails that a storm's incidents share.
 import json
+import sql
+import tasks
 import server/scenarios {
   Checkpoint, Reply, becomes_true, checkpoint, kill, last_as_reply, move_clock, set_peer, start,
   wait,
 }
+import server/test_db
+import ./database
 import ./desk { Desk, report, trip, upload_units, with_storms }
 
 with scenarios
@@ -213,5 +217,121 @@ test "a mail has lines for 200 units, and says how many are left" {
     expect lines[0] == "  u199: 1 incident, worst offset 900 ns"
     expect lines[199..]
       == ["  u198: 1 incident, worst offset 500 ns", "1 more unit is left out."][..count - 199]
+  })
+}
+
+test "a mail that was queued before there were storms goes as it did" {
+  // These are the migrations from before the first that storms needed.
+  steps = database.Migrations.steps[..23]
+  rows: Sql = `
+    insert into terminal (name) values ('olt-1');
+    insert into tree (terminal_id, port, tolerance_ns, n, m, mailing_list)
+    values (1, '0/1', 100, 1, 1, array['noc@example.com']);
+    insert into incident (tree_id, unit, status, opened_at, tolerance_ns, n, m, tripped_from,
+      tripped_through, bad_frames, worst_frames)
+    select 1, unit, 'open', now(), 100, 1, 1, 1, 1, 1, '[{"sequence":1,"offset_ns":500}]'
+    from unnest(array['a', 'b']) as unit;
+    insert into alert values (1, 'pending', 0, 8, now() + interval '61 minutes'), (2, 'failed', 8, 0, null)
+    `
+
+  desk.with_server_on(steps, [rows], () => {
+    (root, since) = (desk.logged_in("root"), checkpoint())
+    expect root.get("/trees/1").int_at("storm_seconds") == 0
+    expect root.patch("/trees/1", `{"storm_seconds":60}`).status() == 200
+    expect root.get("/incidents?mail=pending").json_at("items.0.storm_id") == "null"
+    expect mail_number(1, since, 2m).header("subject")
+      == "Rogue ONU a on olt-1 port 0/1 (incident 1)"
+    expect root.post("/incidents/2/mail/retry", "").status() == 204
+    expect mail_number(2, since).header("subject") == "Rogue ONU b on olt-1 port 0/1 (incident 2)"
+  })
+}
+
+// ## Races and faults
+
+// How many mails have told of an incident of this unit, which has had only one.
+fn mails_about(unit: Str, since: Checkpoint) -> Int {
+  since.outgoing_calls("MAIL").count(mail => {
+    mail.body.contains("  {unit}: 1 incident,") or mail.body.lines().has("Unit:     {unit}")
+  })
+}
+
+fn is_all_mail_done() -> Bool {
+  test_db.rows("select id from alert where due_at is not null") == []
+}
+
+// The database is slowed, and the second upload is sent a little later each round, so that it meets
+// each statement of the first one and of its mail's first try.
+test "an incident that opens as its storm's mail is tried is in just one mail, which is due in time" {
+  with_storms(at => {
+    set_peer("sql", :slow(10ms))
+    has_shared = List.filled_by(45, round => {
+      // Each round has a storm of its own.
+      desk.set_storm_seconds(at, 2 + round % 2)
+      since = checkpoint()
+      (first, second) = tasks.all(
+        () => report(at.collector, "a{round}", 1, "xx"),
+        () => {
+          wait(20ms * round)
+          report(at.collector, "b{round}", 1, "xx")
+        },
+      )
+
+      for reply in [first, second] {
+        expect at.staff.get("/incidents/{reply.int_at("opened.0")}").int_at("storm_id") == round + 1
+      }
+
+      expect test_db.rows("""
+        select incident.id from incident join alert on alert.id = alert_id join tree on tree.id = tree_id
+        where tries = 0 and due_at > opened_at + storm_seconds * interval '1 second'
+        """)
+        == []
+
+      expect becomes_true(5s, is_all_mail_done)
+      expect mails_about("a{round}", since) == 1 and mails_about("b{round}", since) == 1
+      since.outgoing_calls("MAIL").size == 1
+    })
+
+    expect has_shared.has(true) and has_shared.has(false)
+  })
+}
+
+test "staff who retry one mail by several incidents at once send it once" {
+  with_storms(at => {
+    set_peer("smtp", :status(550))
+    trip_three(at)
+    expect becomes_true(2s, () => mail_states(at) == "failed 1, failed 1, failed 1")
+    since = checkpoint()
+    set_peer("smtp", :ok)
+    set_peer("sql", :slow(10ms))
+    replies = tasks.map_index(3, i => at.staff.post("/incidents/{i + 1}/mail/retry", "").status())
+    expect replies.sorted() == [204, 409, 409]
+    wait(5s)
+    expect mail_states(at) == "sent 2, sent 2, sent 2" and since.outgoing_calls("MAIL").size == 1
+  })
+}
+
+test "whatever fails in a storm, no incident is mailed twice, and its status is true" {
+  set_time_limit(15m)
+  with_storms(at => {
+    desk.set_storm_seconds(at, 2)
+    since = checkpoint()
+    set_peer("smtp", :slow(500ms), optional: true)
+    _ = trip(at, [("a", 130), ("b", 130)])
+    simulate(() => {
+      wait(1s)  // The first mail is tried in this time.
+      _ = trip(at, [("c", 130), ("d", 130)])
+      wait(3s)
+    })
+
+    // The upload may have been cut off, so the collector sends it again.
+    expect becomes_true(1m, () => trip(at, [("c", 130), ("d", 130)]).end is :status(200))
+    expect becomes_true(30m, is_all_mail_done)
+    statuses = desk.each_incidents(at, "mail")
+    expect statuses.size == 4
+    for i, unit in ["a", "b", "c", "d"] {
+      mails = mails_about(unit, since)
+      expect (statuses[i] == `"sent"` and mails == 1)
+        or (statuses[i] == `"unconfirmed"` and mails <= 1)
+    }
   })
 }
