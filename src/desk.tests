@@ -75,16 +75,16 @@ pub fn add_tree(by: TestClient, terminal: Int, port: Str) -> Reply {
 
 pub data Desk { operator: TestClient, staff: TestClient, collector: TestClient }
 
-// Runs a scene with the terminal olt-1, a key for it, and a tree on its port 0/1.
-pub fn with_desk(scene: fn(Desk)) {
-  with_server(() => {
-    operator = hire("olga", "operator")
-    terminal = add_terminal(operator, "olt-1")
-    expect add_tree(operator, terminal, "0/1").status() == 201
-    collector = with_key(add_key(operator, "olga", terminal))
-    scene(Desk { operator, staff: hire("sam", "staff"), collector })
-  })
+// Adds the terminal olt-1, a key for it, and a tree on its port 0/1.
+pub fn set_up() -> Desk {
+  operator = hire("olga", "operator")
+  terminal = add_terminal(operator, "olt-1")
+  expect add_tree(operator, terminal, "0/1").status() == 201
+  collector = with_key(add_key(operator, "olga", terminal))
+  Desk { operator, staff: hire("sam", "staff"), collector }
 }
+
+pub fn with_desk(scene: fn(Desk)) { with_server(() => scene(set_up())) }
 
 pub fn set_storm_seconds(at: Desk, seconds: Int, tree_id: Int = 1) {
   body = json.object().put("storm_seconds", seconds).finish()

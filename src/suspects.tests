@@ -1,4 +1,5 @@
 import server/scenarios { move_clock }
+import ./database
 import ./desk { Desk, report, trip, upload_units, with_storms }
 
 with scenarios
@@ -24,8 +25,11 @@ test "suspects are ranked by the size of their worst offset, as it now stands" {
   })
 }
 
-test "there are five, and units that tie go in byte order" {
-  with_storms(at => {
+test "there are five, and units that tie go in byte order, however the database sorts text" {
+  by_language: Sql = `alter table incident alter column unit type text collate "en-x-icu"`
+  desk.with_server_on(database.Migrations.steps, [by_language], () => {
+    at = desk.set_up()
+    desk.set_storm_seconds(at, 60)
     _ = trip(at, [("é", 130), ("z", 130), ("a2", -130), ("a10", 130), ("a-3", 130), ("Z", -130)])
     expect suspects_of(at, 1).map(suspect => copy suspect.0) == ["Z", "a-3", "a10", "a2", "z"]
   })

@@ -113,10 +113,10 @@ def set_up():
     return admin, key
 
 
-def add_tree(admin, port, n, m, mailing_list=("noc@example.com",)):
+def add_tree(admin, port, n, m, mailing_list=("noc@example.com",), **more):
     rule = {"tolerance_ns": 100, "n": n, "m": m}
     tree = {"terminal_id": 1, "port": port, "rule": rule, "mailing_list": mailing_list}
-    return ok("POST", "/trees", admin, tree)["id"]
+    return ok("POST", "/trees", admin, tree | more)["id"]
 
 
 def upload(port, reports):
