@@ -1,6 +1,6 @@
 # Rogue ONU Alert Desk
 
-An HTTP service on Postgres that finds optical network units which transmit outside their windows. Collectors upload burst-timing reports. When N of a unit's last M frames are outside its tree's tolerance, the desk opens an incident and mails the tree's list once. Staff annotate the incident, and can close it after the unit has sent M in-window frames in a row.
+An HTTP service on Postgres that finds optical network units which transmit outside their windows. Collectors upload burst-timing reports. When N of a unit's last M frames are outside its tree's tolerance, the desk opens an incident and mails the tree's list once. Incidents that open close together can be gathered into a storm, which shares its mails and names the likely culprit. Staff annotate the incident, and can close it after the unit has sent M in-window frames in a row.
 
 ## Running it
 Postgres 14 or later has to be installed. This serves http://127.0.0.1:8080 on a development database, and prints mail to the log:
@@ -92,7 +92,7 @@ A build from before storms can't show or mail a storm's incidents properly, so u
 - The unit is judged at the frame that was already its latest and at each later one, and nowhere else. No trip or recovery there is missed or put off. They come in order and alternate, so a unit whose last M held frames break the rule always ends up rogue.
 - A recovery is undone exactly when the upload has a bad frame with a new number inside its run, however late. Where the run's frames are no longer held, the database says which numbers are new, and that's only tested. Frames from after the run can only make the unit rogue by a new trip, however the rule has changed. A unit with no bad frame never trips.
 - Forgetting all but the last M frames doesn't change how a later window is judged, unless M has been raised, and then it can only hide a trip or a recovery.
-- An upload opens one incident for each trip and queues one mail for each incident, and marks or undoes a recovery only where one was found (src/reports.stet).
+- An upload opens one incident for each trip, and marks or undoes a recovery only where one was found (src/reports.stet). Without storms it queues one mail for each incident. With them, it gives all the incidents in its reply one storm and one mail (src/storms.stet).
 - An upload that gives a `boot` only records frames if that's the tree's, or is higher and it has first called for the tree's frames to be forgotten. No other upload calls for that.
 
 Apart from undoing a recovery, a frame that comes too late is never judged, so it can't trip the rule, even where it would have if it had come in order.
@@ -102,19 +102,21 @@ These proofs stop at the SQL, since a proof sees which functions are called and 
 **Proved of a mail** (src/delivery.stet, src/alerts.stet):
 - The line that completes a mail is only written after that try has locked the mail's row, found it pending and its own, and committed it as `unconfirmed`.
 - In any order of tries, crashes, late answers and staff retries, at most one try gets the relay to take the mail. Each try uses up one of a limited number.
+- A storm's new incidents go in its latest mail if that has had no try, and otherwise in a new one. A mail takes no more once a try has begun. Either way, it's saved as due within `storm_seconds` of the time that's given as their opening.
 - When a try ends, the status says what it learned, and a mail that's `sent` or `partly_sent` stays so.
 
-That relies on the database's row locks, and on a try reporting that nobody got the mail only when that's so. Reading the relay's answers and saving each step of a try are only tested. So is that a mail goes at all, to the right list and with the right text.
+That relies on the database's row locks, and on a try reporting that nobody got the mail only when that's so. Reading the relay's answers and saving each step of a try are only tested. So are finding and locking a storm's latest mail, and that a mail goes at all, no sooner than it should, to the right list and with the right text.
 
-**Checked by the compiler:** writing a tree's units or incidents takes the value that locking the tree returns, and changing a tree's rule or list takes an operator. An upload can only set the `boot` through the function that forgets the tree's frames. Only uploads call the functions that open an incident, mark it recovered or undo that, and only the proved function completes a mail.
+**Checked by the compiler:** writing a tree's units, incidents or storms takes the value that locking the tree returns, and changing a tree's rule, list or `storm_seconds` takes an operator. An upload can only set the `boot` through the function that forgets the tree's frames. Only uploads call the functions that open an incident, put it in a storm, mark it recovered or undo that, and only the proved function completes a mail.
 
 **Checked by the database on every write:**
 - A unit has at most one open incident, an incident closes only from `recovered`, and a closed one never changes.
+- An incident in a storm keeps that storm and its mail, and a storm has at most one untried mail.
 - The last admin can't be deleted.
 - A mail that's `sent` or `partly_sent` keeps that status, and no mail is deleted. Only a `pending` one gets a new try, and only a `failed` one gets a fresh set. The database does let `unconfirmed` go back to `pending` or `failed`, since it can't tell whether the try learned that nobody got the mail.
 
-**Only tested:** besides the above, closing, changing a rule, forgetting a tree's frames, `reported_at`, removing an account, who may call what, and that passwords, tokens and keys aren't logged or saved. The tests include:
-- the whole server against a plain model, with frames in any order
-- uploads that race each other, a change of rule, forgetting, a new boot, a close and a key's revocation, and two admins who remove each other
-- a crash at each point of a slow delivery, and a sample of about a fifth of all other single faults
-- every route as every kind of caller, two real servers on one database, and the largest uploads, alone and several at once
+**Only tested:** besides the above, which storm an incident joins, the suspects and their evidence, closing an incident or a storm, changing a rule, forgetting a tree's frames, `reported_at`, removing an account, who may call what, and that passwords, tokens and keys aren't logged or saved. The tests include:
+- the whole server against a plain model, with frames in any order, and with storms, suspects and mails
+- uploads that race each other, a change of rule or of `storm_seconds`, forgetting, a new boot, a close, their storm's mail and a key's revocation, and two admins who remove each other
+- a crash at each point of a slow delivery, and a sample of all other single faults, with and without storms
+- every route as every kind of caller, two real servers on one database, and the largest uploads, alone, several at once and as a storm

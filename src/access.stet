@@ -13,6 +13,7 @@ import server/row_ids
 import server/tables
 import server/verbs
 import ./rule { Rule }
+import ./storms { StormSeconds }
 
 // ## Callers
 
@@ -78,11 +79,11 @@ pub fn trees_for(_: Operator) -> sql.Writable<Trees, sql.Everyone> { Trees.rows(
 pub type LockedTree {
   pub readonly id: Int,
   pub readonly rule: Rule,
-  pub readonly storm_seconds: Int,
+  pub readonly storm_seconds: StormSeconds,
   pub readonly boot: Int,
 }
 
-data TreeRow is sql.Row { id: Int, rule: Rule, storm_seconds: Int, boot: Int }
+data TreeRow is sql.Row { id: Int, rule: Rule, storm_seconds: StormSeconds, boot: Int }
 
 fn TreeRow.locked(self) -> LockedTree {
   LockedTree { id: @id, rule: @rule, storm_seconds: @storm_seconds, boot: @boot }

@@ -56,6 +56,25 @@ pub fn share(
   first_incident: Int,
   opened_at: Moment,
 ) -> Int {
+  // The mail is the storm's latest if that's untried, and only otherwise a new one.
+  claim if succeeds {
+    last lock_latest(_, storm_id) returned found
+      and if found is some(alert) and alert.delivery.tries == 0 {
+        result == alert.id and last save(_, alert, _) returned _ and insert never called
+      } else {
+        insert.calls.size == 1 and last insert(_, added) returned _ and added.id == result
+      }
+  }
+
+  // Either way it's untried, and is due within `storm_seconds` of the incidents' opening.
+  claim before save(_, _, saved) {
+    is_due_in_time(saved.delivery, opened_at, tree.storm_seconds)
+  }
+
+  claim before insert(_, added) {
+    is_due_in_time(added.delivery, opened_at, tree.storm_seconds)
+  }
+
   gap = Duration.from_seconds(tree.storm_seconds)
   latest = lock_latest(edit tx, storm_id)
   if latest is some(alert) {
@@ -69,6 +88,12 @@ pub fn share(
   delivery = Delivery(due_time(latest?.first_tried_at, opened_at, gap))
   insert(edit tx, Alert { id: first_incident, delivery, storm_id })
   first_incident
+}
+
+spec fn is_due_in_time(delivery: Delivery, opened_at: Moment, storm_seconds: Int) -> Bool {
+  delivery.tries == 0
+    and delivery.due_at is some(due)
+    and due <= opened_at + Duration.from_seconds(storm_seconds)
 }
 
 // When a storm's new mail is due. The one before it may have been tried after `opened_at`, while

@@ -48,6 +48,11 @@ fn Delivery.is_current(self, try_number: Size) -> Bool {
 
 // Returns whether another incident may join the mail. If so, the mail is due by `deadline`.
 pub fn Delivery.join(edit self, deadline: Moment) -> Bool {
+  claim result == (old @tries == 0)
+  claim if result { @due_at is some(due) and due <= deadline } else { self == old self }
+  claim if old @due_at is some(due) and due <= deadline { self == old self }
+  claim @status == old @status and @tries == old @tries and @tries_left == old @tries_left
+
   if @tries > 0 { return false }
   @due_at = min(@due_at else deadline, deadline)
   true
@@ -136,18 +141,27 @@ pub fn Delivery.retry(edit self, now: Moment) -> Bool {
 
 // A crash is a try that takes no more steps. `:complete` is a try that asks for the mark, and whose
 // mail the relay takes if it gets it.
-pub type Step = begin | retry | complete(try_number: Size) | end(try_number: Size, Outcome, Moment)
+pub type Step =
+  | join(Moment)
+  | begin
+  | retry
+  | complete(try_number: Size)
+  | end(try_number: Size, Outcome, Moment)
 
 // Nothing calls this. Its claim covers every order of any tries' steps, however late they come.
+// It's also false if an incident can join once a try has begun, since the mail might not tell of
+// it.
 pub fn goes_at_most_once(steps: [Step], now: Moment) -> Bool {
   claim result
 
-  var delivery = Delivery(now), taken_from = List<Size>()
+  var delivery = Delivery(now), taken_from = List<Size>(), was_tried = false
   for step in steps {
     invariant taken_from.is_empty() or (taken_from == [delivery.tries] and may_have_gone(delivery))
+    invariant not was_tried or delivery.tries > 0
 
     match step {
-      :begin => _ = delivery.begin_try()
+      :join(deadline) => if delivery.join(deadline) and was_tried { return false }
+      :begin => if delivery.begin_try() is not none { was_tried = true }
       :retry => _ = delivery.retry(now)
       :complete(number) => if delivery.mark(number) { taken_from.push(number) }
       :end(number, outcome, at) => {

@@ -31,6 +31,10 @@ claim never uses incidents.open except [reports.record_frames]
 claim never uses incidents.mark_recovered except [reports.record_frames]
 claim never uses incidents.undo_recovery except [reports.record_frames]
 
+// Only an upload can give an incident a storm or a shared mail.
+claim never uses incidents.put_in_storm except [storms.gather]
+claim never uses storms.gather except [reports.upload]
+
 // An upload can't change a tree's boot without forgetting its frames.
 claim never uses access.set_boot except [units.restart_numbering]
 

@@ -51,6 +51,16 @@ fn upload(caller: http.SignedIn<Text>, edit tx: Tx, sent: Upload) -> Receipt {
     sent.boot == some(boot) and boot > on.boot and record_frames never called
   }
 
+  // On a tree with storms, an upload's new incidents are given their storm and their mail together.
+  claim if succeeds and result.opened.size > 0 {
+    last access.lock_own_tree returned on
+      and if on.storm_seconds == 0 {
+        storms.gather never called
+      } else {
+        storms.gather.calls.size == 1 and last storms.gather(_, on, result.opened, _) returned _
+      }
+  }
+
   collector = access.admit_collector(edit tx, caller)
   by_unit = sent.reports.group_by(report => copy report.unit)
   error.check(by_unit.size <= max_units, "An upload can't name over {max_units} units.")
@@ -115,6 +125,10 @@ fn record_frames(
       and incidents.open.calls.size == seen.findings.count(finding => finding is :tripped(_))
       and alerts.add.calls.size
         == if tree.storm_seconds == 0 { incidents.open.calls.size } else { 0 }
+  }
+
+  claim if succeeds {
+    receipt.opened.size == (old receipt).opened.size + incidents.open.calls.size
   }
 
   claim before alerts.add(_, id) { last incidents.open returned opened and opened == id }

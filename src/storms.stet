@@ -22,6 +22,9 @@ pub fn add_routes(edit router: http.Router<Text>) {
 
 // ## Gathering
 
+// How close together a tree's incidents have to open to be one storm. With 0, it has no storms.
+pub type StormSeconds = Int where 0 <= it <= 3_600
+
 // A change of `storm_seconds` ends a storm, so one that goes on has always had the tree's.
 data Latest is Row { id: Int, newest_opened_at: Moment, was_ended: Bool }
 
@@ -38,6 +41,14 @@ fn find_latest(edit tx: Tx, tree: LockedTree) -> Latest? {
 // Puts the incidents that an upload has opened in a storm, and in one of its mails. `gained_bad`
 // has the older ones that it gave a bad frame while they were open.
 pub fn gather(edit tx: Tx, tree: LockedTree, opened: [Int], gained_bad: [Int]) {
+  // They all go in one mail of one storm.
+  claim if succeeds {
+    last join_or_begin(_, tree, _) returned storm_id
+      and last alerts.share(_, tree, storm_id, _, _) returned mail_id
+      and last incidents.put_in_storm(_, tree, opened, storm_id, mail_id) returned _
+      and alerts.share.calls.size == 1
+  }
+
   // This is when the transaction began, as each incident's `opened_at` is.
   opened_at = row.required(tx.one<Moment>("select now()"))
   id = join_or_begin(edit tx, tree, opened_at)

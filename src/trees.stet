@@ -11,7 +11,7 @@ import server/verbs { Verbs }
 import ./access { Operator, Person, Trees }
 import ./names { Name }
 import ./rule { Rule }
-import ./storms
+import ./storms { StormSeconds }
 
 pub fn add_routes(edit router: http.Router<Text>) {
   router.read("GET /trees", list_trees)
@@ -24,9 +24,6 @@ type Address = Text where smtp.Address.parse(it) is not none, "must be an email 
 
 // The whole list gets one mail, and a relay needn't take more than 100 recipients for that.
 type MailingList = List<Address> where 1 <= it.size <= 100, "must have 1 to 100 addresses"
-
-// How close together a tree's incidents have to open to be one storm. With 0, it has no storms.
-pub type StormSeconds = Int where 0 <= it <= 3_600
 
 data Tree is Json, Row {
   id: Id<Trees>,
