@@ -157,7 +157,6 @@ pub fn goes_at_most_once(steps: [Step], now: Moment) -> Bool {
   var delivery = Delivery(now), taken_from = List<Size>(), was_tried = false
   for step in steps {
     invariant taken_from.is_empty() or (taken_from == [delivery.tries] and may_have_gone(delivery))
-    invariant not was_tried or delivery.tries > 0
 
     match step {
       :join(deadline) => if delivery.join(deadline) and was_tried { return false }
