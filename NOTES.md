@@ -1,7 +1,7 @@
 # Notes
 
 ## Open questions
-None.
+- Should an unplugged unit's `open` incident ever close? The ticket says that marking closes the unit's incidents as if by hand, but SPEC.md and rule 4 need M in-window frames first, which an unplugged unit doesn't send. So marking closes only the `recovered` ones. An open one stays open, and `unplugged=false` leaves it out of a list.
 
 ## Rules that must always hold
 1. A unit is declared rogue only when at least N of its last M frames fell outside tolerance, in order of sequence number. A frame that's reported twice counts once.
@@ -14,6 +14,8 @@ None.
 8. One admin always remains.
 9. An incident's mail is due within the `storm_seconds` that applied when it opened.
 10. Storms never change when an incident opens, recovers or may be closed.
+11. A unit that has had a frame added since it was last marked is never shown as unplugged, even if the two race.
+12. Marking a unit changes nothing for any other, even one of the same name on another tree.
 
 ## Other rules
 - An offset is in whole nanoseconds, early or late. One of exactly the tolerance is in the window.
@@ -24,7 +26,10 @@ None.
 - If a sequence number is reported twice, the first offset stands.
 - An upload is judged frame by frame, so a trip in the middle of one opens an incident even if the unit has recovered by its end.
 - The desk marks an incident `recovered`, and staff close it. If the unit trips again first, that's a new incident, which is mailed like any other.
-- A silent unit's incident can't be closed, even if the unit has been unplugged. Staff can add a note to it.
+- A silent unit's open incident can't be closed, even if the unit is marked as unplugged. Staff can add a note to it.
+- Marking a unit closes its `recovered` incidents as if by hand, even if it was already marked. The first mark's name and time stay, and outlast the account. A `unit` that no upload could name, such as an empty one, gets 400.
+- A mark ends when any frame of its unit is added, however late, and in no other way. So it outlasts forgetting, and an upload of ignored frames, even one that opens an incident under a new rule.
+- A marked unit is still a suspect in its storms, and its mails still go.
 - A late frame counts toward a trip only if it's among the unit's last M. So bad frames that arrive after M newer ones open no incident.
 - A bad frame with a new number inside the run that a recovery rests on makes the incident `open` again, with no new mail. If the unit's last M are all in the window, it recovers at once on those. That doesn't happen once the incident is closed, the unit has a newer one, or the tree's frames have been forgotten.
 - Every such frame of one upload is added, and not just the first. A number in the run is only new the first time that it's reported, even if that frame was good and was ignored as too late.
