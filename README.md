@@ -49,6 +49,7 @@ Bodies are JSON, and callers send a session's token or a collector's key as a be
 | `DELETE /trees/:id/frames` | operator | Forgets the tree's frames, and puts its `boot` back to 0 |
 | `POST /reports` | collector | `port`, `reports` and an optional `boot`. The reply counts the frames `added` and `ignored`, and lists the incidents `opened`. It's safe to send again |
 | `GET /trees/:id/units`, `/trees/:id/units/:name` | staff | A tree's units, and one unit's last M frames. A unit's `reported_at` is when a frame of it was last added |
+| `POST /trees/:id/unplug` | staff | `unit`. Marks it as unplugged, and closes its `recovered` incidents. The reply counts those it `closed` |
 | `GET /incidents`, `/incidents/:id` | staff | Newest first. Filter by `status`, `mail`, `tree_id`, `storm_id` or `unit` |
 | `POST /incidents/:id/close` | staff | 409 while the incident is `open` |
 | `GET`, `POST /incidents/:id/notes` | staff | `text` |
@@ -72,6 +73,15 @@ An incident's `status` is `open`, then `recovered` once its unit has sent M in-w
 | `partly_sent` | The relay took it for only some of the list. It isn't sent again |
 | `unconfirmed` | It may have gone, but the relay's answer hasn't been heard. It isn't sent again. Every mail is in this state for a moment, while the relay answers |
 | `failed` | It reached nobody, and staff may retry it |
+
+### Unplugged units
+Once staff have unplugged a unit, they can mark it. The tree's list of units then has its `unplugged_at` and `unplugged_by`, which are otherwise null. Marking it again keeps the first name and time. A unit that has never reported on that tree gets 404.
+
+Marking closes the unit's `recovered` incidents. **An `open` one stays open,** since an incident only closes after M in-window frames in a row.
+
+There's no route to take a mark off. It ends as soon as a frame of the unit is `added`, even a late one, so a mark on the wrong unit ends at its next report. Frames that are `ignored` leave it, and so does forgetting the tree's frames.
+
+A build from before marks doesn't end them, so upgrade every copy before marking a unit.
 
 ### Storms
 A rogue unit jams its neighbors, so they trip too. Give a tree a `storm_seconds` from 1 to 3,600, and each incident that opens less than that long after the one before it joins the same storm. With 0, which is the default, the tree has no storms. Changing it ends the current one.

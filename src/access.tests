@@ -33,7 +33,7 @@ fn callers_of(route: Str) -> List<Caller> {
       | "GET /trees/:id/units" | "GET /trees/:id/units/:name*" | "GET /incidents"
       | "GET /incidents/:id" | "POST /incidents/:id/close" | "GET /incidents/:id/notes"
       | "POST /incidents/:id/notes" | "POST /incidents/:id/mail/retry" | "GET /storms"
-      | "GET /storms/:id" | "POST /storms/:id/close" => staff_and_above
+      | "GET /storms/:id" | "POST /storms/:id/close" | "POST /trees/:id/unplug" => staff_and_above
     "POST /terminals" | "GET /terminals/:id/keys" | "POST /terminals/:id/keys"
       | "DELETE /terminals/:id/keys/:key_id" | "POST /trees" | "PATCH /trees/:id"
       | "DELETE /trees/:id/frames" => [:operator, :admin]

@@ -237,5 +237,12 @@ pub Migrations is db.Schema {
       "incident",
       "old.storm_id is null or (new.storm_id = old.storm_id and new.alert_id = old.alert_id)",
     ),
+    db.step(
+      "add_unit_unplugging",
+      """
+        alter table unit add column unplugged_at timestamptz, add column unplugged_by text,
+          add constraint unplugged_by_someone check ((unplugged_at is null) = (unplugged_by is null))
+        """,
+    ),
   ]
 }

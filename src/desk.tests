@@ -121,6 +121,21 @@ pub fn trip(at: Desk, units: [(Str, Int)], port: Str = "0/1") -> Reply {
   upload_units(at, frames, port)
 }
 
+pub fn unplug(by: TestClient, unit: Str, tree_id: Int = 1) -> Reply {
+  by.post("/trees/{tree_id}/unplug", json.object().put("unit", unit).finish())
+}
+
+pub data ListedUnit { name: Text, reported_at: Moment, unplugged_at: Moment?, unplugged_by: Text? }
+pub ListedUnit is Json
+
+pub fn units_of(at: Desk, tree_id: Int) -> List<ListedUnit> {
+  json.decode<List<ListedUnit>>(at.staff.get("/trees/{tree_id}/units").json_at("items"))
+}
+
+pub fn listed_unit(at: Desk, name: Str, tree_id: Int = 1) -> ListedUnit {
+  copy units_of(at, tree_id).first_where(unit => unit.name == name) else panic("it isn't listed")
+}
+
 // A field of every incident as JSON, oldest first.
 pub fn each_incidents(at: Desk, field: Str) -> List<Text> {
   listed = at.staff.get("/incidents")

@@ -3,7 +3,7 @@
 import json { Json }
 import random
 import server/scenarios { Checkpoint, becomes_true, checkpoint, move_clock, wait }
-import ./desk { Desk, with_desk }
+import ./desk { Desk, units_of, with_desk }
 
 with scenarios
 
@@ -301,12 +301,6 @@ fn expect_the_same(at: Desk, model: Model, tree_id: Int) {
     expect at.staff.get("/trees/{tree_id}/units/{name}").json_at("frames")
       == json.encode(unit.frames)
   }
-}
-
-data Listed is Json { name: Text, reported_at: Moment }
-
-fn units_of(at: Desk, tree_id: Int) -> List<Listed> {
-  json.decode<List<Listed>>(at.staff.get("/trees/{tree_id}/units").json_at("items"))
 }
 
 fn expect_the_same_upload(

@@ -166,12 +166,16 @@ fn record_frames(
     }
   }
 
+  // Any frame that's added shows that the unit is plugged in.
+  is_heard = seen.added > 0
   tx.execute("""
     insert into {access.units_of(tree)} (tree_id, name, history, latest_incident, reported_at)
     values ({tree.id}, {name}, {unit.history}, {unit.latest_incident}, now())
     on conflict (tree_id, name) do update set history = excluded.history,
       latest_incident = excluded.latest_incident,
-      reported_at = case when {seen.added > 0} then excluded.reported_at else unit.reported_at end
+      reported_at = case when {is_heard} then excluded.reported_at else unit.reported_at end,
+      unplugged_at = case when {is_heard} then null else unit.unplugged_at end,
+      unplugged_by = case when {is_heard} then null else unit.unplugged_by end
     """)
 
   gained_bad

@@ -8,14 +8,19 @@ import server/owned
 import server/verbs { Verbs }
 import ./access { LockedTree, Operator, Person }
 import ./history { Frame, History }
+import ./incidents
+import ./names { Name }
 
 pub fn add_routes(edit router: http.Router<Text>) {
   router.query("GET /trees/:id/units", list_units)
   router.read("GET /trees/:id/units/:name*", show_frames)
+  router.change("POST /trees/:id/unplug", unplug)
   router.change("DELETE /trees/:id/frames", forget_frames)
 }
 
-data Unit is Json, Row { name: Text, reported_at: Moment }
+data Unit { name: Text, reported_at: Moment, unplugged_at: Moment?, unplugged_by: Text? }
+Unit is Json { writes_null = true }
+Unit is Row
 
 fn list_units(_: Person, edit tx: Tx, id: Int, paging: owned.Wanted<100>) -> Page<Unit> {
   tree = error.found(tx.one<Int>("select id from {access.trees()} where id = {id}"))
@@ -30,6 +35,30 @@ fn show_frames(_: Person, id: Int, name: http.WithSlashes) -> Frames {
   )
 
   Frames { frames: error.found(saved).value.frames }
+}
+
+data Unplugging is Json { unit: Name }
+
+// `closed` counts just the incidents that this request closed.
+data Closing is Json { closed: Int }
+
+// Marks a unit as unplugged, until an upload next adds a frame of it. Its open incident stays open,
+// as it would if staff tried to close it by hand.
+fn unplug(person: Person, edit tx: Tx, id: Int, sent: Unplugging) -> Closing {
+  tree = access.lock_tree(edit tx, id)
+  name = access.name_of(edit tx, person)
+  marked = tx.execute_and_count("""
+    update {access.units_of(tree)} set unplugged_at = coalesce(unplugged_at, now()),
+      unplugged_by = coalesce(unplugged_by, {name})
+    where name = {sent.unit}
+    """)
+
+  if marked == 0 {
+    fail error.not_found("That unit has never reported on this tree.")
+  }
+
+  its_incidents = access.incidents_of(tree).where("unit = {sent.unit}")
+  Closing { closed: incidents.close_recovered(edit tx, person, its_incidents) }
 }
 
 fn forget_frames(_: Operator, edit tx: Tx, id: Int) {
