@@ -50,7 +50,7 @@ Bodies are JSON, and callers send a session's token or a collector's key as a be
 | `POST /reports` | collector | `port`, `reports` and an optional `boot`. The reply counts the frames `added` and `ignored`, and lists the incidents `opened`. It's safe to send again |
 | `GET /trees/:id/units`, `/trees/:id/units/:name` | staff | A tree's units, and one unit's last M frames. A unit's `reported_at` is when a frame of it was last added |
 | `POST /trees/:id/unplug` | staff | `unit`. Marks it as unplugged, and closes its `recovered` incidents. The reply counts those it `closed` |
-| `GET /incidents`, `/incidents/:id` | staff | Newest first. Filter by `status`, `mail`, `tree_id`, `storm_id` or `unit` |
+| `GET /incidents`, `/incidents/:id` | staff | Newest first. Filter by `status`, `mail`, `tree_id`, `storm_id`, `unit` or `unplugged` |
 | `POST /incidents/:id/close` | staff | 409 while the incident is `open` |
 | `GET`, `POST /incidents/:id/notes` | staff | `text` |
 | `POST /incidents/:id/mail/retry` | staff | 409 unless the mail has `failed` |
@@ -77,7 +77,10 @@ An incident's `status` is `open`, then `recovered` once its unit has sent M in-w
 ### Unplugged units
 Once staff have unplugged a unit, they can mark it. The tree's list of units then has its `unplugged_at` and `unplugged_by`, which are otherwise null. Marking it again keeps the first name and time. A unit that has never reported on that tree gets 404.
 
-Marking closes the unit's `recovered` incidents. **An `open` one stays open,** since an incident only closes after M in-window frames in a row.
+Marking closes the unit's `recovered` incidents. **An `open` one stays open,** since an incident only closes after M in-window frames in a row. Every incident shows `unplugged`, which is true while its unit is marked, so these list the ones that still need work:
+
+    api $me '/incidents?status=open&unplugged=false'   # rogue, and not yet unplugged
+    api $me '/incidents?status=recovered'              # waiting to be closed
 
 There's no route to take a mark off. It ends as soon as a frame of the unit is `added`, even a late one, so a mark on the wrong unit ends at its next report. Frames that are `ignored` leave it, and so does forgetting the tree's frames.
 

@@ -153,7 +153,7 @@ pub fn close_recovered(
 
 // ## Reading
 
-// `rule` is as it was at the trip.
+// `rule` is as it was at the trip, and `unplugged` is whether the unit is marked now.
 pub data Incident {
   id: Int,
   terminal: Text,
@@ -161,6 +161,7 @@ pub data Incident {
   tree_id: Int,
   storm_id: Int?,
   unit: Text,
+  unplugged: Bool,
   status: Status,
   opened_at: Moment,
   rule: Rule,
@@ -183,11 +184,12 @@ Incident is Row
 fn described() -> sql.Rows<Incident> {
   """
     select incident.*, terminal.name as terminal, tree.port,
-      alert.status as mail, alert.tries as mail_tries
+      alert.status as mail, alert.tries as mail_tries, unit.unplugged_at is not null as unplugged
     from {access.incidents()}
     join {access.alerts()} on alert.id = coalesce(incident.alert_id, incident.id)
     join {access.trees()} on tree.id = incident.tree_id
     join {access.terminals()} on terminal.id = tree.terminal_id
+    left join {access.units()} on unit.tree_id = incident.tree_id and unit.name = incident.unit
     """
 }
 
@@ -199,6 +201,7 @@ data Filter is http.Query {
   storm_id: Int? = none,
   unit: Text? = none,
   mail: delivery.Status? = none,
+  unplugged: Bool? = none,
 }
 
 fn list_incidents(_: Person, filter: Filter, paging: owned.Wanted<100>) -> Page<Incident> {
@@ -208,6 +211,7 @@ fn list_incidents(_: Person, filter: Filter, paging: owned.Wanted<100>) -> Page<
   if filter.storm_id is some(storm_id) { rows = rows.where("storm_id = {storm_id}") }
   if filter.unit is some(unit) { rows = rows.where("unit = {unit}") }
   if filter.mail is some(mail) { rows = rows.where("mail = {mail}") }
+  if filter.unplugged is some(unplugged) { rows = rows.where("unplugged = {unplugged}") }
   db.page<Incident>(rows, "id desc", paging.page())
 }
 

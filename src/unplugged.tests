@@ -15,6 +15,11 @@ fn marked_by(at: Desk, unit: Str, tree_id: Int = 1) -> Text? {
 // Each incident's status, oldest first.
 fn statuses(at: Desk) -> Text { each_incidents(at, "status").join(" ").replace(`"`, "") }
 
+fn ids_listed(at: Desk, query: Str) -> List<Int> {
+  listed = at.staff.get("/incidents?{query}")
+  List.filled_by(listed.int_at("items.size"), i => listed.int_at("items.{i}.id"))
+}
+
 // These leave a with two recovered incidents, and b with an open one.
 fn twelve_frames() -> List<(Str, Int, Int)> {
   offsets = [130, 130, 0, 0, 0, 200, 200, 0, 0, 0]
@@ -44,6 +49,28 @@ test "marking a unit closes its recovered incidents, and changes nothing for any
   })
 }
 
+test "incidents show whether their unit is marked, and can be filtered by that" {
+  with_a_marked(at => {
+    expect each_incidents(at, "unplugged").join(" ") == "true true false false false false"
+    expect at.staff.get("/incidents/1").json_at("unplugged") == "true"
+    expect ids_listed(at, "tree_id=1") == [3, 2, 1]
+    expect ids_listed(at, "tree_id=1&unplugged=true") == [2, 1]
+    expect ids_listed(at, "tree_id=1&unplugged=false") == [3]
+    expect ids_listed(at, "unplugged=true") == [2, 1]
+    expect ids_listed(at, "unplugged=false&unit=a") == [5, 4]
+    expect at.staff.get("/incidents?unplugged=maybe").status() == 400
+
+    // This is README.md's list of the incidents that still need work.
+    expect ids_listed(at, "status=open&unplugged=false") == [6, 3]
+    _ = unplug(at.staff, "b")
+    expect ids_listed(at, "status=open&unplugged=false") == [6]
+    expect ids_listed(at, "status=open&unplugged=true") == [3]
+
+    next = at.staff.get("/incidents?unplugged=true&limit=2").text_at("next")
+    expect ids_listed(at, "unplugged=true&limit=2&after={next}") == [1]
+  })
+}
+
 test "a mark outlasts another, ignored frames, its author's account and a restart" {
   with_a_marked(at => {
     first = listed_unit(at, "a")
@@ -63,7 +90,8 @@ test "a unit that comes back loses its mark, and its next trip is a new incident
     wait(5s)  // for the earlier mails to go
     since = checkpoint()
     _ = upload(at.collector, good([11]))
-    expect marked_by(at, "a") is none
+    expect marked_by(at, "a") is none and ids_listed(at, "tree_id=1&unplugged=false") == [3, 2, 1]
+    expect each_incidents(at, "unplugged").all(shown => shown == "false")
     expect upload(at.collector, [(12, 300), (13, 300)]).json_at("opened") == "[7]"
     expect statuses(at) == "closed closed open recovered recovered open open"
     wait(1m)
@@ -110,6 +138,7 @@ test "ignored frames leave a mark even if a new rule has them open or recover an
     _ = unplug(at.staff, "a")
     _ = at.operator.patch("/trees/1", `{"rule":{"tolerance_ns":50}}`)
     expect upload(at.collector, [(3, 60)]).body == `{"added":0,"ignored":1,"opened":[1]}`
+    expect each_incidents(at, "unplugged") == ["true"]
     _ = at.operator.patch("/trees/1", `{"rule":{"tolerance_ns":100}}`)
     expect upload(at.collector, [(3, 60)]).int_at("added") == 0 and statuses(at) == "recovered"
     expect unplug(at.operator, "a").body == `{"closed":1}` and marked_by(at, "a") == "sam"
