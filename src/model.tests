@@ -19,6 +19,7 @@ data Incident is Json {
   tree_id: Int,
   storm_id: Int? = none,
   unit: Text,
+  unplugged: Bool = false,
   rule: Rule,
   status: Status = :open,
   tripped_from: Int,
@@ -38,7 +39,8 @@ type Unit {
   latest: Int? = none,
 }
 
-// `heard` has the units that the tree's latest upload added a frame to.
+// `heard` has the units that the tree's latest upload added a frame to. `marks` says who marked
+// each unit that's unplugged.
 type Tree {
   rule: Rule = Rule { tolerance_ns: 100, n: 2, m: 3 },
   boot: Int = 0,
@@ -46,6 +48,7 @@ type Tree {
   storm_id: Int? = none,
   units: Map<Text, Unit> = Map(),
   heard: Set<Text> = Set(),
+  marks: Map<Text, Text> = Map(),
 }
 
 // `evidence` and `waiting` hold incidents' ids. Those that are waiting are in the untried mail.
@@ -95,6 +98,7 @@ fn Model.upload(edit self, tree_id: Int, sent: Upload) -> Receipt? {
 
       receipt.added += 1
       @trees[tree_id - 1].heard.add(name)
+      _ = @trees[tree_id - 1].marks.swap_remove(name)
       frame = Frame { sequence: report.sequence, offset_ns: report.offset_ns }
       if not is_too_late { unit.frames.push(frame) }
       if unit.latest is some(at) {
@@ -283,6 +287,18 @@ fn Model.close(edit self, id: Int) -> Int {
   204
 }
 
+// Returns how many incidents it closed, or none if it's refused.
+fn Model.unplug(edit self, tree_id: Int, unit: Str, by: Str) -> Int? {
+  if not @trees[tree_id - 1].units.has(unit) { return none }
+  _ = @trees[tree_id - 1].marks.get_or_insert(unit, by)
+  was_closed = @incidents.count(incident => incident.status is :closed)
+  for at in 0..@incidents.size {
+    if @incidents[at].tree_id == tree_id and @incidents[at].unit == unit { _ = @close(at + 1) }
+  }
+
+  @incidents.count(incident => incident.status is :closed) - was_closed
+}
+
 fn Model.forget(edit self, tree_id: Int) {
   @trees[tree_id - 1].boot = 0
   for _, edit unit in @trees[tree_id - 1].units {
@@ -291,9 +307,22 @@ fn Model.forget(edit self, tree_id: Int) {
   }
 }
 
+fn incidents_at(at: Desk, path: Str) -> List<Incident> {
+  json.decode<List<Incident>>(at.staff.get(path).json_at("items")).reversed()
+}
+
 fn expect_the_same(at: Desk, model: Model, tree_id: Int) {
-  listed = json.decode<List<Incident>>(at.staff.get("/incidents").json_at("items"))
-  expect listed.reversed() == model.incidents.map(incident => incident.shown())
+  incidents = model.incidents.map(incident => {
+    unplugged = model.trees[incident.tree_id - 1].marks.has(incident.unit)
+    Incident { ..incident.shown(), unplugged }
+  })
+
+  expect incidents_at(at, "/incidents") == incidents
+  expect incidents_at(at, "/incidents?unplugged=true") == incidents.filter(it => it.unplugged)
+  for unit in units_of(at, tree_id) {
+    expect unit.unplugged_by == model.trees[tree_id - 1].marks.get(unit.name)
+  }
+
   storms = json.decode<List<ShownStorm>>(at.staff.get("/storms").json_at("items"))
   expect storms.reversed() == List.filled_by(model.storms.size, i => model.shown_storm(i + 1))
   expect at.staff.get("/trees/{tree_id}").int_at("boot") == model.trees[tree_id - 1].boot
@@ -328,6 +357,16 @@ fn expect_the_same_upload(
   expect Set.of(moved) == model.trees[tree_id - 1].heard
 }
 
+fn expect_the_same_marking(at: Desk, edit model: Model, edit rng: random.Rng, tree_id: Int) {
+  unit = ["a", "a", "b", "c"][rng.below(4)]
+  (by, name) = if rng.below(2) == 0 { (copy at.staff, "sam") } else { (copy at.operator, "olga") }
+  reply = desk.unplug(by, unit, tree_id)
+  match model.unplug(tree_id, unit, name) {
+    some(closed) => expect reply.int_at("closed") == closed
+    none => expect reply.status() == 404
+  }
+}
+
 fn some_offset(edit rng: random.Rng) -> Int {
   offsets = [0, 0, 0, 0, 0, 0, 0, 100, -100, 101, -250, 250, 900]
   offsets[rng.below(offsets.size)]
@@ -356,7 +395,7 @@ fn Model.late_reports(self, edit rng: random.Rng, tree_id: Int) -> List<Report> 
   reports
 }
 
-test "uploads, closes, new rules and forgetting agree with a plain model" (seed: u32) {
+test "uploads, closes, marks, new rules and forgetting agree with a plain model" (seed: u32) {
   set_time_limit(15m)
   with_desk(at => {
     // The two trees have units of the same names.
@@ -401,6 +440,10 @@ test "uploads, closes, new rules and forgetting agree with a plain model" (seed:
       }
 
       expect_the_same(at, model, tree_id)
+      if rng.below(5) == 0 {
+        expect_the_same_marking(at, edit model, edit rng, tree_id)
+        expect_the_same(at, model, tree_id)
+      }
     }
 
     count = model.incidents.size
@@ -472,6 +515,7 @@ test "storms, their suspects and their mails agree with the model" (seed: u32) {
         }
       }
 
+      if rng.below(5) == 0 { expect_the_same_marking(at, edit model, edit rng, tree_id) }
       expect_the_same_mail(edit model, since, opened_before)
       expect_the_same(at, model, tree_id)
     }
