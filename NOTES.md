@@ -27,7 +27,7 @@
 - An upload is judged frame by frame, so a trip in the middle of one opens an incident even if the unit has recovered by its end.
 - The desk marks an incident `recovered`, and staff close it. If the unit trips again first, that's a new incident, which is mailed like any other.
 - A silent unit's open incident can't be closed, even if the unit is marked as unplugged. Staff can add a note to it.
-- Marking a unit closes its `recovered` incidents as if by hand, even if it was already marked. The first mark's name and time stay, and outlast the account. A `unit` that no upload could name, such as an empty one, gets 400.
+- Marking a unit closes its `recovered` incidents as if by hand, even if it was already marked. The first mark's name and time stay, and outlast the account. That time is never before the unit's `reported_at`. A `unit` that no upload could name, such as an empty one, gets 400.
 - A mark ends when any frame of its unit is added, however late, and in no other way. So it outlasts forgetting, and an upload of ignored frames, even one that opens an incident under a new rule.
 - A marked unit is still a suspect in its storms, and its mails still go.
 - A late frame counts toward a trip only if it's among the unit's last M. So bad frames that arrive after M newer ones open no incident.

@@ -163,6 +163,45 @@ test "so does one that races the closing of a storm" {
   })
 }
 
+test "a unit whose upload races its marking is only left marked if the upload came first" {
+  (was_marked, has_key) = (each(false, true), each(false, true))
+  sweep((at, round) => {
+    unit = "u{round}"
+    _ = report(at.collector, unit, 1, "xx..")
+    if was_marked { _ = desk.unplug(at.operator, unit) }
+
+    // A key adds statements between the start of the transaction and the tree's lock.
+    staff = if has_key { at.staff.with_header("idempotency-key", unit) } else { copy at.staff }
+    (upload, marking) =
+      race(round, () => report(at.collector, unit, 5, "."), () => desk.unplug(staff, unit))
+
+    // The frame is the one that recovers the incident, so `closed` tells which came first.
+    expect upload.int_at("added") == 1
+    was_first = marking.int_at("closed") == 1
+    (listed, incident) = (desk.listed_unit(at, unit), incidents_of(at, unit))
+    expect (incident.text_at("items.0.status"), incident.json_at("items.0.unplugged"))
+      == if was_first { ("closed", "true") } else { ("recovered", "false") }
+    expect (listed.unplugged_by else "nobody") == if was_first { "sam" } else { "nobody" }
+    if listed.unplugged_at is some(marked_at) { expect marked_at >= listed.reported_at }
+    was_first
+  })
+}
+
+test "an upload that undoes a recovery either keeps a marking from closing it, or ends the mark" {
+  sweep((at, round) => {
+    unit = "u{round}"
+    id = recover_around_a_gap(at, unit)
+    (upload, marking) =
+      race(round, () => report(at.collector, unit, 4, "x"), () => desk.unplug(at.staff, unit))
+
+    shown = at.staff.get("/incidents/{id}")
+    outcome = (marking.int_at("closed"), shown.text_at("status"), shown.json_at("unplugged"))
+    expect upload.int_at("added") == 1
+    expect outcome == (0, "open", "true") or outcome == (1, "closed", "false")
+    marking.int_at("closed") == 0
+  })
+}
+
 test "no upload is saved after its key's revocation has been answered" {
   sweep((at, round) => {
     unit = "u{round}"

@@ -47,8 +47,11 @@ data Closing is Json { closed: Int }
 fn unplug(person: Person, edit tx: Tx, id: Int, sent: Unplugging) -> Closing {
   tree = access.lock_tree(edit tx, id)
   name = access.name_of(edit tx, person)
+
+  // `now()` is when this transaction began, and a later upload may have got the lock first.
   marked = tx.execute_and_count("""
-    update {access.units_of(tree)} set unplugged_at = coalesce(unplugged_at, now()),
+    update {access.units_of(tree)}
+    set unplugged_at = coalesce(unplugged_at, greatest(now(), reported_at)),
       unplugged_by = coalesce(unplugged_by, {name})
     where name = {sent.unit}
     """)

@@ -1,7 +1,8 @@
 // Marking a unit as unplugged.
-import server/scenarios { TestClient, anonymous, checkpoint, kill, start, wait }
+import tasks
+import server/scenarios { checkpoint, kill, start, wait }
 import ./desk {
-  Desk, bad, each_incidents, good, listed_unit, report, unplug, upload, upload_units, with_desk,
+  Desk, each_incidents, good, listed_unit, report, unplug, upload, upload_units, with_desk,
 }
 
 with scenarios
@@ -178,5 +179,19 @@ test "only a person can mark a unit, and only one that has reported on that tree
 
     expect unplug(at.staff, "0/1/..").body == `{"closed":0}`
     expect marked_by(at, "0/1/..") == "sam" and marked_by(at, "a") is none
+  })
+}
+
+test "when two people mark a unit at once, the one who closes its incidents is the one it shows" {
+  with_desk(at => {
+    _ = upload_units(at, twelve_frames())
+    (by_sam, by_olga) = simulate(only: [], () => {
+      tasks.all(() => unplug(at.staff, "a"), () => unplug(at.operator, "a"))
+    })
+
+    first = if by_sam.int_at("closed") == 2 { "sam" } else { "olga" }
+    expect [by_sam.int_at("closed"), by_olga.int_at("closed")].sorted() == [0, 2]
+    expect marked_by(at, "a") == first
+    expect each_incidents(at, "closed_by") == ["\"{first}\"", "\"{first}\"", "null"]
   })
 }
