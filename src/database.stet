@@ -244,5 +244,14 @@ pub Migrations is db.Schema {
           add constraint unplugged_by_someone check ((unplugged_at is null) = (unplugged_by is null))
         """,
     ),
+    db.step(
+      "index_unplugged_units",
+      """
+        create index concurrently if not exists unplugged_units on unit (tree_id, name)
+        where unplugged_at is not null
+        """,
+    ),
+    // Until it has statistics, the planner takes nearly every unit to be marked.
+    db.step("analyze_unit", "analyze unit"),
   ]
 }

@@ -181,15 +181,19 @@ pub data Incident {
 Incident is Json { writes_null = true }
 Incident is Row
 
+// A join for `unplugged` would upset the planner's estimates, and slow some of the filters.
 fn described() -> sql.Rows<Incident> {
   """
     select incident.*, terminal.name as terminal, tree.port,
-      alert.status as mail, alert.tries as mail_tries, unit.unplugged_at is not null as unplugged
+      alert.status as mail, alert.tries as mail_tries,
+      exists (
+        select from {access.units()}
+        where unit.tree_id = incident.tree_id and unit.name = incident.unit
+          and unit.unplugged_at is not null) as unplugged
     from {access.incidents()}
     join {access.alerts()} on alert.id = coalesce(incident.alert_id, incident.id)
     join {access.trees()} on tree.id = incident.tree_id
     join {access.terminals()} on terminal.id = tree.terminal_id
-    left join {access.units()} on unit.tree_id = incident.tree_id and unit.name = incident.unit
     """
 }
 
