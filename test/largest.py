@@ -56,7 +56,24 @@ with server(relay) as process:
     assert ok("GET", f"/incidents/{incident}", admin)["recovered_from"] == 1_001_000
 
     # The most incidents that one upload can open.
-    add_tree(admin, "flapping", 1, 1)
+    flapping = add_tree(admin, "flapping", 1, 1)
     reports = [("a", i, 0 if i % 2 else 500) for i in range(10_000)]
     assert len(timed("5,000 incidents", "flapping", reports)["opened"]) == 5000
     assert len(ok("GET", "/incidents", admin)["items"]) == 100
+
+    # Marking that unit closes them all.
+    began = time.monotonic()
+    assert ok("POST", f"/trees/{flapping}/unplug", admin, {"unit": "a"}) == {"closed": 5000}
+    print(f"marking: {time.monotonic() - began:.2f} s")
+
+    # The most marks that one upload can end.
+    def count_open(unplugged):
+        path = f"/incidents?tree_id={wide}&status=open&unplugged={unplugged}"
+        return len(ok("GET", path, admin)["items"])
+
+    for unit in units:
+        assert ok("POST", f"/trees/{wide}/unplug", admin, {"unit": unit}) == {"closed": 0}
+    assert (count_open("true"), count_open("false")) == (100, 0)
+    reports = [(units[i % 1024], i // 1024, LARGEST) for i in range(10_000)]
+    assert timed("1,024 marked units", "wide", reports)["added"] == 10_000
+    assert (count_open("true"), count_open("false")) == (0, 100)
