@@ -128,8 +128,8 @@ That relies on the database's row locks, and on a try reporting that nobody got 
 - The last admin can't be deleted.
 - A mail that's `sent` or `partly_sent` keeps that status, and no mail is deleted. Only a `pending` one gets a new try, and only a `failed` one gets a fresh set. The database does let `unconfirmed` go back to `pending` or `failed`, since it can't tell whether the try learned that nobody got the mail.
 
-**Only tested:** besides the above, which storm an incident joins, the suspects and their evidence, closing an incident or a storm, changing a rule, forgetting a tree's frames, `reported_at`, removing an account, who may call what, and that passwords, tokens and keys aren't logged or saved. The tests include:
-- the whole server against a plain model, with frames in any order, and with storms, suspects and mails
-- uploads that race each other, a change of rule or of `storm_seconds`, forgetting, a new boot, a close, their storm's mail and a key's revocation, and two admins who remove each other
+**Only tested:** besides the above, which storm an incident joins, the suspects and their evidence, closing an incident or a storm, changing a rule, forgetting a tree's frames, `reported_at`, marking a unit and ending its mark, removing an account, who may call what, and that passwords, tokens and keys aren't logged or saved. The tests include:
+- the whole server against a plain model, with frames in any order, and with storms, suspects, mails and marks
+- uploads that race each other, a change of rule or of `storm_seconds`, forgetting, a new boot, a close, a marking, their storm's mail and a key's revocation, and two admins who remove each other
 - a crash at each point of a slow delivery, and a sample of all other single faults, with and without storms
 - every route as every kind of caller, two real servers on one database, and the largest uploads, alone, several at once and as a storm
