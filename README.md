@@ -100,25 +100,28 @@ A build from before storms can't show or mail a storm's incidents properly, so u
 ## How sure it is
 **Proved of an upload,** for any held frames, rule and reports (src/history.stet, src/rule.stet, src/watch.stet):
 - A unit's frames are held in order of sequence number. Each reported frame joins them unless it's a repeat or is no later than one that was forgotten, and a repeat keeps its first offset. Afterward the last M are kept, and just the earlier ones are forgotten.
-- A unit trips only when N of its last M frames are outside tolerance, and recovers only after M in-window frames in a row. Each records the span of just those frames, and a trip records how many were bad.
-- A trip's worst frames are the five worst of its window and of the upload's later frames, as far as the recovery. For the incident that the unit already had, the upload picks out exactly the new bad frames that come while it's open. Merging those into the five that it has saved is only tested.
-- The unit is judged at the frame that was already its latest and at each later one, and nowhere else. No trip or recovery there is missed or put off. They come in order and alternate, so a unit whose last M held frames break the rule always ends up rogue.
-- A recovery is undone exactly when the upload has a bad frame with a new number inside its run, however late. Where the run's frames are no longer held, the database says which numbers are new, and that's only tested. Frames from after the run can only make the unit rogue by a new trip, however the rule has changed. A unit with no bad frame never trips.
-- Forgetting all but the last M frames doesn't change how a later window is judged, unless M has been raised, and then it can only hide a trip or a recovery.
-- An upload opens one incident for each trip, and marks or undoes a recovery only where one was found (src/reports.stet). Without storms it queues one mail for each incident. With them, it gives all the incidents in its reply one storm and one mail (src/storms.stet).
-- An upload that gives a `boot` only records frames if that's the tree's, or is higher and it has first called for the tree's frames to be forgotten. No other upload calls for that.
+- A unit trips only when N of its last M frames are outside tolerance, so one with no bad frame never trips. It recovers only after a run of M in-window frames in a row. A trip or a recovery records the first and last of those frames, and a trip records how many were bad.
+- The rule is checked at the unit's highest-numbered frame from before the upload, and at each higher one. No trip or recovery there is missed or put off, and the two alternate. So a unit whose last M held frames break the rule always ends up rogue.
+- A trip's worst frames are the five worst among the bad frames that tripped it and the upload's later ones, as far as the recovery. An incident from an earlier upload is given exactly the new bad frames that come while it's open. Merging those into its saved five is only tested.
+- While a unit's latest incident is `recovered`, that's taken back exactly when an upload in the same numbering has a bad frame with a new number inside the run, however late. If the run's frames are no longer held, telling which numbers are new is only tested.
+- A recovered unit's frames from after its run can only make it rogue by a new trip, however the rule has changed.
+- Holding just the last M frames doesn't change how later ones are judged. The exception is just after M is raised, when it can hide a trip or a recovery, but can't cause one.
+- An upload opens one incident for each trip, and only saves a recovery, or takes one back, where it found that (src/reports.stet). Without storms it queues one mail for each incident. With them, it gives all the incidents in its reply one storm and one mail (src/storms.stet).
+- An upload with a lower `boot` than the tree's records no frames. One with a higher `boot` has the tree's frames forgotten before it records any, and no other upload has them forgotten.
 
-Apart from undoing a recovery, a frame that comes too late is never judged, so it can't trip the rule, even where it would have if it had come in order.
+Those rules leave two gaps:
+- **"In a row" skips numbers that were never reported.** With an M of 3, good frames 10, 1000 and 100000 are a recovery.
+- **Late bad frames can go without an incident, even if they're `added`.** They only trip the rule if they're among the unit's last M, though they might have tripped it had they come in order.
 
-These proofs stop at the SQL, since a proof sees which functions are called and not what their statements do. Splitting an upload by unit, reading a unit's frames and its incident back, and saving each finding to the right row, are only tested.
+These proofs stop at the SQL, since a proof sees which functions are called and not what their statements do. So these are only tested: splitting an upload by unit, reading a unit's frames and its incident back, saving what was found to the right rows, and that every recovery that's found or taken back is saved at all.
 
 **Proved of a mail** (src/delivery.stet, src/alerts.stet):
-- The line that completes a mail is only written after that try has locked the mail's row, found it pending and its own, and committed it as `unconfirmed`.
 - In any order of tries, crashes, late answers and staff retries, at most one try gets the relay to take the mail. Each try uses up one of a limited number.
-- A storm's new incidents go in its latest mail if that has had no try, and otherwise in a new one. A mail takes no more once a try has begun. Either way, it's saved as due within `storm_seconds` of the time that's given as their opening.
-- When a try ends, the status says what it learned, and a mail that's `sent` or `partly_sent` stays so.
+- A try only lets the relay take the mail after it has checked that the mail is `pending` and has had no newer try, and has saved it as `unconfirmed`.
+- A storm's new incidents join its latest mail if that has had no try, and otherwise start a new one. Either way, their mail is due within `storm_seconds` of their opening.
+- When a mail's latest try ends, the status says what that try learned. A mail that's `sent` or `partly_sent` stays so.
 
-That relies on the database's row locks, and on a try reporting that nobody got the mail only when that's so. Reading the relay's answers and saving each step of a try are only tested. So are finding and locking a storm's latest mail, and that a mail goes at all, no sooner than it should, to the right list and with the right text.
+That relies on the database's row locks, and on a try reporting that nobody got the mail only when that's so. Reading the relay's answers, and saving each step of a try or a staff retry, are only tested. So are finding and locking a storm's latest mail, and reading the time at which its incidents opened. It's also only tested that a mail goes at all, no sooner than it should, to the right list and with the right text. **A mail that's due can still be late,** if it's behind many others, even another tree's.
 
 **Checked by the compiler:** writing a tree's units, incidents or storms takes the value that locking the tree returns, and changing a tree's rule, list or `storm_seconds` takes an operator. An upload can only set the `boot` through the function that forgets the tree's frames. Only uploads call the functions that open an incident, put it in a storm, mark it recovered or undo that, and only the proved function completes a mail.
 
