@@ -27,3 +27,39 @@ All of it was on the built program and Postgres.
 - Strangers, staff and collectors on routes that aren't theirs. A key after its maker's new password and removal, and its revocation under load. A restart after the first admin's removal.
 - On two servers: 399 marks that raced an upload, a storm's timing, and 60 rings of two to four admins who removed each other.
 - 16 ports uploading at once, each with 128 units and an M of 1,000, took at most 1.4 s an upload. With bug 1's incidents, lists of them took at most 1 s, showing the storm took 8 s, and all of its mails went.
+
+## 2027-01-07, at 0b486f3
+A second review of the same code, which looked where the first didn't. The first one's bug is still there, since no code has changed.
+
+### Bugs
+**1. When 16 ports each upload a flapping unit at once, the uploads fail again and again, and the rest of the desk waits.**
+- **Input:** 16 trees have a tolerance of 100 ns, a rule of 1 of 1 and no storms. At the same time, each is sent one upload of unit a's frames 0 to 9,999, which alternate between 500 ns and 0. An upload that fails is sent again 1 to 3 s later. That's extreme, but it's within every limit, and 16 ports can be one terminal. The server and Postgres shared four cores.
+- **Right answer:** 200 for each, with 5,000 incidents. README.md lists the largest uploads, several at once, among what's tested. One of these alone takes 10 s. With as many frames and incidents spread over 125 units a port, all 16 are saved in 22 s.
+- **What it did:** All 48 tries, three for each port, got 503 "it can't be done now" after 30 s. After 98 s no incident had been saved, so nobody was mailed. Meanwhile a one-frame upload to a quiet tree, and `GET /incidents/1`, each waited up to 30 s. With a `storm_seconds` of 60, 3 of the 16 were saved after four tries and 130 s.
+- Eight such ports at once were saved in 20 s. So were 32 ports with a rule of 2 of 3 and 2,000 incidents each, in 21 s.
+
+**2. On two servers, a mail that the relay put off can be lost for good.**
+- **Input:** Two servers share a database. Upload bad frames 1 and 2 to a tree with a rule of 2 of 3. The relay answers the mail's last line with `451 4.3.0 try later`, and would take the next try. Just before that answer, the server that's sending loses its link to the database for 30 s. The other server keeps its own. That takes two faults at once, so it should be rare.
+- **Right answer:** The mail is tried again, and goes once. The desk heard that nobody got it. NOTES.md says that such a refusal is tried again, and README.md says that the status is what the latest try learned, and that `unconfirmed` means that the answer hasn't been heard.
+- **What it did:** The server logged "try 1 to mail incident 1 didn't succeed: the mail was deferred (451 4.3.0 at end_of_data)". But the mail stayed `unconfirmed`, with one try and no other due, and `POST /incidents/1/mail/retry` got 409. The list got nothing. That happened four times out of four, and twice more when the server was frozen for about that long instead. If the relay answers 250, the mail goes but also stays `unconfirmed`.
+- The mail did go, on its second try, when the cut lasted 10 s, when both servers were cut off, and when there was one server, even after 120 s.
+
+### For the owner to decide
+Each of these follows README.md or NOTES.md, but could hurt. The rule is 2 of 3, with a tolerance of 100 ns.
+1. **A rogue unit that's plugged in again can jam with no new mail.** Trip a unit, and mark it. It comes back under a higher `boot` with 49 frames at 9,000 ns. The mark ends, but its old incident is still open, so nobody is told. It only reappears in the list of work, in its old place.
+2. **A storm can blame the victim, if units are uploaded separately.** A unit with an open incident from before the storm sends 5,000 ns just before and just after another trips at 130 ns, each in an upload of its own. The second unit is the only suspect, and the mail names only it.
+3. **One wrongly high `boot` shuts out a port's collector.** After an empty upload with `boot` 2^53 - 1, its real uploads get 409, even if it raises its own. That lasts until an operator has the frames forgotten, and only the collector is told.
+4. **One garbled name loses the whole upload.** If one unit's name has a control character, the upload gets 400, and another unit's trip in it isn't saved.
+5. **A database outage makes even one server stop waiting for a slow relay.** The database is away for 30 s, and the relay takes 60 s to answer the last line with 451. The mail stays `unconfirmed`, and never goes.
+6. **`/healthz` says `ok` while the database is away,** and uploads get 503.
+
+### What was tried, and found right
+All of it was on the built program and Postgres.
+- The database's connection was cut at each round trip of an upload and its mail, before and after it was sent, with and without storms. That was 141 cuts, and each left one incident and one mail. On one server, outages of 2 and 45 s at each stage of a mail also left one mail.
+- A server was frozen before a mail's mark, and woke after another had sent the mail. It didn't go twice.
+- Four servers started at once on an empty database. A database from the first ticket's build (0a16d48) was upgraded, with 68 starts killed along the way. Its incidents were unchanged, and its waiting mails went.
+- A relay with STARTTLS and a login, one with no TLS, one with an untrusted certificate, and a refused login. The password was never sent in the clear or logged. With the due times moved up by hand, a mail had eight tries at the right waits, and eight more after a retry.
+- 2,000 trees, 100,000 storms and 1,000,000 incidents, put in by SQL. Each of 384 mixes of filters took at most 1.2 s. Then 2,000 uploads from 100 callers at once took 15 s, and each was mailed once.
+- The largest flapping upload, with 3 ms added to each round trip to the database, was saved in 24 s of its 30. Uploads that queued behind a long one kept their order and their storm.
+- Idempotency keys that were repeated or reused, odd JSON, odd account names and ids, odd and repeated addresses, 100 of the longest addresses, and full pages of the longest notes.
+- Two small things, which I don't count as bugs. A misspelled filter, such as `?tree=1`, is ignored. And in 30 of 600 races of a close with a recovery, `closed_at` was before `recovered_at`, by under 1 ms.
