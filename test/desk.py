@@ -1,5 +1,6 @@
-"""What the scripts share: the built program, a client for it, and a mail relay."""
-import contextlib, json, os, socketserver, subprocess, threading, time, urllib.error, urllib.request
+"""What the scripts share: the built program, a client for it, a mail relay and a link to cut."""
+import contextlib, json, os, select, socket, socketserver, subprocess, threading, time
+import urllib.error, urllib.parse, urllib.request
 
 PORT = int(os.environ["PORT"])
 PASSWORD = "a password for the scripts"
@@ -45,6 +46,9 @@ class Relay(socketserver.ThreadingTCPServer):
         self.mails, self.final_replies = [], []
         threading.Thread(target=self.serve_forever, daemon=True).start()
 
+    def answer(self, mail):
+        return self.final_replies.pop(0) if self.final_replies else "250 ok"
+
 
 class Conversation(socketserver.StreamRequestHandler):
     def say(self, reply):
@@ -72,16 +76,47 @@ class Conversation(socketserver.StreamRequestHandler):
         text = ""
         for line in self.rfile:
             if line == b".\r\n":
-                replies = self.server.final_replies
-                reply = replies.pop(0) if replies else "250 ok"
+                reply = self.server.answer(text)
                 if reply.startswith("250"):
                     self.server.mails.append(text)
                 return self.say(reply)
             text += line.decode()
 
 
+class Link(socketserver.ThreadingTCPServer):
+    """A way to the database, by `url`. While it's cut it hangs up, or if it's silent, passes nothing on."""
+
+    daemon_threads = True
+    request_queue_size = 64
+
+    def __init__(self, is_silent=False):
+        super().__init__(("127.0.0.1", 0), Forwarding)
+        self.is_silent, self.is_cut = is_silent, False
+        self.database = urllib.parse.urlsplit(os.environ["DATABASE_URL"])
+        login = self.database.netloc.rpartition("@")[0]
+        self.url = self.database._replace(netloc=f"{login}@127.0.0.1:{self.server_address[1]}").geturl()
+        threading.Thread(target=self.serve_forever, daemon=True).start()
+
+
+class Forwarding(socketserver.BaseRequestHandler):
+    def handle(self):
+        link, near = self.server, self.request
+        address = (link.database.hostname, link.database.port)
+        with contextlib.suppress(ConnectionError), socket.create_connection(address) as far:
+            while True:
+                ready = select.select([near, far], [], [], 0.05)[0]
+                while link.is_cut:
+                    if not link.is_silent:
+                        return
+                    time.sleep(0.05)
+                for source in ready:
+                    if not (data := source.recv(65536)):
+                        return
+                    (far if source is near else near).sendall(data)
+
+
 @contextlib.contextmanager
-def server(relay, port=PORT):
+def server(relay, port=PORT, link=None):
     settings = {
         "PORT": str(port),
         "ADMIN_NAME": "root",
@@ -90,6 +125,8 @@ def server(relay, port=PORT):
         "SMTP_PLAIN": "true",
         "MAIL_FROM": "desk@example.com",
     }
+    if link:
+        settings["DATABASE_URL"] = link.url
     process = subprocess.Popen([os.environ["PROGRAM"]], env=os.environ | settings)
 
     def is_up():
@@ -113,10 +150,10 @@ def set_up():
     return admin, key
 
 
-def add_tree(admin, port, n, m, mailing_list=("noc@example.com",), **more):
+def add_tree(admin, port, n, m, mailing_list=("noc@example.com",), at=PORT, **more):
     rule = {"tolerance_ns": 100, "n": n, "m": m}
     tree = {"terminal_id": 1, "port": port, "rule": rule, "mailing_list": mailing_list}
-    return ok("POST", "/trees", admin, tree | more)["id"]
+    return ok("POST", "/trees", admin, tree | more, port=at)["id"]
 
 
 def upload(port, reports):
