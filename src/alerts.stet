@@ -173,6 +173,14 @@ fn send(mailer: Mailer, current: Try) -> Answer {
 
   claim result.try_number == current.number
 
+  // Whatever the relay said is committed before this returns. It can't be left to `run_due`, which
+  // drops the answer of a try that has lost its lease.
+  claim succeeds
+    and last mail.try_send_smtp_if returned heard
+    and result.outcome == outcome_of(heard)
+    and last end(_, _, result) returned _
+    and last db.transaction returned _
+
   id = current.incident.id
   message = compose(mailer.sender, current)
   verdict =
