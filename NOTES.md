@@ -16,6 +16,7 @@
 10. Storms never change when an incident opens, recovers or may be closed.
 11. A unit that has had a frame added since it was last marked is never shown as unplugged, even if the two race.
 12. Marking a unit changes nothing for any other, even one of the same name on another tree.
+13. No mail is lost when a server that's still running heard the relay put it off.
 
 ## Other rules
 - An offset is in whole nanoseconds, early or late. One of exactly the tolerance is in the window.
@@ -50,6 +51,7 @@
 - Retrying a failed mail by any of its incidents retries it once, for them all.
 - A mail has the list, the worst frames and the suspects as they are at the time of the try, and goes even if its incidents have recovered or closed by then.
 - A mail that may have gone isn't sent again, so an incident can end up with none. Nor is there a second mail for a list member whom the relay put off while it took the mail for the others.
+- An answer that a server has heard counts once that server has the database back, however long that takes. The mail stays `unconfirmed` if the server dies or is stopped first, or never hears the answer. A server that has been without the database for about 15 s stops listening for one.
 - A mail fails at once if the relay says that all of its addresses, or the message itself, are bad. Any other refusal is tried again, even a 5xx.
 - A mail that staff retry gets eight fresh tries. An earlier try that had stalled can no longer complete it or change its status.
 - Closing a closed incident succeeds and changes nothing. Notes can be added to it.

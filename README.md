@@ -71,7 +71,7 @@ An incident's `status` is `open`, then `recovered` once its unit has sent M in-w
 | `pending` | It's still to go, or is waiting its turn in a storm. There are eight tries, over about two hours |
 | `sent` | The relay took it for the whole list |
 | `partly_sent` | The relay took it for only some of the list. It isn't sent again |
-| `unconfirmed` | It may have gone, but the relay's answer hasn't been heard. It isn't sent again. Every mail is in this state for a moment, while the relay answers |
+| `unconfirmed` | It may have gone, but no answer from the relay has been saved. It isn't sent again. Every mail is in this state for a moment, while the relay answers. If the server that heard the answer has lost the database, the answer counts once it's back |
 | `failed` | It reached nobody, and staff may retry it |
 
 ### Unplugged units
@@ -119,6 +119,7 @@ These proofs stop at the SQL, since a proof sees which functions are called and 
 - In any order of tries, crashes, late answers and staff retries, at most one try gets the relay to take the mail. Each try uses up one of a limited number.
 - A try only lets the relay take the mail after it has checked that the mail is `pending` and has had no newer try, and has saved it as `unconfirmed`.
 - A storm's new incidents join its latest mail if that has had no try, and otherwise start a new one. Either way, their mail is due within `storm_seconds` of their opening.
+- A try doesn't end until a transaction that applies the relay's answer has committed, unless the server is being stopped.
 - When a mail's latest try ends, the status says what that try learned. A mail that's `sent` or `partly_sent` stays so.
 
 That relies on the database's row locks, and on a try reporting that nobody got the mail only when that's so. Reading the relay's answers, and saving each step of a try or a staff retry, are only tested. So are finding and locking a storm's latest mail, and reading the time at which its incidents opened. It's also only tested that a mail goes at all, no sooner than it should, to the right list and with the right text. **A mail that's due can still be late,** if it's behind many others, even another tree's.
@@ -135,4 +136,5 @@ That relies on the database's row locks, and on a try reporting that nobody got 
 - the whole server against a plain model, with frames in any order, and with storms, suspects, mails and marks
 - uploads that race each other, a change of rule or of `storm_seconds`, forgetting, a new boot, a close, a marking, their storm's mail and a key's revocation, and two admins who remove each other
 - a crash at each point of a slow delivery, and a sample of all other single faults, with and without storms
+- servers that lose the database just before the relay answers, while another keeps it
 - every route as every kind of caller, two real servers on one database, and the largest uploads, alone, several at once and as a storm

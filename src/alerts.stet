@@ -3,6 +3,7 @@ import error
 import settings
 import smtp
 import sql { Row }
+import tasks
 import server/db { Tx }
 import server/http
 import server/jobs
@@ -140,14 +141,13 @@ pub fn run(mailer: Mailer) {
     once_per: "id",
     begin,
     job => send(mailer, job.value),
-    end,
+    (_, _, _) => {},  // `send` has saved the answer.
     jobs.Options { max_concurrent: 8, try_timeout: mail.try_timeout },
   )
 }
 
 // `incident` is the mail's first.
 data Try { number: Size, incident: Incident, storm: Summary?, mailing_list: List<Text> }
-data Answer { try_number: Size, outcome: Outcome }
 
 // A try that was cut short needs nothing special, since the mark shows how far it got.
 fn begin(edit tx: Tx, alert: Alert, _was_cut_short: Bool) -> Try? {
@@ -165,21 +165,20 @@ fn begin(edit tx: Tx, alert: Alert, _was_cut_short: Bool) -> Try? {
   Try { number: try number, incident, storm, mailing_list }
 }
 
-fn send(mailer: Mailer, current: Try) -> Answer {
+fn send(mailer: Mailer, current: Try) {
   // The line that completes the mail is only written once this try has committed the mark.
   claim before smtp.Client.end_data(_, _) {
     mark(current.incident.id, current.number) returned true
   }
 
-  claim result.try_number == current.number
-
-  // Whatever the relay said is committed before this returns. It can't be left to `run_due`, which
-  // drops the answer of a try that has lost its lease.
-  claim succeeds
-    and last mail.try_send_smtp_if returned heard
-    and result.outcome == outcome_of(heard)
-    and last end(_, _, result) returned _
-    and last db.transaction returned _
+  // Whatever the relay said is committed before this returns, unless that fails as the server is
+  // stopping. It can't be left to `run_due`, which drops the answer of a try that has lost its
+  // lease.
+  claim succeeds and (last end returned _ or last http.is_stopping returned true)
+  claim before end(mail_id, number, outcome) {
+    last mail.try_send_smtp_if returned heard
+      and (mail_id, number, outcome) == (current.incident.id, current.number, outcome_of(heard))
+  }
 
   id = current.incident.id
   message = compose(mailer.sender, current)
@@ -189,7 +188,20 @@ fn send(mailer: Mailer, current: Try) -> Answer {
     Log.line("try {current.number} to mail incident {id} didn't succeed: {e}")
   }
 
-  Answer { try_number: current.number, outcome: outcome_of(verdict) }
+  // A try is canceled once it can't renew its lease, which is just when its answer has to wait.
+  learned = outcome_of(verdict)
+  tasks.uncanceled(forever, () => {
+    loop {
+      return tasks.limit_waits(10s, () => end(id, current.number, learned)) catch e {
+        Log.line(
+          "the end of try {current.number} to mail incident {id} is waiting to be saved: {e}"
+        )
+        if http.is_stopping() { return }
+        _ = tasks.sleep(1s)
+        continue
+      }
+    }
+  })
 }
 
 // Confirms that the mail is still unsent, and commits the mark before the mail is completed.
@@ -221,11 +233,22 @@ fn outcome_of(verdict: error.Verdict<Text>) -> Outcome {
   }
 }
 
-fn end(edit tx: Tx, found: Alert?, answer: Answer) {
-  alert = row.required(found)
-  var after = copy alert
-  after.delivery.end_try(answer.try_number, answer.outcome, Clock.now())
-  save(edit tx, alert, after)
+// Commits what a try learned. It's safe to repeat, and however late it is, it can't undo a newer
+// try.
+fn end(id: Int, try_number: Size, outcome: Outcome) {
+  claim if succeeds {
+    last lock(_, id) returned some(alert)
+      and last Delivery.end_try(_, try_number, outcome, _) returned _
+      and last save(_, alert, _) returned _
+      and last db.transaction returned _
+  }
+
+  db.transaction(tx => {
+    alert = row.required(lock(edit tx, id))
+    var after = copy alert
+    after.delivery.end_try(try_number, outcome, Clock.now())
+    save(edit tx, alert, after)
+  })
 }
 
 fn compose(sender: smtp.Address, current: Try) -> smtp.Mail {

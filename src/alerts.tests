@@ -1,5 +1,6 @@
 import server/scenarios {
-  Checkpoint, becomes_true, checkpoint, kill, last_as_reply, move_clock, set_peer, start, wait,
+  Checkpoint, becomes_true, checkpoint, kill, last_as_reply, move_clock, send_sigterm, set_peer,
+  start, wait,
 }
 import server/test_db
 import ./desk { Desk, good, report, upload, with_desk, worst_of }
@@ -126,6 +127,35 @@ test "nor is it sent again if the relay hangs up or never answers" {
     wait(20m)
     expect since.was_logged("try 1 to mail incident 1 didn't succeed")
     expect mail_status(at, 1) == "unconfirmed" and since.outgoing_calls("MAIL").size == 1
+  })
+}
+
+test "an answer that was heard counts, however long the database is then away" {
+  with_desk(at => {
+    since = checkpoint()
+    set_peer("smtp", :slow(2s))
+    _ = report(at.collector, "a", 1, "xx")
+    expect becomes_true(5s, () => mail_status(at, 1) == "unconfirmed")
+
+    set_peer("sql", each(:down, :stall))
+    wait(each(5s, 30s, 20m))
+    set_peer("sql", :ok)
+    wait(1m)
+    expect mail_status(at, 1) == "sent" and since.outgoing_calls("MAIL").size == 1
+  })
+}
+
+test "an answer that's waiting for the database doesn't keep the server from stopping" {
+  with_desk(at => {
+    set_peer("smtp", :slow(2s))
+    _ = report(at.collector, "a", 1, "xx")
+    expect becomes_true(5s, () => mail_status(at, 1) == "unconfirmed")
+    set_peer("sql", :down)
+    wait(5s)
+
+    since = checkpoint()
+    send_sigterm()
+    expect becomes_true(5s, () => since.exit_codes() == [0])
   })
 }
 
