@@ -29,6 +29,15 @@ def ok(*arguments, **options):
     return body
 
 
+def health(port=PORT):
+    """Returns the status of /healthz, and its text."""
+    try:
+        reply = urllib.request.urlopen(f"http://127.0.0.1:{port}/healthz", timeout=60)
+    except urllib.error.HTTPError as refusal:
+        reply = refusal
+    return reply.status, reply.read().decode()
+
+
 def wait_until(condition, seconds=40):
     deadline = time.monotonic() + seconds
     while not condition():
@@ -132,7 +141,7 @@ def server(relay, port=PORT, link=None):
     def is_up():
         assert process.poll() is None, "the server exited"
         with contextlib.suppress(OSError):
-            return urllib.request.urlopen(f"http://127.0.0.1:{port}/healthz").status == 200
+            return health(port) == (200, "ok")
 
     try:
         wait_until(is_up)
