@@ -1,5 +1,6 @@
+import random
 import tasks
-import server/scenarios { anonymous }
+import server/scenarios { anonymous, checkpoint, set_peer }
 import ./desk { with_desk }
 
 with scenarios
@@ -62,5 +63,25 @@ test "uploads that come at once lose no frame" {
     })
 
     expect at.staff.get("/trees/1/units/a").int_at("frames.size") == 3
+  })
+}
+
+// A statement takes none of a test's time, so the database is put far away, and the time counts
+// them.
+test "an upload's round trips to the database don't grow with its unit's incidents" (seed: u32) {
+  with_desk(at => {
+    var rng = random.new(seed)
+    m = 1 + rng.below(3)
+    rule = json.object().put("n", 1 + rng.below(m)).put("m", m)
+    body = json.object().object("rule", rule).put("storm_seconds", 60 * rng.below(2))
+    expect at.operator.patch("/trees/1", body.finish()).status() == 200
+
+    // The unit begins clear, rogue or recovered.
+    _ = desk.report(at.collector, "a", 0, ["", "xxx", "xxx..."][rng.below(3)])
+    picture = List.filled_by(200, _ => ["xxx", "...", "x.", "."][rng.below(4)]).join("")
+    set_peer("sql", :slow(100ms))
+    since = checkpoint()
+    expect desk.report(at.collector, "a", 6, picture).int_at("opened.size") >= 15
+    expect checkpoint().at - since.at < 25 * 100
   })
 }
