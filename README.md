@@ -106,14 +106,14 @@ A build from before storms can't show or mail a storm's incidents properly, so u
 - While a unit's latest incident is `recovered`, that's taken back exactly when an upload in the same numbering has a bad frame with a new number inside the run, however late. If the run's frames are no longer held, telling which numbers are new is only tested.
 - A recovered unit's frames from after its run can only make it rogue by a new trip, however the rule has changed.
 - Holding just the last M frames doesn't change how later ones are judged. The exception is just after M is raised, when it can hide a trip or a recovery, but can't cause one.
-- An upload opens one incident for each trip, and only saves a recovery, or takes one back, where it found that (src/reports.stet). Without storms it queues one mail for each incident. With them, it gives all the incidents in its reply one storm and one mail (src/storms.stet).
+- An upload opens one incident for each trip, in order, with the recovery that follows that trip. That the database added as many rows is checked on every call. An upload only saves a recovery, or takes one back, where it found that (src/reports.stet). Without storms it queues one mail for each incident. With them, it gives all the incidents in its reply one storm and one mail (src/storms.stet).
 - An upload with a lower `boot` than the tree's records no frames. One with a higher `boot` has the tree's frames forgotten before it records any, and no other upload has them forgotten.
 
 Those rules leave two gaps:
 - **"In a row" skips numbers that were never reported.** With an M of 3, good frames 10, 1000 and 100000 are a recovery.
 - **Late bad frames can go without an incident, even if they're `added`.** They only trip the rule if they're among the unit's last M, though they might have tripped it had they come in order.
 
-These proofs stop at the SQL, since a proof sees which functions are called and not what their statements do. So these are only tested: splitting an upload by unit, reading a unit's frames and its incident back, saving what was found to the right rows, and that every recovery that's found or taken back is saved at all.
+These proofs stop at the SQL, since a proof sees which functions are called and not what their statements do. So these are only tested: splitting an upload by unit, reading a unit's frames and its incident back, saving what was found to the right rows, that ids rise in the order of the trips, and that an older incident's recovery, or its taking back, is saved at all.
 
 **Proved of a mail** (src/delivery.stet, src/alerts.stet):
 - In any order of tries, crashes, late answers and staff retries, at most one try gets the relay to take the mail. Each try uses up one of a limited number.
@@ -137,4 +137,5 @@ That relies on the database's row locks, and on a try reporting that nobody got 
 - uploads that race each other, a change of rule or of `storm_seconds`, forgetting, a new boot, a close, a marking, their storm's mail and a key's revocation, and two admins who remove each other
 - a crash at each point of a slow delivery, and a sample of all other single faults, with and without storms
 - servers that lose the database just before the relay answers, while another keeps it
+- 16 flapping ports at once, with and without storms, while other requests are timed
 - every route as every kind of caller, two real servers on one database, and the largest uploads, alone, several at once and as a storm

@@ -43,9 +43,10 @@ data Alert is Row {
   first_tried_at: Moment? = none,
 }
 
-// Gives an incident a mail of its own. Call this in the transaction that opens it.
-pub fn add(edit tx: Tx, incident_id: Int) {
-  insert(edit tx, Alert { id: incident_id, delivery: Delivery(Clock.now()) })
+// Gives each incident a mail of its own. Call this in the transaction that opens them.
+pub fn add(edit tx: Tx, incident_ids: [Int]) {
+  delivery = Delivery(Clock.now())
+  _ = tx.insert_all(access.alerts(), incident_ids.map(id => Alert { id, delivery }))
 }
 
 // Returns the id of the mail for an upload's new incidents in a storm. It can't be tried until the

@@ -11,7 +11,7 @@ import ./access { LockedTree, Person }
 import ./delivery
 import ./history { Frame, Sequence }
 import ./rule { Rule }
-import ./watch { Recovery, Span, Standing, Trip }
+import ./watch { Recovery, Span, Spell, Standing }
 
 pub fn add_routes(edit router: http.Router<Text>) {
   router.read("GET /incidents", list_incidents)
@@ -46,16 +46,55 @@ pub fn standing(edit tx: Tx, latest: Int?) -> Standing {
   }
 }
 
-// Returns the new incident's id.
-pub fn open(edit tx: Tx, tree: LockedTree, unit: Str, trip: Trip) -> Int {
-  rule = tree.rule
-  row.required(tx.execute_one<Int>("""
+data NewIncident is Json {
+  status: Status,
+  tripped_from: Sequence,
+  tripped_through: Sequence,
+  bad_frames: Int,
+  worst_frames: List<Frame>,
+  recovered_from: Sequence?,
+  recovered_through: Sequence?,
+  run_numbers: List<Sequence>?,
+}
+
+fn NewIncident.new(spell: Spell) -> NewIncident {
+  NewIncident {
+    status: if spell.recovery is none { :open } else { :recovered },
+    tripped_from: spell.trip.span.first,
+    tripped_through: spell.trip.span.last,
+    bad_frames: spell.trip.bad_frames,
+    worst_frames: spell.trip.worst,
+    recovered_from: spell.recovery?.run.first,
+    recovered_through: spell.recovery?.run.last,
+    run_numbers: spell.recovery?.numbers,
+  }
+}
+
+// Adds an incident for each spell, and returns their ids in order. A unit can have thousands in one
+// upload, so they take one statement, and each is written once, as it stands at the upload's end.
+pub fn open(edit tx: Tx, tree: LockedTree, unit: Str, spells: [Spell]) -> List<Int> {
+  claim if succeeds { result.size == spells.size }
+
+  if spells.is_empty() { return [] }
+  (rule, added) = (tree.rule, json.encode(spells.map(spell => NewIncident(spell))))
+  ids = tx.execute_all<Int>("""
     insert into {access.incidents_of(tree)} (tree_id, unit, status, opened_at, tolerance_ns, n, m,
-      tripped_from, tripped_through, bad_frames, worst_frames)
-    values ({tree.id}, {unit}, 'open', now(), {rule.tolerance_ns}, {rule.n}, {rule.m},
-      {trip.span.first}, {trip.span.last}, {trip.bad_frames}, {json.AsText(trip.worst)})
+      tripped_from, tripped_through, bad_frames, worst_frames,
+      recovered_at, recovered_from, recovered_through, run_numbers)
+    select {tree.id}::bigint, {unit}::text, added.status, now(),
+      {rule.tolerance_ns}::bigint, {rule.n}::bigint, {rule.m}::bigint,
+      added.tripped_from, added.tripped_through, added.bad_frames, added.worst_frames,
+      case when added.status = 'recovered' then now() end,
+      added.recovered_from, added.recovered_through, added.run_numbers
+    from jsonb_to_recordset({added}::text::jsonb) as added (
+      status text, tripped_from bigint, tripped_through bigint, bad_frames bigint,
+      worst_frames jsonb, recovered_from bigint, recovered_through bigint, run_numbers bigint[])
+    order by added.tripped_through
     returning id
-    """))
+    """)
+
+  if ids.size != spells.size { panic("an insert returns each row that it adds") }
+  ids
 }
 
 // For the incidents that this transaction has opened.

@@ -100,11 +100,11 @@ fn record_frames(
 ) -> Int? {
   // The unit is judged by its own tree's rule, and an incident changes only as that finds.
   claim before watch.observe(_, rule, _, reported, _) { rule == tree.rule and reported == frames }
-  claim before incidents.open(_, on, unit_name, trip) {
+  claim before incidents.open(_, on, unit_name, spells) {
     on == tree
       and unit_name == name
       and last watch.observe returned seen
-      and seen.findings.has(:tripped(trip))
+      and watch.are_spells_of(spells, seen.findings)
   }
 
   claim before incidents.mark_recovered(_, _, _, recovery) {
@@ -122,16 +122,14 @@ fn record_frames(
   // Each trip opens one incident, and on a tree without storms each incident is given its own mail.
   claim if succeeds {
     last watch.observe returned seen
-      and incidents.open.calls.size == seen.findings.count(finding => finding is :tripped(_))
-      and alerts.add.calls.size
-        == if tree.storm_seconds == 0 { incidents.open.calls.size } else { 0 }
+      and incidents.open.calls.size == 1
+      and last incidents.open returned ids
+      and ids.size == seen.findings.count(finding => finding is :tripped(_))
+      and receipt.opened == (old receipt).opened + ids
+      and alerts.add.calls.size == if tree.storm_seconds == 0 { 1 } else { 0 }
   }
 
-  claim if succeeds {
-    receipt.opened.size == (old receipt).opened.size + incidents.open.calls.size
-  }
-
-  claim before alerts.add(_, id) { last incidents.open returned opened and opened == id }
+  claim before alerts.add(_, ids) { last incidents.open returned opened and opened == ids }
 
   var unit = tx.one<Unit>(
     "select * from {access.units()} where tree_id = {tree.id} and name = {name}"
@@ -151,20 +149,19 @@ fn record_frames(
     incidents.add_bad_frames(edit tx, tree, id, seen.bad_while_open)
   }
 
-  for at, finding in seen.findings {
-    invariant incidents.open.calls.size == seen.findings[..at].count(done => done is :tripped(_))
-
+  // The findings before the first trip are about the incident that the unit already had.
+  for finding in seen.findings {
     match finding {
-      :tripped(trip) => {
-        id = incidents.open(edit tx, tree, name, trip)
-        if tree.storm_seconds == 0 { alerts.add(edit tx, id) }
-        unit.latest_incident = id
-        receipt.opened.push(id)
-      }
+      :tripped(_) => break
       :recovered(recovery) => incidents.mark_recovered(edit tx, tree, unit.incident(), recovery)
       :recovery_undone => incidents.undo_recovery(edit tx, tree, unit.incident())
     }
   }
+
+  opened = incidents.open(edit tx, tree, name, watch.spells_of(seen.findings))
+  if tree.storm_seconds == 0 { alerts.add(edit tx, opened) }
+  unit.latest_incident = opened.last() else unit.latest_incident
+  receipt.opened.extend(opened)
 
   // Any frame that's added shows that the unit is plugged in.
   is_heard = seen.added > 0

@@ -359,3 +359,40 @@ pub fn worst_of(take bad: List<Frame>) -> List<Frame> {
   bad.sort_by(frame => (-frame.offset_ns.abs(), frame.sequence))
   copy bad.first_items(worst_count)
 }
+
+// ## New incidents
+
+// One of an upload's trips, and the recovery that ends it if the upload has that too.
+pub data Spell { trip: Trip, recovery: Recovery? }
+
+pub spec fn trips_in(findings: [Finding]) -> [Trip] {
+  findings.filter_map(finding => if finding is :tripped(trip) { some(trip) } else { none })
+}
+
+// Whether the spell's trip is this finding, and its recovery is the next, if that's a recovery.
+pub spec fn is_spell_at(spell: Spell, findings: [Finding], at: Int) -> Bool {
+  findings.get(at) == some(:tripped(spell.trip)) and match findings.get(at + 1) {
+    some(:recovered(recovery)) => spell.recovery == some(recovery)
+    else => spell.recovery is none
+  }
+}
+
+pub spec fn are_spells_of(spells: [Spell], findings: [Finding]) -> Bool {
+  spells.map(spell => spell.trip) == trips_in(findings) and every spell in spells {
+    any at in 0..findings.size { is_spell_at(spell, findings, at) }
+  }
+}
+
+pub fn spells_of(findings: [Finding]) -> List<Spell> {
+  claim are_spells_of(result, findings)
+  claim result.size == findings.count(finding => finding is :tripped(_))
+
+  var spells = List<Spell>()
+  for at, finding in findings {
+    :tripped(trip) = finding else continue
+    recovery: Recovery? = if findings.get(at + 1) is some(:recovered(next)) { next } else { none }
+    spells.push(Spell { trip, recovery })
+  }
+
+  spells
+}
