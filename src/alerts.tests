@@ -182,6 +182,45 @@ test "a mail fails after eight tries, and staff can then send it to the list as 
   })
 }
 
+// The ways in which a tree's only mail can fall due.
+type Cause = trip | storm | deferral | staff_retry
+
+test "a tree's only mail doesn't wait for other trees' backlogs, which still go in full" {
+  set_time_limit(15m)
+  with_desk(at => {
+    (cause, busy_trees) = (each(Cause.all), each(1, 3))
+    if cause is :storm { desk.set_storm_seconds(at, 60) }
+    if cause is :deferral | :staff_retry {
+      set_peer("smtp", if cause is :deferral { :down } else { :status(550) })
+      _ = report(at.collector, "lone", 1, "xx")
+      wait(2s)
+    }
+
+    // These take the relay over 30 s.
+    since = checkpoint()
+    set_peer("smtp", :slow(1s))
+    names = List.filled_by(300 / busy_trees, i => "u{i}")
+    for i in 0..busy_trees {
+      _ = desk.add_tree(at.operator, 1, "1/{i}")
+      _ = desk.trip(at, names.map(name => (name[..], 500)), "1/{i}")
+    }
+
+    match cause {
+      :trip | :storm => _ = report(at.collector, "lone", 1, "xx")
+      :deferral => wait(9s)
+      :staff_retry => expect at.staff.post("/incidents/1/mail/retry", "").status() == 204
+    }
+
+    expect becomes_true(3s, () => subjects(since).any(subject => subject.contains(" lone ")))
+    wait(75s)
+    expect subjects(since).size == 301 and Set.of(subjects(since)).size == 301
+  })
+}
+
+fn subjects(since: Checkpoint) -> List<Text> {
+  since.outgoing_calls("MAIL").map(mail => mail.header("subject"))
+}
+
 fn expect_one_incident_and_a_true_status(at: Desk, since: Checkpoint) {
   expect becomes_true(
     30m,
