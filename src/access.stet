@@ -9,6 +9,7 @@ import server/db
 import server/http
 import server/members
 import server/members_sql
+import server/owned
 import server/row_ids
 import server/tables
 import server/verbs
@@ -164,9 +165,29 @@ pub fn older_evidence_for(_: LockedTree) -> sql.Writable<OlderEvidence, sql.Ever
 }
 
 pub type Alerts {}
-Alerts is tables.Shared { name = "alert" }
+
+Alerts is tables.Shared {
+  name = "alert"
+  fixed = ["tree_id"]
+}
 
 pub fn alerts() -> sql.Writable<Alerts, sql.Everyone> { Alerts.rows() }
+
+// The job library has owners take turns, so to it, a mail's owner is its tree.
+pub type ByTree {}
+pub ByTree is auth.TenantKind { name = "tree" }
+
+pub type TreesAlerts {}
+
+TreesAlerts is tables.OfSecondOwner {
+  Table = Alerts
+  Owner = ByTree
+  owner_column = "tree_id"
+}
+
+pub fn due_alerts() -> owned.Due<TreesAlerts, ByTree> {
+  TreesAlerts.whole(Alerts.whole()).due_when("due_at is not null")
+}
 
 pub type Notes {}
 Notes is tables.Shared { name = "note" }

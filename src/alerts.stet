@@ -9,6 +9,7 @@ import server/http
 import server/jobs
 import server/jobs_sql
 import server/mail
+import server/owned
 import server/row
 import server/verbs { Verbs }
 import ./access { LockedTree, Person }
@@ -35,18 +36,22 @@ pub fn Mailer.from_settings() -> Mailer {
 }
 
 // An alert is one mail. Its id is that of its first incident, which outside a storm is its only
-// one.
+// one. It only lacks a `tree_id` if it had gone before those were saved.
 data Alert is Row {
   id: Int,
+  tree_id: Int?,
   delivery: Delivery,
   storm_id: Int? = none,
   first_tried_at: Moment? = none,
 }
 
 // Gives each incident a mail of its own. Call this in the transaction that opens them.
-pub fn add(edit tx: Tx, incident_ids: [Int]) {
+pub fn add(edit tx: Tx, tree: LockedTree, incident_ids: [Int]) {
   delivery = Delivery(Clock.now())
-  _ = tx.insert_all(access.alerts(), incident_ids.map(id => Alert { id, delivery }))
+  _ = tx.insert_all(
+    access.alerts(),
+    incident_ids.map(id => Alert { id, tree_id: tree.id, delivery }),
+  )
 }
 
 // Returns the id of the mail for an upload's new incidents in a storm. It can't be tried until the
@@ -88,7 +93,7 @@ pub fn share(
   }
 
   delivery = Delivery(due_time(latest?.first_tried_at, opened_at, gap))
-  insert(edit tx, Alert { id: first_incident, delivery, storm_id })
+  insert(edit tx, Alert { id: first_incident, tree_id: tree.id, delivery, storm_id })
   first_incident
 }
 
@@ -134,15 +139,18 @@ fn retry(_: Person, edit tx: Tx, id: Int) {
   save(edit tx, alert, after)
 }
 
+type Tree = owned.TenantOf<access.ByTree>
+
+// Trees take turns, so one tree's backlog doesn't hold up another's mail.
 pub fn run(mailer: Mailer) {
-  jobs_sql.run_due(
+  jobs_sql.run_due_as_owner(
     "alerts",
-    () => access.alerts().where("due_at is not null"),
+    () => access.due_alerts(),
     "due_at",
     once_per: "id",
     begin,
-    job => send(mailer, job.value),
-    (_, _, _) => {},  // `send` has saved the answer.
+    (_: Tree, job: jobs.Job<Try>) => send(mailer, job.value),
+    (_, _, _, _) => {},  // `send` has saved the answer.
     jobs.Options { max_concurrent: 8, try_timeout: mail.try_timeout },
   )
 }
@@ -151,7 +159,7 @@ pub fn run(mailer: Mailer) {
 data Try { number: Size, incident: Incident, storm: Summary?, mailing_list: List<Text> }
 
 // A try that was cut short needs nothing special, since the mark shows how far it got.
-fn begin(edit tx: Tx, alert: Alert, _was_cut_short: Bool) -> Try? {
+fn begin(_: Tree, edit tx: Tx, alert: Alert, _was_cut_short: Bool) -> Try? {
   var after = copy alert
   number = after.delivery.begin_try()
   if number == 1 { after.first_tried_at = Clock.now() }

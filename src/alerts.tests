@@ -3,6 +3,7 @@ import server/scenarios {
   start, wait,
 }
 import server/test_db
+import ./database
 import ./desk { Desk, good, report, upload, with_desk, worst_of }
 
 with scenarios
@@ -214,6 +215,38 @@ test "a tree's only mail doesn't wait for other trees' backlogs, which still go 
     expect becomes_true(3s, () => subjects(since).any(subject => subject.contains(" lone ")))
     wait(75s)
     expect subjects(since).size == 301 and Set.of(subjects(since)).size == 301
+  })
+}
+
+test "mails from a build that didn't save their trees still go, even one that it adds later" {
+  // These are the migrations from before `add_alert_tree`.
+  steps = database.Migrations.steps[..36]
+  rows: Sql = `
+    insert into terminal (name) values ('olt-1');
+    insert into tree (terminal_id, port, tolerance_ns, n, m, mailing_list)
+    select 1, port, 100, 1, 1, array['noc@example.com'] from unnest(array['0/1', '0/2']) as port;
+    insert into incident (tree_id, unit, status, opened_at, tolerance_ns, n, m, tripped_from,
+      tripped_through, bad_frames, worst_frames)
+    select 2, unit, 'open', now(), 100, 1, 1, 1, 1, 1, '[{"sequence":1,"offset_ns":500}]'
+    from unnest(array['a', 'b', 'c', 'd']) as unit;
+    insert into alert values (1, 'pending', 0, 8, now() + interval '61 minutes'),
+      (2, 'failed', 8, 0, null), (3, 'sent', 1, 7, null)
+    `
+
+  desk.with_server_on(steps, [rows], () => {
+    (root, since) = (desk.logged_in("root"), checkpoint())
+    with db.Pool = db.new_pool(), db.Db = test_db.of_scene() {
+      _ = db.execute("""
+        insert into {access.alerts()} (id, status, tries, tries_left, due_at)
+        values (4, 'pending', 0, 8, now())
+        """)
+    }
+
+    expect [2, 3].map(id => root.post("/incidents/{id}/mail/retry", "").status()) == [204, 409]
+    wait(2m)
+    expect root.get("/incidents?mail=sent").int_at("items.size") == 4 and subjects(since).size == 3
+    expect test_db.rows("select id from alert where tree_id = 2 order by id")
+      == [["1"], ["2"], ["4"]]
   })
 }
 

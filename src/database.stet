@@ -253,5 +253,29 @@ pub Migrations is db.Schema {
     ),
     // Until it has statistics, the planner takes nearly every unit to be marked.
     db.step("analyze_unit", "analyze unit"),
+    // An older build that's still serving leaves `tree_id` out, so the trigger fills it in.
+    db.step(
+      "add_alert_tree",
+      """
+        alter table alert add column tree_id bigint;
+        create function fill_alert_tree() returns trigger language plpgsql as $$
+          begin
+            new.tree_id = (select tree_id from incident where id = new.id);
+            return new;
+          end $$;
+        create trigger fill_alert_tree before insert on alert
+          for each row when (new.tree_id is null) execute function fill_alert_tree()
+        """,
+    ),
+    // A mail that has gone is never due again, so the older ones of those are left without a tree.
+    db.step(
+      "fill_alert_tree",
+      """
+        update alert set tree_id = (select tree_id from incident where incident.id = alert.id)
+        where id = any(array(
+          select id from alert
+          where tree_id is null and status in ('pending', 'unconfirmed', 'failed') limit 10000))
+        """,
+    ).repeat_until_done(),
   ]
 }

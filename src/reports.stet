@@ -129,7 +129,9 @@ fn record_frames(
       and alerts.add.calls.size == if tree.storm_seconds == 0 { 1 } else { 0 }
   }
 
-  claim before alerts.add(_, ids) { last incidents.open returned opened and opened == ids }
+  claim before alerts.add(_, on, ids) {
+    on == tree and last incidents.open returned opened and opened == ids
+  }
 
   var unit = tx.one<Unit>(
     "select * from {access.units()} where tree_id = {tree.id} and name = {name}"
@@ -159,7 +161,7 @@ fn record_frames(
   }
 
   opened = incidents.open(edit tx, tree, name, watch.spells_of(seen.findings))
-  if tree.storm_seconds == 0 { alerts.add(edit tx, opened) }
+  if tree.storm_seconds == 0 { alerts.add(edit tx, tree, opened) }
   unit.latest_incident = opened.last() else unit.latest_incident
   receipt.opened.extend(opened)
 

@@ -76,6 +76,9 @@ test "an upload's round trips to the database don't grow with its unit's inciden
     body = json.object().object("rule", rule).put("storm_seconds", 60 * rng.below(2))
     expect at.operator.patch("/trees/1", body.finish()).status() == 200
 
+    // These open some connections, since doing that later would take round trips too.
+    _ = tasks.map_index(6, i => desk.report(at.collector, "other", i, "."))
+
     // The unit begins clear, rogue or recovered.
     _ = desk.report(at.collector, "a", 0, ["", "xxx", "xxx..."][rng.below(3)])
     picture = List.filled_by(200, _ => ["xxx", "...", "x.", "."][rng.below(4)]).join("")

@@ -281,7 +281,7 @@ test "an incident that opens as its storm's mail is tried is in just one mail, w
       }
 
       expect test_db.rows("""
-        select incident.id from incident join alert on alert.id = alert_id join tree on tree.id = tree_id
+        select incident.id from incident join alert on alert.id = alert_id join tree on tree.id = incident.tree_id
         where tries = 0 and due_at > opened_at + storm_seconds * interval '1 second'
         """)
         == []
