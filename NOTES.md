@@ -50,6 +50,7 @@
 - A storm's mail names the first suspect in its subject, and lists the suspects. It then has a line for each of its own incidents' units, ranked by just those incidents, and after 200 says how many units are left. If it has one incident, whose unit is the only suspect, it reads like a mail outside a storm.
 - Retrying a failed mail by any of its incidents retries it once, for them all.
 - A mail has the list, the worst frames and the suspects as they are at the time of the try, and goes even if its incidents have recovered or closed by then.
+- Trees take turns to send their mails, so a tree's only waiting mail doesn't wait for another's backlog to clear. Without storms, an upload's mails after its first ten go in a second line, where trees also take turns, so a tree's mails can go out of order. A server tries up to eight mails at once in each line, and in the first, up to six of one tree's.
 - A mail that may have gone isn't sent again, so an incident can end up with none. Nor is there a second mail for a list member whom the relay put off while it took the mail for the others.
 - An answer that a server has heard counts once that server has the database back, however long that takes. The mail stays `unconfirmed` if the server dies or is stopped first, or never hears the answer. A server that has been without the database for about 15 s stops listening for one.
 - A mail fails at once if the relay says that all of its addresses, or the message itself, are bad. Any other refusal is tried again, even a 5xx.

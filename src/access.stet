@@ -185,8 +185,8 @@ TreesAlerts is tables.OfSecondOwner {
   owner_column = "tree_id"
 }
 
-pub fn due_alerts() -> owned.Due<TreesAlerts, ByTree> {
-  TreesAlerts.whole(Alerts.whole()).due_when("due_at is not null")
+pub fn due_alerts(is_bulk: Bool) -> owned.Due<TreesAlerts, ByTree> {
+  TreesAlerts.whole(Alerts.whole()).due_when("due_at is not null and is_bulk = {is_bulk}")
 }
 
 pub type Notes {}

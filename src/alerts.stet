@@ -41,17 +41,22 @@ data Alert is Row {
   id: Int,
   tree_id: Int?,
   delivery: Delivery,
+  is_bulk: Bool = false,
   storm_id: Int? = none,
   first_tried_at: Moment? = none,
 }
 
-// Gives each incident a mail of its own. Call this in the transaction that opens them.
+// An upload's mails after this many are bulk. `run` says why.
+const bulk_after = 10
+
+// Gives each of an upload's new incidents a mail of its own, in the transaction that opens them.
 pub fn add(edit tx: Tx, tree: LockedTree, incident_ids: [Int]) {
   delivery = Delivery(Clock.now())
-  _ = tx.insert_all(
-    access.alerts(),
-    incident_ids.map(id => Alert { id, tree_id: tree.id, delivery }),
-  )
+  added = List.filled_by(incident_ids.size, i => {
+    Alert { id: incident_ids[i], tree_id: tree.id, delivery, is_bulk: i >= bulk_after }
+  })
+
+  _ = tx.insert_all(access.alerts(), added)
 }
 
 // Returns the id of the mail for an upload's new incidents in a storm. It can't be tried until the
@@ -141,17 +146,32 @@ fn retry(_: Person, edit tx: Tx, id: Int) {
 
 type Tree = owned.TenantOf<access.ByTree>
 
-// Trees take turns, so one tree's backlog doesn't hold up another's mail.
+// Trees take turns, so one tree's backlog doesn't hold up another's mail. But the job library finds
+// due mails in order, and more slowly than uploads can add them, so the bulk has a line of its own.
 pub fn run(mailer: Mailer) {
+  _ = tasks.all(
+    () => run_line(mailer, "alerts", is_bulk: false),
+    () => run_line(mailer, "bulk_alerts", is_bulk: true),
+  )
+}
+
+fn run_line(mailer: Mailer, name: Literal, is_bulk: Bool) {
+  // Outside the bulk, some room is kept from a tree whose mails the relay is slow to take.
+  options = jobs.Options {
+    max_concurrent: 8,
+    max_concurrent_per_owner: if is_bulk { 8 } else { 6 },
+    try_timeout: mail.try_timeout,
+  }
+
   jobs_sql.run_due_as_owner(
-    "alerts",
-    () => access.due_alerts(),
+    name,
+    () => access.due_alerts(is_bulk),
     "due_at",
     once_per: "id",
     begin,
     (_: Tree, job: jobs.Job<Try>) => send(mailer, job.value),
     (_, _, _, _) => {},  // `send` has saved the answer.
-    jobs.Options { max_concurrent: 8, try_timeout: mail.try_timeout },
+    options,
   )
 }
 

@@ -1,3 +1,4 @@
+import tasks
 import server/scenarios {
   Checkpoint, becomes_true, checkpoint, kill, last_as_reply, move_clock, send_sigterm, set_peer,
   start, wait,
@@ -189,7 +190,7 @@ type Cause = trip | storm | deferral | staff_retry
 test "a tree's only mail doesn't wait for other trees' backlogs, which still go in full" {
   set_time_limit(15m)
   with_desk(at => {
-    (cause, busy_trees) = (each(Cause.all), each(1, 3))
+    (cause, busy_trees, per_upload) = (each(Cause.all), each(1, 3), each(5, 300))
     if cause is :storm { desk.set_storm_seconds(at, 60) }
     if cause is :deferral | :staff_retry {
       set_peer("smtp", if cause is :deferral { :down } else { :status(550) })
@@ -203,7 +204,9 @@ test "a tree's only mail doesn't wait for other trees' backlogs, which still go 
     names = List.filled_by(300 / busy_trees, i => "u{i}")
     for i in 0..busy_trees {
       _ = desk.add_tree(at.operator, 1, "1/{i}")
-      _ = desk.trip(at, names.map(name => (name[..], 500)), "1/{i}")
+      for some_names in names.chunks(per_upload) {
+        _ = desk.trip(at, some_names.map(name => (name[..], 500)), "1/{i}")
+      }
     }
 
     match cause {
@@ -295,16 +298,32 @@ test "a crash at any point of a slow delivery sends no second mail" {
   })
 }
 
-// These faults once ended the server while it was adding the first admin.
+// A reset once ended the server while it was adding the first admin. The database is slowed, and
+// the reset comes a little later each round, until it has met each statement of the start.
 test "the server starts even if its connections are reset as it does" {
+  set_time_limit(120s)
   with_desk(at => {
-    faults: Str = "random_fault(step, 1), random_fault(step, 13), random_fault(step, 14), random_fault(step, 15), order(3221229472), dice(1)"
-    simulate(replay: faults, () => {
-      _ = report(at.collector, "a", 1, "xx")
-      wait(2s)
-    })
+    set_peer("sql", :slow(10ms))
+    var delay = 5ms
+    loop {
+      kill()
+      since = checkpoint()
+      (_, was_up) = tasks.all(
+        () => start([]),
+        () => {
+          wait(delay)
+          is_up = since.was_logged("listening on")
+          set_peer("sql", :down, optional: true)
+          wait(5ms)
+          set_peer("sql", :slow(10ms))
+          is_up
+        },
+      )
 
-    expect becomes_true(1m, () => report(at.collector, "a", 1, "xx").status() == 200)
+      expect becomes_true(1m, () => report(at.collector, "a", 1, "xx").end is :status(200))
+      if was_up { break }
+      delay += 10ms
+    }
   })
 }
 

@@ -277,5 +277,17 @@ pub Migrations is db.Schema {
           where tree_id is null and status in ('pending', 'unconfirmed', 'failed') limit 10000))
         """,
     ).repeat_until_done(),
+    db.step(
+      "add_alert_bulk",
+      "alter table alert add column is_bulk boolean not null default false",
+    ),
+    db.step(
+      "index_alert_by_line",
+      """
+        create index concurrently if not exists alert_by_line on alert (is_bulk, due_at, id)
+        where due_at is not null
+        """,
+    ),
+    db.step("drop_alert_by_due_time", "drop index concurrently if exists alert_by_due_time"),
   ]
 }

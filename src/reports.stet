@@ -51,13 +51,15 @@ fn upload(caller: http.SignedIn<Text>, edit tx: Tx, sent: Upload) -> Receipt {
     sent.boot == some(boot) and boot > on.boot and record_frames never called
   }
 
-  // On a tree with storms, an upload's new incidents are given their storm and their mail together.
+  // An upload's new incidents are each given a mail, or on a tree with storms, are given their
+  // storm and their mail together.
   claim if succeeds and result.opened.size > 0 {
     last access.lock_own_tree returned on
+      and alerts.add.calls.size + storms.gather.calls.size == 1
       and if on.storm_seconds == 0 {
-        storms.gather never called
+        last alerts.add(_, on, result.opened) returned _
       } else {
-        storms.gather.calls.size == 1 and last storms.gather(_, on, result.opened, _) returned _
+        last storms.gather(_, on, result.opened, _) returned _
       }
   }
 
@@ -80,8 +82,11 @@ fn upload(caller: http.SignedIn<Text>, edit tx: Tx, sent: Upload) -> Receipt {
     if record_frames(edit tx, tree, name, frames, edit receipt) is some(id) { gained_bad.push(id) }
   }
 
-  // This comes last, since it locks a mail that may be about to fall due.
-  if tree.storm_seconds != 0 and not receipt.opened.is_empty() {
+  if receipt.opened.is_empty() { return receipt }
+  if tree.storm_seconds == 0 {
+    alerts.add(edit tx, tree, receipt.opened)
+  } else {
+    // This comes last, since it locks a mail that may be about to fall due.
     storms.gather(edit tx, tree, receipt.opened, gained_bad)
   }
 
@@ -119,18 +124,13 @@ fn record_frames(
     last watch.observe returned seen and bad == seen.bad_while_open and incidents.open never called
   }
 
-  // Each trip opens one incident, and on a tree without storms each incident is given its own mail.
+  // Each trip opens one incident, which the receipt lists.
   claim if succeeds {
     last watch.observe returned seen
       and incidents.open.calls.size == 1
       and last incidents.open returned ids
       and ids.size == seen.findings.count(finding => finding is :tripped(_))
       and receipt.opened == (old receipt).opened + ids
-      and alerts.add.calls.size == if tree.storm_seconds == 0 { 1 } else { 0 }
-  }
-
-  claim before alerts.add(_, on, ids) {
-    on == tree and last incidents.open returned opened and opened == ids
   }
 
   var unit = tx.one<Unit>(
@@ -161,7 +161,6 @@ fn record_frames(
   }
 
   opened = incidents.open(edit tx, tree, name, watch.spells_of(seen.findings))
-  if tree.storm_seconds == 0 { alerts.add(edit tx, tree, opened) }
   unit.latest_incident = opened.last() else unit.latest_incident
   receipt.opened.extend(opened)
 
