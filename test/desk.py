@@ -167,3 +167,12 @@ def add_tree(admin, port, n, m, mailing_list=("noc@example.com",), at=PORT, **mo
 
 def upload(port, reports):
     return {"port": port, "reports": [dict(zip(("unit", "sequence", "offset_ns"), r)) for r in reports]}
+
+
+def add_recovered(key, port, count):
+    """Under 1 of 1, gives unit a this many recovered incidents, in whole uploads. Returns their ids."""
+    ids = []
+    for first in range(0, 2 * count, 10_000):
+        reports = [("a", first + i, 0 if i % 2 else 500) for i in range(10_000)]
+        ids += ok("POST", "/reports", key, upload(port, reports))["opened"]
+    return ids
