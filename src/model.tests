@@ -210,14 +210,24 @@ fn Model.shown_storm(self, id: Int) -> ShownStorm {
   }
 }
 
-// Returns the body of the reply.
-fn Model.close_storm(edit self, id: Int) -> Text {
-  before = @shown_storm(id)
-  for at in 0..@incidents.size {
-    if @incidents[at].storm_id == id { _ = @close(at + 1) }
+// Closes the oldest 100,000 of these incidents that are recovered. Returns how many it closed, and
+// how many are left.
+fn Model.close_some(edit self, is_chosen: fn(Incident) -> Bool) -> (Int, Int) {
+  var closed = 0
+  for edit incident in @incidents {
+    if is_chosen(incident) and incident.status is :recovered and closed < 100_000 {
+      incident.status = :closed
+      closed += 1
+    }
   }
 
-  json.object().put("closed", before.recovered).put("open", before.open).finish()
+  (closed, @incidents.count(incident => is_chosen(incident) and incident.status is :recovered))
+}
+
+// Returns the body of the reply.
+fn Model.close_storm(edit self, id: Int) -> Text {
+  (closed, left) = @close_some(incident => incident.storm_id == id)
+  json.object().put("closed", closed).put("open", @shown_storm(id).open).put("left", left).finish()
 }
 
 // Tries each storm's mail that's due. Returns each one's subject and indented lines.
@@ -287,16 +297,12 @@ fn Model.close(edit self, id: Int) -> Int {
   204
 }
 
-// Returns how many incidents it closed, or none if it's refused.
-fn Model.unplug(edit self, tree_id: Int, unit: Str, by: Str) -> Int? {
+// Returns the body of the reply, or none if it's refused.
+fn Model.unplug(edit self, tree_id: Int, unit: Str, by: Str) -> Text? {
   if not @trees[tree_id - 1].units.has(unit) { return none }
   _ = @trees[tree_id - 1].marks.get_or_insert(unit, by)
-  was_closed = @incidents.count(incident => incident.status is :closed)
-  for at in 0..@incidents.size {
-    if @incidents[at].tree_id == tree_id and @incidents[at].unit == unit { _ = @close(at + 1) }
-  }
-
-  @incidents.count(incident => incident.status is :closed) - was_closed
+  (closed, left) = @close_some(incident => incident.tree_id == tree_id and incident.unit == unit)
+  json.object().put("closed", closed).put("left", left).finish()
 }
 
 fn Model.forget(edit self, tree_id: Int) {
@@ -362,7 +368,7 @@ fn expect_the_same_marking(at: Desk, edit model: Model, edit rng: random.Rng, tr
   (by, name) = if rng.below(2) == 0 { (copy at.staff, "sam") } else { (copy at.operator, "olga") }
   reply = desk.unplug(by, unit, tree_id)
   match model.unplug(tree_id, unit, name) {
-    some(closed) => expect reply.int_at("closed") == closed
+    some(body) => expect reply.body == body
     none => expect reply.status() == 404
   }
 }
