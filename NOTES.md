@@ -1,8 +1,5 @@
 # Notes
 
-## Open questions
-- Should an unplugged unit's `open` incident ever close? The ticket says that marking closes the unit's incidents as if by hand, but SPEC.md and rule 4 need M in-window frames first, which an unplugged unit doesn't send. So marking closes only the `recovered` ones. An open one stays open, and `unplugged=false` leaves it out of a list.
-
 ## Rules that must always hold
 1. A unit is declared rogue only when at least N of its last M frames fell outside tolerance, in order of sequence number. A frame that's reported twice counts once.
 2. After each report, a unit whose last M frames break that rule has an open incident, and never more than one.
@@ -17,6 +14,7 @@
 11. A unit that has had a frame added since it was last marked is never shown as unplugged, even if the two race.
 12. Marking a unit changes nothing for any other, even one of the same name on another tree.
 13. No mail is lost when a server that's still running heard the relay put it off.
+14. Only `recovered` incidents close, however many requests it takes.
 
 ## Other rules
 - An offset is in whole nanoseconds, early or late. One of exactly the tolerance is in the window.
@@ -27,7 +25,7 @@
 - If a sequence number is reported twice, the first offset stands.
 - An upload is judged frame by frame, so a trip in the middle of one opens an incident even if the unit has recovered by its end.
 - The desk marks an incident `recovered`, and staff close it. If the unit trips again first, that's a new incident, which is mailed like any other.
-- A silent unit's open incident can't be closed, even if the unit is marked as unplugged. Staff can add a note to it.
+- A silent unit's open incident can't be closed, even if the unit is marked as unplugged. It stays open until the unit sends M in-window frames in a row. Staff can add a note to it.
 - Marking a unit closes its `recovered` incidents as if by hand, even if it was already marked. The first mark's name and time stay, and outlast the account. That time is never before the unit's `reported_at`. A `unit` that no upload could name, such as an empty one, gets 400.
 - A mark ends when any frame of its unit is added, however late, and in no other way. So it outlasts forgetting, and an upload of ignored frames, even one that opens an incident under a new rule.
 - A marked unit is still a suspect in its storms, and its mails still go.
@@ -57,6 +55,7 @@
 - A mail that staff retry gets eight fresh tries. An earlier try that had stalled can no longer complete it or change its status.
 - Closing a closed incident succeeds and changes nothing. Notes can be added to it.
 - Closing a storm closes its `recovered` incidents as if by hand, and leaves the open ones. The reply's `closed` counts just those that this request closed.
+- One marking, or one closing of a storm, closes at most 100,000 incidents, those with the lowest ids. Each shows whoever sent the request that closed it. Until then it's `recovered` like any other, so a late bad frame can still take the unit's latest recovery back.
 - A session lasts a week. A terminal's key works until it's revoked, even if the account that made it is removed.
 - Any admin may remove any other account, which ends its sessions. Removing yourself gets 403. If two admins remove each other at once, one of them gets 401.
 - The admin from the settings isn't added again once they've been removed.

@@ -49,16 +49,18 @@ Bodies are JSON, and callers send a session's token or a collector's key as a be
 | `DELETE /trees/:id/frames` | operator | Forgets the tree's frames, and puts its `boot` back to 0 |
 | `POST /reports` | collector | `port`, `reports` and an optional `boot`. The reply counts the frames `added` and `ignored`, and lists the incidents `opened`. It's safe to send again |
 | `GET /trees/:id/units`, `/trees/:id/units/:name` | staff | A tree's units, and one unit's last M frames. A unit's `reported_at` is when a frame of it was last added |
-| `POST /trees/:id/unplug` | staff | `unit`. Marks it as unplugged, and closes its `recovered` incidents. The reply counts those it `closed` |
+| `POST /trees/:id/unplug` | staff | `unit`. Marks it as unplugged, and closes up to 100,000 of its `recovered` incidents. The reply counts those it `closed`, and those `left` |
 | `GET /incidents`, `/incidents/:id` | staff | Newest first. Filter by `status`, `mail`, `tree_id`, `storm_id`, `unit` or `unplugged` |
 | `POST /incidents/:id/close` | staff | 409 while the incident is `open` |
 | `GET`, `POST /incidents/:id/notes` | staff | `text` |
 | `POST /incidents/:id/mail/retry` | staff | 409 unless the mail has `failed` |
 | `GET /storms`, `/storms/:id` | staff | Newest first. Filter by `tree_id` |
-| `POST /storms/:id/close` | staff | Closes its `recovered` incidents. The reply counts those it `closed`, and those still `open` |
+| `POST /storms/:id/close` | staff | Closes up to 100,000 of its `recovered` incidents. The reply counts those it `closed`, those still `open`, and those `left` |
 | `GET /healthz` | anyone | |
 
 A list has `items`. If it also has a `next`, pass that as `?after=` for the following page.
+
+Marking a unit and closing a storm close the oldest incidents first. `left` is how many of that unit's or storm's are still `recovered`, so repeat the request until that's 0, with a new `idempotency-key` if you send one. The first request marks the unit.
 
 The desk holds each unit's last M frames. A frame is too late, and is `ignored`, if its number is no higher than one that has dropped out of those. There's one exception: while the unit's latest incident is `recovered`, a bad frame with a new number inside its run is `added` however late it is, and takes the recovery back.
 
@@ -139,4 +141,5 @@ That relies on the database's row locks, and on a try reporting that nobody got 
 - servers that lose the database just before the relay answers, while another keeps it
 - 16 flapping ports at once, with and without storms, while other requests are timed
 - a tree's only mail behind other trees' backlogs, which is run at its largest by hand, from slow/
+- closing 250,000 incidents by several requests, and 1,500,000 by hand, from slow/
 - every route as every kind of caller, two real servers on one database, and the largest uploads, alone, several at once and as a storm

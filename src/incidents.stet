@@ -177,16 +177,22 @@ fn close(person: Person, edit tx: Tx, id: Int) {
   }
 }
 
-// Closes those of the incidents that have recovered, and returns how many that was.
+// The tree's uploads wait while its incidents are closed, so one request closes only so many.
+const max_closed = 100_000
+
+// Closes the oldest of the incidents that have recovered, and returns how many that was.
 pub fn close_recovered(
   edit tx: Tx,
   person: Person,
   incidents: sql.Writable<access.Incidents, sql.Everyone>,
 ) -> Int {
   name = access.name_of(edit tx, person)
+  recovered = incidents.where("status = 'recovered'")
   tx.execute_and_count("""
-    update {incidents} set status = 'closed', closed_at = now(), closed_by = {name}
-    where status = 'recovered'
+    update {recovered} set status = 'closed', closed_at = now(), closed_by = {name}
+    where id <= (
+      select max(oldest.id)
+      from (select incident.id from {recovered} order by incident.id limit {max_closed}) as oldest)
     """)
 }
 

@@ -68,9 +68,9 @@ test "a storm's first mail goes at once, and later incidents wait for the next" 
       "  d: 1 incident, worst offset 150 ns",
     ]
 
-    expect at.staff.post("/storms/1/close", "").body == `{"closed":1,"open":4}`
+    expect at.staff.post("/storms/1/close", "").body == `{"closed":1,"open":4,"left":0}`
     expect at.staff.get("/incidents/1").text_at("closed_by") == "sam"
-    expect at.staff.post("/storms/1/close", "").body == `{"closed":0,"open":4}`
+    expect at.staff.post("/storms/1/close", "").body == `{"closed":0,"open":4,"left":0}`
 
     opened_at = json.decode<Moment>(at.staff.get("/incidents/5").json_at("opened_at"))
     wait(opened_at + 61s - Moment.from_ms(checkpoint().at))

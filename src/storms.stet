@@ -78,15 +78,17 @@ pub fn end_latest(edit tx: Tx, tree: LockedTree) {
 
 // ## Closing
 
-// `closed` counts just the incidents that this request closed.
-data Closing is Json { closed: Int, open: Int }
+// `closed` counts just the incidents that this request closed, and `left` the storm's that are
+// still recovered.
+data Closing is Json { closed: Int, open: Int, left: Int }
 
 fn close(person: Person, edit tx: Tx, id: Int) -> Closing {
   tree_id = error.found(tx.one<Int>("select tree_id from {access.storms()} where id = {id}"))
   tree = access.lock_tree(edit tx, tree_id)
   its_incidents = access.incidents_of(tree).where("storm_id = {id}")
   closed = incidents.close_recovered(edit tx, person, its_incidents)
-  Closing { closed, open: count_incidents(edit tx, id).open }
+  counts = count_incidents(edit tx, id)
+  Closing { closed, open: counts.open, left: counts.recovered }
 }
 
 // ## Reading

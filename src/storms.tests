@@ -122,8 +122,8 @@ test "closing a storm closes its recovered incidents as if by hand, and no other
     expect at.operator.post("/incidents/3/close", "").status() == 204
 
     closing = at.staff.post("/storms/2/close", "")
-    expect closing.status() == 200 and closing.body == `{"closed":1,"open":1}`
-    expect at.staff.post("/storms/2/close", "").body == `{"closed":0,"open":1}`
+    expect closing.status() == 200 and closing.body == `{"closed":1,"open":1,"left":0}`
+    expect at.staff.post("/storms/2/close", "").body == `{"closed":0,"open":1,"left":0}`
     expect desk.each_incidents(at, "closed_by") == ["null", "null", `"olga"`, `"sam"`]
     expect counts_of(at, 1) == [0, 1, 0] and counts_of(at, 2) == [1, 0, 2]
     expect at.staff.post("/storms/3/close", "").status() == 404

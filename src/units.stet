@@ -5,6 +5,7 @@ import sql { Row }
 import server/db { Page, Tx }
 import server/http
 import server/owned
+import server/row
 import server/verbs { Verbs }
 import ./access { LockedTree, Operator, Person }
 import ./history { Frame, History }
@@ -39,8 +40,9 @@ fn show_frames(_: Person, id: Int, name: http.WithSlashes) -> Frames {
 
 data Unplugging is Json { unit: Name }
 
-// `closed` counts just the incidents that this request closed.
-data Closing is Json { closed: Int }
+// `closed` counts just the incidents that this request closed, and `left` the unit's that are still
+// recovered.
+data Closing is Json { closed: Int, left: Int }
 
 // Marks a unit as unplugged, until an upload next adds a frame of it. Its open incident stays open,
 // as it would if staff tried to close it by hand.
@@ -61,7 +63,9 @@ fn unplug(person: Person, edit tx: Tx, id: Int, sent: Unplugging) -> Closing {
   }
 
   its_incidents = access.incidents_of(tree).where("unit = {sent.unit}")
-  Closing { closed: incidents.close_recovered(edit tx, person, its_incidents) }
+  closed = incidents.close_recovered(edit tx, person, its_incidents)
+  left = tx.one<Int>("select count(*) from {its_incidents} where status = 'recovered'")
+  Closing { closed, left: row.required(left) }
 }
 
 fn forget_frames(_: Operator, edit tx: Tx, id: Int) {

@@ -34,7 +34,7 @@ fn with_a_marked(scene: fn(Desk)) {
     expect upload_units(at, twelve_frames()).json_at("opened") == "[1,2,3]"
     expect upload_units(at, twelve_frames(), "0/2").json_at("opened") == "[4,5,6]"
     marking = unplug(desk.hire("ann", "staff"), "a")
-    expect marking.status() == 200 and marking.body == `{"closed":2}`
+    expect marking.status() == 200 and marking.body == `{"closed":2,"left":0}`
     scene(at)
   })
 }
@@ -76,7 +76,7 @@ test "a mark outlasts another, ignored frames, its author's account and a restar
   with_a_marked(at => {
     first = listed_unit(at, "a")
     wait(1s)
-    expect unplug(desk.hire("bob", "staff"), "a").body == `{"closed":0}`
+    expect unplug(desk.hire("bob", "staff"), "a").body == `{"closed":0,"left":0}`
     expect upload_units(at, twelve_frames()).body == `{"added":0,"ignored":12,"opened":[]}`
     root = desk.logged_in("root")
     expect root.delete(desk.path_of(root, "ann")).status() == 204
@@ -103,7 +103,7 @@ test "a unit that comes back loses its mark, and its next trip is a new incident
 test "a late frame ends a mark, and forgetting the tree's frames doesn't" {
   with_desk(at => {
     _ = upload_units(at, [("c", 1, 0), ("c", 3, 0)])
-    expect unplug(at.staff, "c").body == `{"closed":0}` and marked_by(at, "c") == "sam"
+    expect unplug(at.staff, "c").body == `{"closed":0,"left":0}` and marked_by(at, "c") == "sam"
     _ = report(at.collector, "c", 2, ".")
     expect marked_by(at, "c") is none
 
@@ -120,14 +120,14 @@ test "a marked unit's open incident stays open until it has sent M in-window fra
   with_desk(at => {
     since = checkpoint()
     _ = report(at.collector, "a", 1, "xx...xx")
-    expect unplug(at.staff, "a").body == `{"closed":1}` and marked_by(at, "a") == "sam"
+    expect unplug(at.staff, "a").body == `{"closed":1,"left":0}` and marked_by(at, "a") == "sam"
     expect statuses(at) == "closed open" and at.staff.post("/incidents/2/close", "").status() == 409
 
     // It's plugged in again, and is still rogue.
     expect report(at.collector, "a", 8, "xx").json_at("opened") == "[]"
     expect marked_by(at, "a") is none
     _ = report(at.collector, "a", 10, "...")
-    expect unplug(at.staff, "a").body == `{"closed":1}` and statuses(at) == "closed closed"
+    expect unplug(at.staff, "a").body == `{"closed":1,"left":0}` and statuses(at) == "closed closed"
     wait(1m)
     expect since.outgoing_calls("MAIL").size == 2
   })
@@ -142,7 +142,7 @@ test "ignored frames leave a mark even if a new rule has them open or recover an
     expect each_incidents(at, "unplugged") == ["true"]
     _ = at.operator.patch("/trees/1", `{"rule":{"tolerance_ns":100}}`)
     expect upload(at.collector, [(3, 60)]).int_at("added") == 0 and statuses(at) == "recovered"
-    expect unplug(at.operator, "a").body == `{"closed":1}` and marked_by(at, "a") == "sam"
+    expect unplug(at.operator, "a").body == `{"closed":1,"left":0}` and marked_by(at, "a") == "sam"
     expect each_incidents(at, "closed_by") == [`"olga"`]
   })
 }
@@ -153,7 +153,7 @@ test "a marked unit is still a suspect, and its waiting mail still goes" {
     _ = desk.trip(at, [("b", 130)])
     wait(10s)
     _ = upload(at.collector, [(1, 5000), (2, 5000)] + good([3, 4, 5]))
-    expect unplug(at.staff, "a").body == `{"closed":1}`
+    expect unplug(at.staff, "a").body == `{"closed":1,"left":0}`
     storm = at.staff.get("/storms/1")
     expect ["open", "recovered", "closed"].map(status => storm.int_at(status)) == [1, 0, 1]
     expect storm.text_at("suspects.0.unit") == "a"
@@ -177,7 +177,7 @@ test "only a person can mark a unit, and only one that has reported on that tree
       expect at.staff.post("/trees/1/unplug", body).status() == 400
     }
 
-    expect unplug(at.staff, "0/1/..").body == `{"closed":0}`
+    expect unplug(at.staff, "0/1/..").body == `{"closed":0,"left":0}`
     expect marked_by(at, "0/1/..") == "sam" and marked_by(at, "a") is none
   })
 }

@@ -63,7 +63,7 @@ with server(relay) as process:
 
     # Marking that unit closes them all.
     began = time.monotonic()
-    assert ok("POST", f"/trees/{flapping}/unplug", admin, {"unit": "a"}) == {"closed": 5000}
+    assert ok("POST", f"/trees/{flapping}/unplug", admin, {"unit": "a"}) == {"closed": 5000, "left": 0}
     print(f"marking: {time.monotonic() - began:.2f} s")
 
     # The most marks that one upload can end.
@@ -72,7 +72,7 @@ with server(relay) as process:
         return len(ok("GET", path, admin)["items"])
 
     for unit in units:
-        assert ok("POST", f"/trees/{wide}/unplug", admin, {"unit": unit}) == {"closed": 0}
+        assert ok("POST", f"/trees/{wide}/unplug", admin, {"unit": unit}) == {"closed": 0, "left": 0}
     assert (count_open("true"), count_open("false")) == (100, 0)
     reports = [(units[i % 1024], i // 1024, LARGEST) for i in range(10_000)]
     assert timed("1,024 marked units", "wide", reports)["added"] == 10_000

@@ -42,7 +42,7 @@ with server(relay), server(relay, PORT + 1):
         *(f"  u{u:03}: 5 incidents, worst offset 500 ns" for u in range(200)),
         "800 more units are left out.",
     ]
-    assert timed("closing", "POST", "/storms/1/close", admin) == {"closed": 5000, "open": 0}
+    assert timed("closing", "POST", "/storms/1/close", admin) == {"closed": 5000, "open": 0, "left": 0}
 
     # The most older incidents that one upload can make evidence, with the longest names and offsets.
     wide = add_tree(admin, "\N{ELECTRIC PLUG}" * 25, 1, 1, storm_seconds=3600)
