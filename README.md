@@ -56,7 +56,7 @@ Bodies are JSON, and callers send a session's token or a collector's key as a be
 | `POST /incidents/:id/mail/retry` | staff | 409 unless the mail has `failed` |
 | `GET /storms`, `/storms/:id` | staff | Newest first. Filter by `tree_id` |
 | `POST /storms/:id/close` | staff | Closes up to 100,000 of its `recovered` incidents. The reply counts those it `closed`, those still `open`, and those `left` |
-| `GET /healthz` | anyone | |
+| `GET /healthz` | anyone | `ok`, or 503 while that server can't reach the database |
 
 A list has `items`. If it also has a `next`, pass that as `?after=` for the following page.
 
@@ -142,4 +142,5 @@ That relies on the database's row locks, and on a try reporting that nobody got 
 - 16 flapping ports at once, with and without storms, while other requests are timed
 - a tree's only mail behind other trees' backlogs, which is run at its largest by hand, from slow/
 - closing 250,000 incidents by several requests, and 1,500,000 by hand, from slow/
+- `/healthz` while the database refuses, hangs or drops calls, and under those 16 ports' load
 - every route as every kind of caller, two real servers on one database, and the largest uploads, alone, several at once and as a storm

@@ -5,6 +5,7 @@ import cores
 import settings
 import smtp
 import system
+import tasks
 import server/account
 import server/config
 import server/db { Db }
@@ -51,7 +52,13 @@ fn add_routes(edit router: http.Router<Text>, mailer: Mailer) {
   notes.add_routes(edit router)
   alerts.add_routes(edit router)
   router.background(() => alerts.run(mailer))
-  router.health("/healthz", () => true)
+  router.health("/healthz", () => can_reach_database())
+}
+
+// Two connections are kept for statements outside a transaction, so uploads can't hold this up.
+fn can_reach_database() -> Bool {
+  _ = tasks.limit_waits(2s, () => db.one<Int>("select 1")) catch _ { return false }
+  true
 }
 
 fn main() {
