@@ -19,7 +19,7 @@
 ## Other rules
 - An offset is in whole nanoseconds, early or late. One of exactly the tolerance is in the window.
 - Gaps in the numbering are allowed. A unit's last M frames are the M highest numbers that the desk has been sent, and a trip stands even if good frames later fill its gaps.
-- A wrongly high sequence number stays among a unit's last M until the tree's frames are forgotten. If N is M and that frame is good, the unit can't trip until then.
+- A wrongly high sequence number stays among a unit's last M until the tree's frames are forgotten. Until then it can hide trips or hold off a recovery, and if N is M and that frame is good, the unit can't trip at all.
 - A unit can trip before it has sent M frames, as soon as N of them are bad.
 - A unit is known by its tree and its exact name, and appears with its first report. If the name is `.` or `..`, or has one of those between slashes, its frames can't be shown, but it's judged like any other.
 - If a sequence number is reported twice, the first offset stands.

@@ -99,6 +99,11 @@ A storm's incidents share mails. The first is due at once. Incidents that open a
 
 A build from before storms can't show or mail a storm's incidents properly, so upgrade every copy before setting `storm_seconds`.
 
+## Limits
+- **A marked unit that comes back bad gets no new mail while its old incident is open.** Its mark ends, so the incident returns to the list of work. But if its numbering has restarted with no higher `boot`, its frames are ignored as old, and it even stays marked.
+- **A storm can miss a culprit whose incident is older,** unless the collector sends a port's units in one upload. An older incident is only evidence if it gains a bad frame in an upload that opens one of the storm's.
+- **One wrongly high sequence number can hide trips, or hold off a recovery,** even if N is below M. That frame stays the unit's latest, so only the end of each later upload is judged, and if it's bad, the unit has no run of M good frames. That lasts until the tree's frames are forgotten.
+
 ## How sure it is
 **Proved of an upload,** for any held frames, rule and reports (src/history.stet, src/rule.stet, src/watch.stet):
 - A unit's frames are held in order of sequence number. Each reported frame joins them unless it's a repeat or is no later than one that was forgotten, and a repeat keeps its first offset. Afterward the last M are kept, and just the earlier ones are forgotten.
