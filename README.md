@@ -129,7 +129,7 @@ These proofs stop at the SQL, since a proof sees which functions are called and 
 - A try doesn't end until a transaction that applies the relay's answer has committed, unless the server is being stopped.
 - When a mail's latest try ends, the status says what that try learned. A mail that's `sent` or `partly_sent` stays so.
 
-That relies on the database's row locks, and on a try reporting that nobody got the mail only when that's so. Reading the relay's answers, and saving each step of a try or a staff retry, are only tested. So are finding and locking a storm's latest mail, and reading the time at which its incidents opened. It's also only tested that a mail goes at all, no sooner than it should, to the right list and with the right text. So is that trees take turns, which keeps one tree's backlog from holding up another's mail. **A mail that's due can still be late,** if it's behind many of its own tree's, or many trees have mail waiting at once.
+That relies on the database's row locks, and on a try reporting that nobody got the mail only when that's so. Reading the relay's answers, and saving each step of a try or a staff retry, are only tested. So are finding and locking a storm's latest mail, and reading the time at which its incidents opened. It's also only tested that a mail goes at all, no sooner than it should, to the right list and with the right text. So is that trees take turns, which keeps one tree's backlog from holding up another's mail. **A mail that's due can still be late,** if it's behind many of its own tree's, or many trees have mail waiting at once. One that wasn't among its upload's first ten can also wait while the server takes in a burst of others, at about 15,000 a second.
 
 **Checked by the compiler:** writing a tree's units, incidents or storms takes the value that locking the tree returns, and changing a tree's rule, list or `storm_seconds` takes an operator. An upload can only set the `boot` through the function that forgets the tree's frames. Only uploads call the functions that open an incident, put it in a storm, mark it recovered or undo that, and only the proved function completes a mail.
 

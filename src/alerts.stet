@@ -51,12 +51,20 @@ const bulk_after = 10
 
 // Gives each of an upload's new incidents a mail of its own, in the transaction that opens them.
 pub fn add(edit tx: Tx, tree: LockedTree, incident_ids: [Int]) {
+  claim if succeeds {
+    last insert_all(_, saved) returned _
+      and saved.map(alert => alert.id) == incident_ids
+      and every alert in saved {
+        alert.tree_id == some(tree.id) and alert.delivery.status is :pending
+      }
+  }
+
   delivery = Delivery(Clock.now())
   added = List.filled_by(incident_ids.size, i => {
     Alert { id: incident_ids[i], tree_id: tree.id, delivery, is_bulk: i >= bulk_after }
   })
 
-  _ = tx.insert_all(access.alerts(), added)
+  insert_all(edit tx, added)
 }
 
 // Returns the id of the mail for an upload's new incidents in a storm. It can't be tried until the
@@ -123,6 +131,7 @@ fn lock_latest(edit tx: Tx, storm_id: Int) -> Alert? {
 }
 
 fn insert(edit tx: Tx, alert: Alert) { tx.insert(access.alerts(), alert) }
+fn insert_all(edit tx: Tx, added: [Alert]) { _ = tx.insert_all(access.alerts(), added) }
 fn lock(edit tx: Tx, id: Int) -> Alert? { tx.find_for_update<Alert>(access.alerts(), id) }
 fn save(edit tx: Tx, before: Alert, after: Alert) { tx.save(access.alerts(), before, after) }
 
