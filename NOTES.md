@@ -56,7 +56,7 @@
 - Closing a closed incident succeeds and changes nothing. Notes can be added to it.
 - Closing a storm closes its `recovered` incidents as if by hand, and leaves the open ones. The reply's `closed` counts just those that this request closed.
 - One marking, or one closing of a storm, closes at most 100,000 incidents, those with the lowest ids. Each shows whoever sent the request that closed it. Until then it's `recovered` like any other, so a late bad frame can still take the unit's latest recovery back.
-- `/healthz` takes a database that hasn't answered in 2 s to be out of reach. It says nothing of the relay.
+- `/healthz` takes a database that hasn't answered in 2 s to be out of reach, and may repeat an answer for 250 ms. It says nothing of the relay.
 - A session lasts a week. A terminal's key works until it's revoked, even if the account that made it is removed.
 - Any admin may remove any other account, which ends its sessions. Removing yourself gets 403. If two admins remove each other at once, one of them gets 401.
 - The admin from the settings isn't added again once they've been removed.

@@ -22,6 +22,7 @@ with server(Relay(), PORT, link):
         assert time.monotonic() - began < seconds
 
     for link.is_silent, uploads in itertools.product([False, True], [0, 40]):
+        time.sleep(0.3)  # Each core reuses its last answer for 250 ms.
         assert health() == (200, "ok")
         link.is_cut = True
         for _ in range(uploads):
