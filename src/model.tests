@@ -1,5 +1,5 @@
-// The whole server against a plain model of NOTES.md, which shares no code with it. This covers
-// what the proofs don't see: the statements that save each finding and read it back.
+// The whole server against a plain model of README.md and NOTES.md, which shares no code with it.
+// This covers what the proofs don't see: the statements that save each finding and read it back.
 import json { Json }
 import random
 import server/scenarios { Checkpoint, becomes_true, checkpoint, move_clock, wait }
