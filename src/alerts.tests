@@ -42,6 +42,30 @@ test "an incident mails everyone on the list once, with the unit, its port and t
   })
 }
 
+test "a mail comes from the desk, and begins by saying what has happened" {
+  with_desk(at => {
+    since = checkpoint()
+    _ = desk.trip(at, [("a", 500)])
+    expect becomes_true(5s, () => mail_status(at, 1) == "sent")
+    expect last_as_reply(since.outgoing_calls("MAIL")).body.lines().first_items(6) == [
+      "A unit is transmitting outside its window.",
+      "",
+      "Unit:     a",
+      "Terminal: olt-1",
+      "Port:     0/1",
+      "Incident: 1, opened at {at.staff.get("/incidents/1").text_at("opened_at")}",
+    ]
+
+    desk.set_storm_seconds(at, 60)
+    _ = desk.trip(at, [("b", 500), ("c", 500)])
+    expect becomes_true(5s, () => mail_status(at, 2) == "sent")
+    expect last_as_reply(since.outgoing_calls("MAIL")).body.lines()[0]
+      == "This tree has a storm of incidents, which one rogue unit may have caused."
+    expect since.outgoing_calls("MAIL").map(mail => mail.header("from"))
+      == List.filled(2, "Rogue ONU Alert Desk <desk@example.com>")
+  })
+}
+
 test "an incident's worst offsets go on past its trip, as far as its recovery" {
   with_desk(at => {
     _ = at.operator.patch("/trees/1", `{"rule":{"m":5}}`)

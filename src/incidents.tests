@@ -87,6 +87,25 @@ test "a unit whose recovery is taken back recovers at once if its last M frames 
   })
 }
 
+test "one upload can take a recovery back, recover again and open two more incidents" {
+  with_desk(at => {
+    since = checkpoint()
+    _ = upload(at.collector, bad([1, 2]) + good([3, 5, 6]))
+    expect becomes_true(5s, () => since.outgoing_calls("MAIL").size == 1)
+
+    frames = [(4, 700)] + good([7]) + bad([8, 9]) + good([10, 11, 12]) + bad([13, 14])
+    expect upload(at.collector, frames).body == `{"added":9,"ignored":0,"opened":[2,3]}`
+    expect statuses(at) == ["recovered", "recovered", "open"]
+    expect worst_of(at, 1) == [(4, 700), (1, 500), (2, 500)]
+    expect desk.each_incidents(at, "tripped_from") == ["1", "7", "12"]
+    expect desk.each_incidents(at, "tripped_through") == ["2", "9", "14"]
+    expect desk.each_incidents(at, "recovered_from") == ["5", "10", "null"]
+    expect desk.each_incidents(at, "recovered_through") == ["7", "12", "null"]
+    wait(1m)
+    expect since.outgoing_calls("MAIL").size == 3
+  })
+}
+
 test "a number that was ever reported in a run is a repeat, even if its frame was ignored" {
   with_desk(at => {
     _ = upload(at.collector, bad([1, 2]) + good([10, 20, 30]))

@@ -30,3 +30,13 @@ test "a note needs a person, an incident and some text" {
     expect at.staff.post("/incidents/1/notes", `{"text":"a\u0000"}`).status() == 400
   })
 }
+
+test "a note has at most 10,000 characters" {
+  with_desk(at => {
+    _ = report(at.collector, "a", 1, "xx")
+    for (size, status) in [(10_000, 201), (10_001, 400)] {
+      body = json.object().put("text", "é".repeat(size)).finish()
+      expect at.staff.post("/incidents/1/notes", body).status() == status
+    }
+  })
+}

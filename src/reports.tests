@@ -17,6 +17,24 @@ test "a unit's last M frames are kept in order, and a repeat counts once" {
   })
 }
 
+test "an upload's incidents open unit by unit, as it first names them, and then by number" {
+  with_desk(at => {
+    expect at.operator.patch("/trees/1", `{"rule":{"n":1,"m":1}}`).status() == 200
+    receipt = desk.upload_units(at, [("z", 3, 500), ("a", 1, 500), ("z", 2, 0), ("z", 1, 500)])
+    expect receipt.body == `{"added":4,"ignored":0,"opened":[1,2,3]}`
+    expect desk.each_incidents(at, "unit") == [`"z"`, `"z"`, `"a"`]
+    expect desk.each_incidents(at, "tripped_through") == ["1", "3", "1"]
+  })
+}
+
+test "a unit's name has at most 100 bytes" {
+  with_desk(at => {
+    longest = "é".repeat(50)
+    expect desk.report(at.collector, longest, 1, ".").status() == 200
+    expect desk.report(at.collector, "{longest}x", 1, ".").status() == 400
+  })
+}
+
 test "only a live key of the tree's own terminal can report on it" {
   with_desk(at => {
     other_terminal = desk.add_terminal(at.operator, "olt-2")

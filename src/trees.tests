@@ -41,6 +41,17 @@ test "a patch changes only what it names, and has to leave a rule that makes sen
   })
 }
 
+test "a mailing list has at most 100 addresses" {
+  desk.with_desk(at => {
+    addresses = List.filled_by(101, i => "noc{i}@example.com")
+    for (size, status) in [(100, 200), (101, 400)] {
+      body = json.object().put("mailing_list", copy addresses[..size]).finish()
+      expect at.operator.patch("/trees/1", body).status() == status
+      expect at.staff.get("/trees/1").json_at("mailing_list") == json.encode(copy addresses[..100])
+    }
+  })
+}
+
 test "storm_seconds is 0 unless an operator gives a whole number up to 3,600" {
   with_server(() => {
     (olga, sam) = (hire("olga", "operator"), hire("sam", "staff"))

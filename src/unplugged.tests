@@ -86,6 +86,22 @@ test "a mark outlasts another, ignored frames, its author's account and a restar
   })
 }
 
+test "a marking that's sent again with its idempotency key marks and closes nothing" {
+  with_desk(at => {
+    retrying = at.staff.with_header("idempotency-key", "first")
+    _ = upload(at.collector, desk.bad([1, 2]) + good([3, 4, 5]))
+    expect unplug(retrying, "a").body == `{"closed":1,"left":0}`
+
+    _ = upload(at.collector, desk.bad([6, 7]) + good([8, 9, 10]))
+    expect unplug(retrying, "a").body == `{"closed":1,"left":0}`
+    expect statuses(at) == "closed recovered" and marked_by(at, "a") is none
+
+    afresh = at.staff.with_header("idempotency-key", "second")
+    expect unplug(afresh, "a").body == `{"closed":1,"left":0}`
+    expect statuses(at) == "closed closed" and marked_by(at, "a") == "sam"
+  })
+}
+
 test "a unit that comes back loses its mark, and its next trip is a new incident" {
   with_a_marked(at => {
     wait(5s)  // for the earlier mails to go

@@ -52,3 +52,16 @@ with server(relay), server(relay, PORT + 1):
     # A relay that puts off a completed mail hasn't taken it, so it's tried again.
     relay.final_replies.append("451 4.3.0 try later")
     assert settled(trip("later", ["noc@example.com"])) == ("sent", 2) and len(relay.mails) == 3
+
+    # A retry is of just one mail, even if that's past its upload's first ten.
+    relay.mails.clear()
+    tree = add_tree(admin, "twelve", 1, 1, ["nobody@example.com"])
+    reports = [("a", i, 0 if i % 2 else 500) for i in range(24)]
+    *others, twelfth = ok("POST", "/reports", key, upload("twelve", reports))["opened"]
+    assert [settled(incident) for incident in others + [twelfth]] == [("failed", 1)] * 12
+    ok("PATCH", f"/trees/{tree}", admin, {"mailing_list": ["noc@example.com"]})
+    ok("POST", f"/incidents/{twelfth}/mail/retry", admin)
+    assert settled(twelfth) == ("sent", 2)
+    assert [settled(incident) for incident in others] == [("failed", 1)] * 11
+    assert call("POST", f"/incidents/{twelfth}/mail/retry", admin)[0] == 409
+    assert len(relay.mails) == 1 and f"Incident: {twelfth}," in relay.mails[0]
