@@ -14,8 +14,7 @@ import server/row
 import server/verbs { Verbs }
 import ./access { LockedTree, Person }
 import ./delivery { Delivery, Outcome }
-import ./incidents { Incident }
-import ./suspects { Summary }
+import ./wording { Facts }
 
 pub type Mailer { relay: mail.Relay, sender: smtp.Address }
 
@@ -37,7 +36,7 @@ pub fn Mailer.from_settings() -> Mailer {
 
 // An alert is one mail. Its id is that of its first incident, which outside a storm is its only
 // one. It only lacks a `tree_id` if it had gone before those were saved.
-data Alert is Row {
+pub data Alert is Row {
   id: Int,
   tree_id: Int?,
   delivery: Delivery,
@@ -184,8 +183,7 @@ fn run_line(mailer: Mailer, name: Literal, is_bulk: Bool) {
   )
 }
 
-// `incident` is the mail's first.
-data Try { number: Size, incident: Incident, storm: Summary?, mailing_list: List<Text> }
+data Try { alert_id: Int, number: Size, facts: Facts }
 
 // A try that was cut short needs nothing special, since the mark shows how far it got.
 fn begin(_: Tree, edit tx: Tx, alert: Alert, _was_cut_short: Bool) -> Try? {
@@ -193,21 +191,13 @@ fn begin(_: Tree, edit tx: Tx, alert: Alert, _was_cut_short: Bool) -> Try? {
   number = after.delivery.begin_try()
   if number == 1 { after.first_tried_at = Clock.now() }
   save(edit tx, alert, after)
-
-  incident = row.required(incidents.find(edit tx, alert.id))
-  mailing_list = row.required(
-    tx.one<List<Text>>("select mailing_list from {access.trees()} where id = {incident.tree_id}")
-  )
-
-  storm = alert.storm_id.map(storm_id => suspects.summarize(edit tx, storm_id, alert.id))
-  Try { number: try number, incident, storm, mailing_list }
+  facts = wording.read_facts(edit tx, alert)
+  Try { alert_id: alert.id, number: try number, facts }
 }
 
 fn send(mailer: Mailer, current: Try) {
   // The line that completes the mail is only written once this try has committed the mark.
-  claim before smtp.Client.end_data(_, _) {
-    mark(current.incident.id, current.number) returned true
-  }
+  claim before smtp.Client.end_data(_, _) { mark(current.alert_id, current.number) returned true }
 
   // Whatever the relay said is committed before this returns, unless that fails as the server is
   // stopping. It can't be left to `run_due`, which drops the answer of a try that has lost its
@@ -215,11 +205,11 @@ fn send(mailer: Mailer, current: Try) {
   claim succeeds and (last end returned _ or last http.is_stopping returned true)
   claim before end(mail_id, number, outcome) {
     last mail.try_send_smtp_if returned heard
-      and (mail_id, number, outcome) == (current.incident.id, current.number, outcome_of(heard))
+      and (mail_id, number, outcome) == (current.alert_id, current.number, outcome_of(heard))
   }
 
-  id = current.incident.id
-  message = compose(mailer.sender, current)
+  id = current.alert_id
+  message = wording.compose(mailer.sender, current.facts)
   verdict =
     mail.try_send_smtp_if(mailer.relay, "", message, confirm: () => mark(id, current.number))
   if verdict is :give_up(e, _) | :retry(e) | :busy(e) | :outcome_unknown(e) {
@@ -287,86 +277,4 @@ fn end(id: Int, try_number: Size, outcome: Outcome) {
     after.delivery.end_try(try_number, outcome, Clock.now())
     save(edit tx, alert, after)
   })
-}
-
-fn compose(sender: smtp.Address, current: Try) -> smtp.Mail {
-  to = current.mailing_list.map(listed => {
-    address =
-      smtp.Address.parse(listed) else panic("a tree's addresses are checked as they're saved")
-    smtp.Mailbox { name: "", address }
-  })
-
-  (subject, text) = match current.storm {
-    some(storm) if not storm.is_one_incident() => about_storm(storm, current.incident)
-    else => about_incident(current.incident)
-  }
-
-  smtp.Mail {
-    sender: smtp.Mailbox { name: "Rogue ONU Alert Desk", address: sender },
-    to,
-    subject,
-    text,
-  }
-}
-
-// Returns the subject and the text.
-fn about_incident(incident: Incident) -> (Text, Text) {
-  worst =
-    incident.worst_frames.value.map(frame => "  {frame.offset_ns} ns in frame {frame.sequence}")
-  (
-    "Rogue ONU {incident.unit} on {incident.terminal} port {incident.port} (incident {incident.id})",
-    """
-      A unit is transmitting outside its window.
-
-      Unit:     {incident.unit}
-      Terminal: {incident.terminal}
-      Port:     {incident.port}
-      Incident: {incident.id}, opened at {incident.opened_at}
-
-      Of its frames from {incident.tripped_from} to {incident.tripped_through}, {incident.bad_frames} were off by more than {incident.rule.tolerance_ns} ns.
-      The tree's rule is {incident.rule.n} of the last {incident.rule.m}.
-
-      Worst offsets:
-      {worst.join("\n")}
-
-      """,
-  )
-}
-
-fn about_storm(storm: Summary, first: Incident) -> (Text, Text) {
-  suspected = storm.suspects.map(suspect => {
-    "  {suspect.unit}: {suspect.offset_ns} ns (incident {suspect.incident_id})"
-  })
-
-  var lines = storm.lines.map(line => {
-    count = counted(line.incidents, "incident", "incidents")
-    "  {line.worst.unit}: {count}, worst offset {line.worst.offset_ns} ns"
-  })
-
-  if storm.units_left > 0 {
-    lines.push("{counted(storm.units_left, "more unit is", "more units are")} left out.")
-  }
-
-  (
-    "Rogue ONU {storm.suspects[0].unit} on {first.terminal} port {first.port} (storm {storm.storm_id}, {storm.incidents} new)",
-    """
-      This tree has a storm of incidents, which one rogue unit may have caused.
-
-      Terminal: {first.terminal}
-      Port:     {first.port}
-      Storm:    {storm.storm_id}
-
-      Suspects, as a guess from their worst offsets:
-      {suspected.join("\n")}
-
-      New in this mail:
-      {lines.join("\n")}
-
-      """,
-  )
-}
-
-// Unlike `with_noun`, this has no commas, as the mail's other numbers have none.
-fn counted(count: Int, singular: Str, plural: Str) -> Text {
-  "{count} {if count == 1 { singular } else { plural }}"
 }
