@@ -122,7 +122,7 @@ Those rules leave two gaps:
 
 These proofs stop at the SQL, since a proof sees which functions are called and not what their statements do. So these are only tested: splitting an upload by unit, reading a unit's frames and its incident back, saving what was found to the right rows, that ids rise in the order of the trips, and that an older incident's recovery, or its taking back, is saved at all.
 
-**Proved of a mail** (src/delivery.stet, src/alerts.stet):
+**Proved of a mail** (src/delivery.stet, src/alerts.stet, src/sending.stet):
 - In any order of tries, crashes, late answers and staff retries, at most one try gets the relay to take the mail. Each try uses up one of a limited number.
 - A try only lets the relay take the mail after it has checked that the mail is `pending` and has had no newer try, and has saved it as `unconfirmed`.
 - A storm's new incidents join its latest mail if that has had no try, and otherwise start a new one. Either way, their mail is due within `storm_seconds` of their opening.

@@ -13,5 +13,5 @@ limits src/main.stet
   only src/accounts may use members.allowed_by_app
 
   // These would send a mail without first saving the mark that stops a second one.
-  only src/alerts may use server/mail
+  only src/sending may use server/mail
   nobody may use mail.send, mail.send_with, mail.try_send, mail.try_send_smtp

@@ -1,38 +1,13 @@
-// Sends incidents' mails in the background. delivery.stet says why each goes at most once.
+// The mails that are to go, and those that have. Uploads add them here, and sending.stet sends
+// them.
 import error
-import settings
-import smtp
 import sql { Row }
-import tasks
 import server/db { Tx }
 import server/http
-import server/jobs
-import server/jobs_sql
-import server/mail
-import server/owned
 import server/row
 import server/verbs { Verbs }
 import ./access { LockedTree, Person }
-import ./delivery { Delivery, Outcome }
-import ./wording { Facts }
-
-pub type Mailer { relay: mail.Relay, sender: smtp.Address }
-
-// SMTP is the relay's HOST:PORT. It has to offer TLS, unless it's on this machine and SMTP_PLAIN is
-// true.
-pub fn Mailer.from_settings() -> Mailer {
-  sender = settings.parsed("MAIL_FROM", smtp.Address.parse, "an email address")
-    else fail settings.invalid("MAIL_FROM", "it isn't set")
-
-  var relay = if settings.bool("SMTP_PLAIN") == true {
-    mail.relay_plain("SMTP")
-  } else {
-    mail.relay("SMTP")
-  }
-
-  if settings.has("SMTP_LOGIN") { relay = relay.with_login_from_env("SMTP_LOGIN") }
-  Mailer { relay, sender }
-}
+import ./delivery { Delivery }
 
 // An alert is one mail. Its id is that of its first incident, which outside a storm is its only
 // one. It only lacks a `tree_id` if it had gone before those were saved.
@@ -45,7 +20,7 @@ pub data Alert is Row {
   first_tried_at: Moment? = none,
 }
 
-// An upload's mails after this many are bulk. `run` says why.
+// An upload's mails after this many are bulk. `sending.run` says why.
 const bulk_after = 10
 
 // Gives each of an upload's new incidents a mail of its own, in the transaction that opens them.
@@ -131,8 +106,8 @@ fn lock_latest(edit tx: Tx, storm_id: Int) -> Alert? {
 
 fn insert(edit tx: Tx, alert: Alert) { tx.insert(access.alerts(), alert) }
 fn insert_all(edit tx: Tx, added: [Alert]) { _ = tx.insert_all(access.alerts(), added) }
-fn lock(edit tx: Tx, id: Int) -> Alert? { tx.find_for_update<Alert>(access.alerts(), id) }
-fn save(edit tx: Tx, before: Alert, after: Alert) { tx.save(access.alerts(), before, after) }
+pub fn lock(edit tx: Tx, id: Int) -> Alert? { tx.find_for_update<Alert>(access.alerts(), id) }
+pub fn save(edit tx: Tx, before: Alert, after: Alert) { tx.save(access.alerts(), before, after) }
 
 pub fn add_routes(edit router: http.Router<Text>) {
   router.change("POST /incidents/:id/mail/retry", retry)
@@ -150,131 +125,4 @@ fn retry(_: Person, edit tx: Tx, id: Int) {
   }
 
   save(edit tx, alert, after)
-}
-
-type Tree = owned.TenantOf<access.ByTree>
-
-// Trees take turns, so one tree's backlog doesn't hold up another's mail. But the job library finds
-// due mails in order, and more slowly than uploads can add them, so the bulk has a line of its own.
-pub fn run(mailer: Mailer) {
-  _ = tasks.all(
-    () => run_line(mailer, "alerts", is_bulk: false),
-    () => run_line(mailer, "bulk_alerts", is_bulk: true),
-  )
-}
-
-fn run_line(mailer: Mailer, name: Literal, is_bulk: Bool) {
-  // Outside the bulk, some room is kept from a tree whose mails the relay is slow to take.
-  options = jobs.Options {
-    max_concurrent: 8,
-    max_concurrent_per_owner: if is_bulk { 8 } else { 6 },
-    try_timeout: mail.try_timeout,
-  }
-
-  jobs_sql.run_due_as_owner(
-    name,
-    () => access.due_alerts(is_bulk),
-    "due_at",
-    once_per: "id",
-    begin,
-    (_: Tree, job: jobs.Job<Try>) => send(mailer, job.value),
-    (_, _, _, _) => {},  // `send` has saved the answer.
-    options,
-  )
-}
-
-data Try { alert_id: Int, number: Size, facts: Facts }
-
-// A try that was cut short needs nothing special, since the mark shows how far it got.
-fn begin(_: Tree, edit tx: Tx, alert: Alert, _was_cut_short: Bool) -> Try? {
-  var after = copy alert
-  number = after.delivery.begin_try()
-  if number == 1 { after.first_tried_at = Clock.now() }
-  save(edit tx, alert, after)
-  facts = wording.read_facts(edit tx, alert)
-  Try { alert_id: alert.id, number: try number, facts }
-}
-
-fn send(mailer: Mailer, current: Try) {
-  // The line that completes the mail is only written once this try has committed the mark.
-  claim before smtp.Client.end_data(_, _) { mark(current.alert_id, current.number) returned true }
-
-  // Whatever the relay said is committed before this returns, unless that fails as the server is
-  // stopping. It can't be left to `run_due`, which drops the answer of a try that has lost its
-  // lease.
-  claim succeeds and (last end returned _ or last http.is_stopping returned true)
-  claim before end(mail_id, number, outcome) {
-    last mail.try_send_smtp_if returned heard
-      and (mail_id, number, outcome) == (current.alert_id, current.number, outcome_of(heard))
-  }
-
-  id = current.alert_id
-  message = wording.compose(mailer.sender, current.facts)
-  verdict =
-    mail.try_send_smtp_if(mailer.relay, "", message, confirm: () => mark(id, current.number))
-  if verdict is :give_up(e, _) | :retry(e) | :busy(e) | :outcome_unknown(e) {
-    Log.line("try {current.number} to mail incident {id} didn't succeed: {e}")
-  }
-
-  // A try is canceled once it can't renew its lease, which is just when its answer has to wait.
-  learned = outcome_of(verdict)
-  tasks.uncanceled(forever, () => {
-    loop {
-      return tasks.limit_waits(10s, () => end(id, current.number, learned)) catch e {
-        Log.line(
-          "the end of try {current.number} to mail incident {id} is waiting to be saved: {e}"
-        )
-        if http.is_stopping() { return }
-        _ = tasks.sleep(1s)
-        continue
-      }
-    }
-  })
-}
-
-// Confirms that the mail is still unsent, and commits the mark before the mail is completed.
-fn mark(id: Int, try_number: Size) -> Bool {
-  claim if succeeds and result {
-    last lock(_, id) returned some(alert)
-      and alert.delivery.status is :pending
-      and alert.delivery.tries == try_number
-      and last save(_, alert, after) returned _
-      and after.delivery.status is :unconfirmed
-      and last db.transaction returned _
-  }
-
-  db.transaction(tx => {
-    alert = row.required(lock(edit tx, id))
-    var after = copy alert
-    may_complete = after.delivery.mark(try_number)
-    save(edit tx, alert, after)
-    may_complete
-  })
-}
-
-fn outcome_of(verdict: error.Verdict<Text>) -> Outcome {
-  match verdict {
-    :done(_) => :accepted
-    :give_up(e, _) => if e.had_no_effect() { :refused } else { :partly_accepted }
-    :retry(_) | :busy(_) => :deferred
-    :outcome_unknown(_) => :unknown
-  }
-}
-
-// Commits what a try learned. It's safe to repeat, and however late it is, it can't undo a newer
-// try.
-fn end(id: Int, try_number: Size, outcome: Outcome) {
-  claim if succeeds {
-    last lock(_, id) returned some(alert)
-      and last Delivery.end_try(_, try_number, outcome, _) returned _
-      and last save(_, alert, _) returned _
-      and last db.transaction returned _
-  }
-
-  db.transaction(tx => {
-    alert = row.required(lock(edit tx, id))
-    var after = copy alert
-    after.delivery.end_try(try_number, outcome, Clock.now())
-    save(edit tx, alert, after)
-  })
 }

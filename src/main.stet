@@ -14,8 +14,9 @@ import server/session { Sessions }
 import server/session_sql
 import ./access { Role }
 import ./accounts
-import ./alerts { Mailer }
+import ./alerts
 import ./database
+import ./sending { Mailer }
 import ./terminals
 import ./trees
 import ./reports
@@ -25,7 +26,7 @@ import ./storms
 import ./notes
 
 // No mail is completed except by the function that's proved to commit the mark first.
-claim never uses smtp.Client.end_data except [alerts.send]
+claim never uses smtp.Client.end_data except [sending.send]
 
 // Only what an upload finds can open an incident, let it be closed, or take that back.
 claim never uses incidents.open except [reports.record_frames]
@@ -51,7 +52,7 @@ fn add_routes(edit router: http.Router<Text>, mailer: Mailer) {
   storms.add_routes(edit router)
   notes.add_routes(edit router)
   alerts.add_routes(edit router)
-  router.background(() => alerts.run(mailer))
+  router.background(() => sending.run(mailer))
   router.health("/healthz", () => can_reach_database())
 }
 

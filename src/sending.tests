@@ -1,3 +1,4 @@
+import sql
 import tasks
 import server/scenarios {
   Checkpoint, becomes_true, checkpoint, kill, last_as_reply, move_clock, send_sigterm, set_peer,
