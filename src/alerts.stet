@@ -1,12 +1,8 @@
 // The mails that are to go, and those that have. Uploads add them here, and sending.stet sends
 // them.
-import error
 import sql { Row }
 import server/db { Tx }
-import server/http
-import server/row
-import server/verbs { Verbs }
-import ./access { LockedTree, Person }
+import ./access { LockedTree }
 import ./delivery { Delivery }
 
 // An alert is one mail. Its id is that of its first incident, which outside a storm is its only
@@ -108,21 +104,3 @@ fn insert(edit tx: Tx, alert: Alert) { tx.insert(access.alerts(), alert) }
 fn insert_all(edit tx: Tx, added: [Alert]) { _ = tx.insert_all(access.alerts(), added) }
 pub fn lock(edit tx: Tx, id: Int) -> Alert? { tx.find_for_update<Alert>(access.alerts(), id) }
 pub fn save(edit tx: Tx, before: Alert, after: Alert) { tx.save(access.alerts(), before, after) }
-
-pub fn add_routes(edit router: http.Router<Text>) {
-  router.change("POST /incidents/:id/mail/retry", retry)
-}
-
-fn retry(_: Person, edit tx: Tx, id: Int) {
-  alert_id = error.found(
-    tx.one<Int>("select coalesce(alert_id, id) from {access.incidents()} where id = {id}")
-  )
-
-  alert = row.required(lock(edit tx, alert_id))
-  var after = copy alert
-  if not after.delivery.retry(Clock.now()) {
-    fail error.conflict("Only a mail that has failed can be tried again.", code: "not_failed")
-  }
-
-  save(edit tx, alert, after)
-}

@@ -23,6 +23,10 @@ type Status = open | recovered | closed
 Status is Json
 Status is Row
 
+// The id of an incident's mail. A mail has the id of its first incident, so the column is only set
+// in a storm, where incidents share one. The index `incident_by_alert` is on this very expression.
+pub const alert_id_sql: Sql = "coalesce(incident.alert_id, incident.id)"
+
 // ## What uploads do
 
 data Progress is Row {
@@ -236,7 +240,7 @@ fn described() -> sql.Rows<Incident> {
         where unit.tree_id = incident.tree_id and unit.name = incident.unit
           and unit.unplugged_at is not null) as unplugged
     from {access.incidents()}
-    join {access.alerts()} on alert.id = coalesce(incident.alert_id, incident.id)
+    join {access.alerts()} on alert.id = {alert_id_sql}
     join {access.trees()} on tree.id = incident.tree_id
     join {access.terminals()} on terminal.id = tree.terminal_id
     """

@@ -14,7 +14,6 @@ import server/session { Sessions }
 import server/session_sql
 import ./access { Role }
 import ./accounts
-import ./alerts
 import ./database
 import ./sending { Mailer }
 import ./terminals
@@ -24,6 +23,7 @@ import ./units
 import ./incidents
 import ./storms
 import ./notes
+import ./retries
 
 // No mail is completed except by the function that's proved to commit the mark first.
 claim never uses smtp.Client.end_data except [sending.send]
@@ -51,7 +51,7 @@ fn add_routes(edit router: http.Router<Text>, mailer: Mailer) {
   incidents.add_routes(edit router)
   storms.add_routes(edit router)
   notes.add_routes(edit router)
-  alerts.add_routes(edit router)
+  retries.add_routes(edit router)
   router.background(() => sending.run(mailer))
   router.health("/healthz", () => can_reach_database())
 }

@@ -39,7 +39,7 @@ data Summary {
 data Totals is Row { incidents: Int, units: Int }
 
 fn summarize(edit tx: Tx, storm_id: Int, alert_id: Int) -> Summary {
-  in_mail = access.incidents().where("coalesce(alert_id, id) = {alert_id}")
+  in_mail = access.incidents().where("{incidents.alert_id_sql} = {alert_id}")
   totals = row.required(
     tx.one<Totals>("select count(*) as incidents, count(distinct unit) as units from {in_mail}")
   )
