@@ -1,18 +1,17 @@
 // Collectors' uploads of burst-timing reports.
 import error
 import json { Json }
-import sql { Row }
 import server/db { Tx }
 import server/http
 import server/verbs { Verbs }
 import ./access { LockedTree }
 import ./alerts
-import ./history { Frame, History, Offset, Sequence }
+import ./history { Frame, Offset, Sequence }
 import ./incidents
 import ./names { Name }
 import ./storms
-import ./units
-import ./watch
+import ./units { SavedUnit }
+import ./watch { Observation }
 
 const max_reports = 10_000
 
@@ -38,17 +37,22 @@ data Upload is Json { port: Name, boot: Boot?, reports: Reports }
 
 // `ignored` counts repeats, and frames that came too late to count.
 // `opened` has the ids of new incidents.
-data Receipt is Json { added: Int = 0, ignored: Int = 0, opened: List<Int> = [] }
+data Receipt is Json { added: Int, ignored: Int, opened: List<Int> }
 
 fn upload(caller: http.SignedIn<Text>, edit tx: Tx, sent: Upload) -> Receipt {
   // Frames never join those of another boot, and only a higher boot has any forgotten.
-  claim before record_frames(_, on, _, _, _) {
+  claim before record_frames(_, on, _, _) {
     boot = sent.boot else on.boot
     boot == on.boot or units.restart_numbering(_, on, boot) returned _
   }
 
   claim before units.restart_numbering(_, on, boot) {
     sent.boot == some(boot) and boot > on.boot and record_frames never called
+  }
+
+  // The receipt lists just the incidents that were opened, in order.
+  claim if succeeds {
+    result.opened == record_frames.calls.flat_map(call => call.result?.opened else [])
   }
 
   // An upload's new incidents are each given a mail, or on a tree with storms, are given their
@@ -76,33 +80,36 @@ fn upload(caller: http.SignedIn<Text>, edit tx: Tx, sent: Upload) -> Receipt {
     if boot > tree.boot { units.restart_numbering(edit tx, tree, boot) }
   }
 
-  var receipt = Receipt {}, gained_bad = List<Int>()
+  var added = 0, opened = List<Int>(), older_evidence = List<Int>()
   for name, reports in by_unit {
     frames = reports.map(report => Frame { sequence: report.sequence, offset_ns: report.offset_ns })
-    if record_frames(edit tx, tree, name, frames, edit receipt) is some(id) { gained_bad.push(id) }
+    recorded = record_frames(edit tx, tree, name, frames)
+    added += recorded.added
+    opened.extend(recorded.opened)
+    if recorded.older_evidence is some(id) { older_evidence.push(id) }
   }
 
-  if receipt.opened.is_empty() { return receipt }
-  if tree.storm_seconds == 0 {
-    alerts.add(edit tx, tree, receipt.opened)
-  } else {
-    // This comes last, since it locks a mail that may be about to fall due.
-    storms.gather(edit tx, tree, receipt.opened, gained_bad)
-  }
-
-  receipt
+  // This comes last, since in a storm it locks a mail that may be about to fall due.
+  queue_mail(edit tx, tree, opened, older_evidence)
+  Receipt { added, ignored: sent.reports.size - added, opened }
 }
 
-data Unit is Row { history: json.AsText<History>, latest_incident: Int? }
+fn queue_mail(edit tx: Tx, tree: LockedTree, opened: [Int], older_evidence: [Int]) {
+  if opened.is_empty() { return }
+  if tree.storm_seconds == 0 {
+    alerts.add(edit tx, tree, opened)
+  } else {
+    storms.gather(edit tx, tree, opened, older_evidence)
+  }
+}
 
-// Returns the incident that the unit already had, if that gained a bad frame while it was open.
-fn record_frames(
-  edit tx: Tx,
-  tree: LockedTree,
-  name: Str,
-  frames: [Frame],
-  edit receipt: Receipt,
-) -> Int? {
+// ## One unit's part of an upload
+
+// `older_evidence` is the incident that the unit already had, if that gained a bad frame while it
+// was open. It counts toward the suspects of any storm that the upload adds to.
+data Recorded { added: Int, opened: List<Int>, older_evidence: Int? }
+
+fn record_frames(edit tx: Tx, tree: LockedTree, name: Str, frames: [Frame]) -> Recorded {
   // The unit is judged by its own tree's rule, and an incident changes only as that finds.
   claim before watch.observe(_, rule, _, reported, _) { rule == tree.rule and reported == frames }
   claim before incidents.open(_, on, unit_name, spells) {
@@ -124,34 +131,44 @@ fn record_frames(
     last watch.observe returned seen and bad == seen.bad_while_open and incidents.open never called
   }
 
-  // Each trip opens one incident, which the receipt lists.
+  // Each trip opens one incident, which the result lists.
   claim if succeeds {
     last watch.observe returned seen
       and incidents.open.calls.size == 1
       and last incidents.open returned ids
       and ids.size == seen.findings.count(finding => finding is :tripped(_))
-      and receipt.opened == (old receipt).opened + ids
+      and result.opened == ids
   }
 
-  var unit = tx.one<Unit>(
-    "select * from {access.units()} where tree_id = {tree.id} and name = {name}"
-  ) else Unit { history: json.AsText(History()), latest_incident: none }
+  var unit = units.load(edit tx, tree, name)
+  seen = judge(edit tx, tree, edit unit, frames)
+  update_older_incident(edit tx, tree, unit, seen)
+  older_evidence: Int? = if seen.bad_while_open.is_empty() { none } else { unit.incident() }
 
+  opened = incidents.open(edit tx, tree, name, watch.spells_of(seen.findings))
+  unit.latest_incident = opened.last() else unit.latest_incident
+  units.save(edit tx, tree, name, unit, has_new_frame: seen.added > 0)
+  Recorded { added: seen.added, opened, older_evidence }
+}
+
+// Adds the frames to the unit's history, and returns what they show.
+fn judge(edit tx: Tx, tree: LockedTree, edit unit: SavedUnit, frames: [Frame]) -> Observation {
   standing = incidents.standing(edit tx, unit.latest_incident)
   gaps = match standing {
     :recovered(run) => incidents.fill_gaps(edit tx, tree, unit.incident(), run, frames)
     :clear | :rogue => Set()
   }
 
-  seen = watch.observe(edit unit.history.value, tree.rule, standing, frames, gaps)
-  receipt.added += seen.added
-  receipt.ignored += frames.size - seen.added
-  gained_bad: Int? = if seen.bad_while_open.is_empty() { none } else { unit.incident() }
-  if gained_bad is some(id) {
-    incidents.add_bad_frames(edit tx, tree, id, seen.bad_while_open)
+  watch.observe(edit unit.history.value, tree.rule, standing, frames, gaps)
+}
+
+// Saves what was seen of the incident that the unit already had: its new bad frames, and the
+// findings from before the first trip.
+fn update_older_incident(edit tx: Tx, tree: LockedTree, unit: SavedUnit, seen: Observation) {
+  if not seen.bad_while_open.is_empty() {
+    incidents.add_bad_frames(edit tx, tree, unit.incident(), seen.bad_while_open)
   }
 
-  // The findings before the first trip are about the incident that the unit already had.
   for finding in seen.findings {
     match finding {
       :tripped(_) => break
@@ -159,26 +176,4 @@ fn record_frames(
       :recovery_undone => incidents.undo_recovery(edit tx, tree, unit.incident())
     }
   }
-
-  opened = incidents.open(edit tx, tree, name, watch.spells_of(seen.findings))
-  unit.latest_incident = opened.last() else unit.latest_incident
-  receipt.opened.extend(opened)
-
-  // Any frame that's added shows that the unit is plugged in.
-  is_heard = seen.added > 0
-  tx.execute("""
-    insert into {access.units_of(tree)} (tree_id, name, history, latest_incident, reported_at)
-    values ({tree.id}, {name}, {unit.history}, {unit.latest_incident}, now())
-    on conflict (tree_id, name) do update set history = excluded.history,
-      latest_incident = excluded.latest_incident,
-      reported_at = case when {is_heard} then excluded.reported_at else unit.reported_at end,
-      unplugged_at = case when {is_heard} then null else unit.unplugged_at end,
-      unplugged_by = case when {is_heard} then null else unit.unplugged_by end
-    """)
-
-  gained_bad
-}
-
-fn Unit.incident(self) -> Int {
-  @latest_incident else panic("a unit that isn't clear has an incident")
 }

@@ -38,9 +38,9 @@ fn find_latest(edit tx: Tx, tree: LockedTree) -> Latest? {
   )
 }
 
-// Puts the incidents that an upload has opened in a storm, and in one of its mails. `gained_bad`
-// has the older ones that it gave a bad frame while they were open.
-pub fn gather(edit tx: Tx, tree: LockedTree, opened: [Int], gained_bad: [Int]) {
+// Puts the incidents that an upload has opened in a storm, and in one of its mails.
+// `older_evidence` has the older ones that it gave a bad frame while they were open.
+pub fn gather(edit tx: Tx, tree: LockedTree, opened: [Int], older_evidence: [Int]) {
   // They all go in one mail of one storm.
   claim if succeeds {
     last join_or_begin(_, tree, _) returned storm_id
@@ -52,7 +52,7 @@ pub fn gather(edit tx: Tx, tree: LockedTree, opened: [Int], gained_bad: [Int]) {
   // This is when the transaction began, as each incident's `opened_at` is.
   opened_at = row.required(tx.one<Moment>("select now()"))
   id = join_or_begin(edit tx, tree, opened_at)
-  suspects.add_evidence(edit tx, tree, id, gained_bad)
+  suspects.add_evidence(edit tx, tree, id, older_evidence)
   alert_id = alerts.share(edit tx, tree, id, opened[0], opened_at)
   incidents.put_in_storm(edit tx, tree, opened, id, alert_id)
 }

@@ -19,13 +19,45 @@ pub fn add_routes(edit router: http.Router<Text>) {
   router.change("DELETE /trees/:id/frames", forget_frames)
 }
 
-data Unit { name: Text, reported_at: Moment, unplugged_at: Moment?, unplugged_by: Text? }
-Unit is Json { writes_null = true }
-Unit is Row
+// ## What uploads do
 
-fn list_units(_: Person, edit tx: Tx, id: Int, paging: owned.Wanted<100>) -> Page<Unit> {
+// What's kept of a unit from one upload to the next.
+pub data SavedUnit { history: json.AsText<History>, latest_incident: Int? }
+SavedUnit is Row
+
+pub fn SavedUnit.incident(self) -> Int {
+  @latest_incident else panic("a unit that isn't clear has an incident")
+}
+
+// A unit that has never reported has no frames and no incident.
+pub fn load(edit tx: Tx, tree: LockedTree, name: Str) -> SavedUnit {
+  tx.one<SavedUnit>("select * from {access.units()} where tree_id = {tree.id} and name = {name}")
+    else SavedUnit { history: json.AsText(History()), latest_incident: none }
+}
+
+// A new frame shows that the unit is plugged in, so it ends any mark from `unplug`. Nothing else
+// does.
+pub fn save(edit tx: Tx, tree: LockedTree, name: Str, unit: SavedUnit, has_new_frame: Bool) {
+  tx.execute("""
+    insert into {access.units_of(tree)} (tree_id, name, history, latest_incident, reported_at)
+    values ({tree.id}, {name}, {unit.history}, {unit.latest_incident}, now())
+    on conflict (tree_id, name) do update set history = excluded.history,
+      latest_incident = excluded.latest_incident,
+      reported_at = case when {has_new_frame} then excluded.reported_at else unit.reported_at end,
+      unplugged_at = case when {has_new_frame} then null else unit.unplugged_at end,
+      unplugged_by = case when {has_new_frame} then null else unit.unplugged_by end
+    """)
+}
+
+// ## Reading
+
+data ListedUnit { name: Text, reported_at: Moment, unplugged_at: Moment?, unplugged_by: Text? }
+ListedUnit is Json { writes_null = true }
+ListedUnit is Row
+
+fn list_units(_: Person, edit tx: Tx, id: Int, paging: owned.Wanted<100>) -> Page<ListedUnit> {
   tree = error.found(tx.one<Int>("select id from {access.trees()} where id = {id}"))
-  tx.page<Unit>(access.units().where("tree_id = {tree}"), "name", paging.page())
+  tx.page<ListedUnit>(access.units().where("tree_id = {tree}"), "name", paging.page())
 }
 
 data Frames is Json { frames: List<Frame> }
@@ -38,14 +70,16 @@ fn show_frames(_: Person, id: Int, name: http.WithSlashes) -> Frames {
   Frames { frames: error.found(saved).value.frames }
 }
 
+// ## Marking as unplugged
+
 data Unplugging is Json { unit: Name }
 
 // `closed` counts just the incidents that this request closed, and `left` the unit's that are still
 // recovered.
 data Closing is Json { closed: Int, left: Int }
 
-// Marks a unit as unplugged, until an upload next adds a frame of it. Its open incident stays open,
-// as it would if staff tried to close it by hand.
+// Marks a unit as unplugged, until `save` is next given a new frame of it. Its open incident stays
+// open, as it would if staff tried to close it by hand.
 fn unplug(person: Person, edit tx: Tx, id: Int, sent: Unplugging) -> Closing {
   tree = access.lock_tree(edit tx, id)
   name = access.name_of(edit tx, person)
@@ -67,6 +101,8 @@ fn unplug(person: Person, edit tx: Tx, id: Int, sent: Unplugging) -> Closing {
   left = tx.one<Int>("select count(*) from {its_incidents} where status = 'recovered'")
   Closing { closed, left: row.required(left) }
 }
+
+// ## Forgetting
 
 fn forget_frames(_: Operator, edit tx: Tx, id: Int) {
   tree = access.lock_tree(edit tx, id)
