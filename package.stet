@@ -12,6 +12,6 @@ limits src/main.stet
   // This covers every account, so its caller has to check who may do what.
   only src/accounts may use members.allowed_by_app
 
-  // These would send a mail without first saving the mark that stops a second one.
+  // These would send a mail without first saving it as unconfirmed, which stops a second one.
   only src/sending may use server/mail
   nobody may use mail.send, mail.send_with, mail.try_send, mail.try_send_smtp

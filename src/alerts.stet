@@ -5,8 +5,9 @@ import server/db { Tx }
 import ./access { LockedTree }
 import ./delivery { Delivery }
 
-// An alert is one mail. Its id is that of its first incident, which outside a storm is its only
-// one. It only lacks a `tree_id` if it had gone before those were saved.
+// The row that's saved for one mail, whose id is called `alert_id` elsewhere. That's the id of its
+// first incident, which outside a storm is its only one. It only lacks a `tree_id` if it had gone
+// before those were saved.
 pub data Alert is Row {
   id: Int,
   tree_id: Int?,

@@ -281,6 +281,7 @@ pub Migrations is db.Schema {
       "add_alert_bulk",
       "alter table alert add column is_bulk boolean not null default false",
     ),
+    // The index serves both queues of mail. Its name can't change now that it has shipped.
     db.step(
       "index_alert_by_line",
       """

@@ -1,8 +1,9 @@
 // How far a mail has got, and what may happen to it next.
 //
-// A relay only delivers a mail once it has the line that completes it. A try saves a mark just
-// before it sends that line, and only that try can take the mark back, on learning that the mail
-// wasn't accepted. So after a crash or a timeout the mark stays, and no other try gets that far.
+// A relay only delivers a mail once it has the line that completes it. A try saves the mail as
+// `unconfirmed` just before it sends that line, and only that try can undo that, on learning that
+// the mail wasn't accepted. So after a crash or a timeout the mail stays `unconfirmed`, and no
+// other try gets that far.
 import json { Json }
 import sql { Row }
 
@@ -11,7 +12,7 @@ const waits = [10s, 30s, 1m, 5m, 15m, 30m, 1h]
 
 const max_tries = waits.size + 1
 
-// `:unconfirmed` is the mark: the mail may have gone. `:failed` means that it certainly didn't.
+// `:unconfirmed` means that the mail may have gone, and `:failed` that it certainly didn't.
 pub type Status = pending | unconfirmed | sent | partly_sent | failed
 
 pub Status is Json
@@ -79,7 +80,7 @@ pub fn Delivery.begin_try(edit self) -> Size? {
 }
 
 // Returns whether this try may complete the mail. If so, save the delivery before it does.
-pub fn Delivery.mark(edit self, try_number: Size) -> Bool {
+pub fn Delivery.set_unconfirmed(edit self, try_number: Size) -> Bool {
   claim result
     == (old @status is :pending and try_number == old @tries and old @tries_left < max_tries)
   claim if result { not may_have_gone(old self) and may_have_gone(self) } else { self == old self }
@@ -93,7 +94,7 @@ pub fn Delivery.mark(edit self, try_number: Size) -> Bool {
 pub fn Delivery.end_try(edit self, try_number: Size, outcome: Outcome, now: Moment) {
   claim never panics
 
-  // Only the current try can take the mark back, and only if it knows that nobody got the mail.
+  // Only the current try can undo `:unconfirmed`, and only if it knows that nobody got the mail.
   claim if may_have_gone(old self) and not may_have_gone(self) {
     old @status is :unconfirmed and try_number == old @tries and outcome is :deferred | :refused
   }
@@ -139,8 +140,8 @@ pub fn Delivery.retry(edit self, now: Moment) -> Bool {
 
 // ## At most once
 
-// A crash is a try that takes no more steps. `:complete` is a try that asks for the mark, and whose
-// mail the relay takes if it gets it.
+// A crash is a try that takes no more steps. `:complete` is a try that asks to complete the mail,
+// which the relay takes if that's allowed.
 pub type Step =
   | join(Moment)
   | begin
@@ -162,7 +163,7 @@ pub fn goes_at_most_once(steps: [Step], now: Moment) -> Bool {
       :join(deadline) => if delivery.join(deadline) and was_tried { return false }
       :begin => if delivery.begin_try() is not none { was_tried = true }
       :retry => _ = delivery.retry(now)
-      :complete(number) => if delivery.mark(number) { taken_from.push(number) }
+      :complete(number) => if delivery.set_unconfirmed(number) { taken_from.push(number) }
       :end(number, outcome, at) => {
         // A try may report that nobody got the mail only if that's so.
         if outcome is :deferred | :refused and taken_from.has(number) { continue }

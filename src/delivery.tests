@@ -18,9 +18,9 @@ test "tries that crash count too" {
   expect delivery.begin_try() is none and delivery.status == :failed and delivery.due_at is none
 }
 
-test "after a crash with the mark saved, there's no other try" {
+test "after a crash with the mail unconfirmed, there's no other try" {
   var delivery = Delivery(start)
-  expect delivery.begin_try() == 1 and delivery.mark(1)
+  expect delivery.begin_try() == 1 and delivery.set_unconfirmed(1)
   expect delivery.begin_try() is none
     and delivery.status == :unconfirmed
     and delivery.due_at is none
@@ -33,8 +33,8 @@ test "a try that stalled until its mail failed can't touch the mail once staff h
 
   retried = delivery
   delivery.end_try(8, each(Outcome.all), start)
-  expect not delivery.mark(8) and delivery == retried
-  expect delivery.begin_try() == 9 and delivery.mark(9)
+  expect not delivery.set_unconfirmed(8) and delivery == retried
+  expect delivery.begin_try() == 9 and delivery.set_unconfirmed(9)
 }
 
 // A try may stall at any point and go on later, beside newer ones.
@@ -53,7 +53,7 @@ test "however tries overlap, the relay takes the mail at most once" (seed: u32) 
     if current.has_ended { continue }
     if not current.has_asked and rng.below(4) > 0 {
       current.has_asked = true
-      current.was_taken = delivery.mark(current.number) and rng.below(2) == 0
+      current.was_taken = delivery.set_unconfirmed(current.number) and rng.below(2) == 0
       continue
     }
 

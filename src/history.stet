@@ -97,8 +97,8 @@ pub spec fn forgotten_after(held: History, count: Size) -> Sequence? {
 pub fn History.keep_last(edit self, count: Size) {
   claim @frames == (old @frames).last_items(count)
 
-  // The mark moves up to the latest frame that's dropped, and no further, so a late frame after
-  // that one can still be added.
+  // `forgotten_through` moves up to the latest frame that's dropped, and no further, so a late
+  // frame after that one can still be added.
   claim @forgotten_through == forgotten_after(old self, count)
 
   if @frames.size <= count { return }

@@ -1,4 +1,4 @@
-// Incidents. Uploads open them and mark them as recovered, and staff close them.
+// Incidents. Uploads open them and save their recoveries, and staff close them.
 import error
 import json { Json }
 import sql { Row }
@@ -124,7 +124,7 @@ pub fn add_bad_frames(edit tx: Tx, tree: LockedTree, id: Int, frames: [Frame]) {
   )
 }
 
-pub fn mark_recovered(edit tx: Tx, tree: LockedTree, id: Int, recovery: Recovery) {
+pub fn save_recovery(edit tx: Tx, tree: LockedTree, id: Int, recovery: Recovery) {
   tx.must_change("""
     update {access.incidents_of(tree)} set status = 'recovered', recovered_at = now(),
       recovered_from = {recovery.run.first}, recovered_through = {recovery.run.last},

@@ -25,12 +25,12 @@ import ./storms
 import ./notes
 import ./retries
 
-// No mail is completed except by the function that's proved to commit the mark first.
+// No mail is completed except by the function that's proved to first save it as unconfirmed.
 claim never uses smtp.Client.end_data except [sending.send]
 
 // Only what an upload finds can open an incident, let it be closed, or take that back.
 claim never uses incidents.open except [reports.record_frames]
-claim never uses incidents.mark_recovered except [reports.record_frames]
+claim never uses incidents.save_recovery except [reports.record_frames]
 claim never uses incidents.undo_recovery except [reports.record_frames]
 
 // Only an upload can give an incident a storm or a shared mail.

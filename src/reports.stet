@@ -119,7 +119,7 @@ fn record_frames(edit tx: Tx, tree: LockedTree, name: Str, frames: [Frame]) -> R
       and watch.are_spells_of(spells, seen.findings)
   }
 
-  claim before incidents.mark_recovered(_, _, _, recovery) {
+  claim before incidents.save_recovery(_, _, _, recovery) {
     last watch.observe returned seen and seen.findings.has(:recovered(recovery))
   }
 
@@ -172,7 +172,7 @@ fn update_older_incident(edit tx: Tx, tree: LockedTree, unit: SavedUnit, seen: O
   for finding in seen.findings {
     match finding {
       :tripped(_) => break
-      :recovered(recovery) => incidents.mark_recovered(edit tx, tree, unit.incident(), recovery)
+      :recovered(recovery) => incidents.save_recovery(edit tx, tree, unit.incident(), recovery)
       :recovery_undone => incidents.undo_recovery(edit tx, tree, unit.incident())
     }
   }

@@ -39,15 +39,16 @@ pub fn Mailer.from_settings() -> Mailer {
 type Owner = owned.TenantOf<access.ByTree>
 
 // Trees take turns, so one tree's backlog doesn't hold up another's mail. But the job library finds
-// due mails in order, and more slowly than uploads can add them, so the bulk has a line of its own.
+// due mails in order, and more slowly than uploads can add them, so the bulk has a queue of its
+// own.
 pub fn run(mailer: Mailer) {
   _ = tasks.all(
-    () => run_line(mailer, "alerts", is_bulk: false),
-    () => run_line(mailer, "bulk_alerts", is_bulk: true),
+    () => run_queue(mailer, "alerts", is_bulk: false),
+    () => run_queue(mailer, "bulk_alerts", is_bulk: true),
   )
 }
 
-fn run_line(mailer: Mailer, name: Literal, is_bulk: Bool) {
+fn run_queue(mailer: Mailer, name: Literal, is_bulk: Bool) {
   // Outside the bulk, some room is kept from a tree whose mails the relay is slow to take.
   options = jobs.Options {
     max_concurrent: 8,
@@ -71,7 +72,7 @@ fn run_line(mailer: Mailer, name: Literal, is_bulk: Bool) {
 
 data Try { alert_id: Int, number: Size, facts: Facts }
 
-// A try that was cut short needs nothing special, since the mark shows how far it got.
+// A try that was cut short needs nothing special, since the status shows how far it got.
 fn begin_try(_: Owner, edit tx: Tx, alert: Alert, _was_cut_short: Bool) -> Try? {
   var after = copy alert
   number = after.delivery.begin_try()
@@ -82,8 +83,10 @@ fn begin_try(_: Owner, edit tx: Tx, alert: Alert, _was_cut_short: Bool) -> Try? 
 }
 
 fn send(mailer: Mailer, current: Try) {
-  // The line that completes the mail is only written once this try has committed the mark.
-  claim before smtp.Client.end_data(_, _) { mark(current.alert_id, current.number) returned true }
+  // The line that completes the mail is only written once this try has saved it as unconfirmed.
+  claim before smtp.Client.end_data(_, _) {
+    save_unconfirmed(current.alert_id, current.number) returned true
+  }
 
   // Whatever the relay said is committed before this returns, unless that fails as the server is
   // stopping. It can't be left to `run_due_as_owner`, which drops the answer of a try that has lost
@@ -96,7 +99,7 @@ fn send(mailer: Mailer, current: Try) {
 
   message = wording.compose(mailer.sender, current.facts)
   verdict = mail.try_send_smtp_if(mailer.relay, "", message, confirm: () => {
-    mark(current.alert_id, current.number)
+    save_unconfirmed(current.alert_id, current.number)
   })
 
   log_any_failure(current, verdict)
@@ -106,8 +109,9 @@ fn send(mailer: Mailer, current: Try) {
   tasks.uncanceled(forever, () => end_try_when_possible(current.alert_id, current.number, outcome))
 }
 
-// Confirms that the mail is still unsent, and commits the mark before the mail is completed.
-fn mark(alert_id: Int, try_number: Size) -> Bool {
+// Returns whether this try may complete the mail, which it may only if that's still unsent. If so,
+// the mail's `unconfirmed` status has been committed.
+fn save_unconfirmed(alert_id: Int, try_number: Size) -> Bool {
   claim if succeeds and result {
     last alerts.lock(_, alert_id) returned some(alert)
       and alert.delivery.status is :pending
@@ -120,7 +124,7 @@ fn mark(alert_id: Int, try_number: Size) -> Bool {
   db.transaction(tx => {
     alert = row.required(alerts.lock(edit tx, alert_id))
     var after = copy alert
-    may_complete = after.delivery.mark(try_number)
+    may_complete = after.delivery.set_unconfirmed(try_number)
     alerts.save(edit tx, alert, after)
     may_complete
   })

@@ -44,8 +44,8 @@ pub fn gather(edit tx: Tx, tree: LockedTree, opened: [Int], older_evidence: [Int
   // They all go in one mail of one storm.
   claim if succeeds {
     last join_or_begin(_, tree, _) returned storm_id
-      and last alerts.share(_, tree, storm_id, _, _) returned mail_id
-      and last incidents.put_in_storm(_, tree, opened, storm_id, mail_id) returned _
+      and last alerts.share(_, tree, storm_id, _, _) returned alert_id
+      and last incidents.put_in_storm(_, tree, opened, storm_id, alert_id) returned _
       and alerts.share.calls.size == 1
   }
 

@@ -40,7 +40,7 @@ with server(relay), server(relay, PORT + 1):
     assert call("POST", f"/incidents/{partly}/mail/retry", admin)[0] == 409
     assert len(relay.mails) == 1
 
-    # One that reached nobody has failed, whether it was refused before the mark or after it.
+    # One that reached nobody has failed, whether it was refused before its last line or after it.
     assert settled(trip("unknown", ["nobody@example.com"])) == ("failed", 1)
     relay.final_replies.append("552 5.3.4 too large")
     refused = trip("refused", ["noc@example.com"])
