@@ -63,14 +63,36 @@ pub proof fn forgotten_frames_change_nothing(
 // A point at which a unit became rogue, or stopped being so.
 pub data Turn { is_rogue: Bool, end: Size }
 
-pub spec fn is_rogue_after(was_rogue: Bool, turns: [Turn]) -> Bool {
+pub spec fn is_true_turn(turn: Turn, rule: Rule, frames: [Frame]) -> Bool {
+  if turn.is_rogue {
+    has_n_bad_of_last_m(rule, frames, turn.end)
+  } else {
+    has_m_in_window(rule, frames, turn.end)
+  }
+}
+
+pub spec fn are_turns_in_order(turns: [Turn]) -> Bool {
+  every j in 0..turns.size {
+    every i in 0..j { turns[i].end < turns[j].end }
+  }
+}
+
+pub spec fn is_rogue_after_turns(was_rogue: Bool, turns: [Turn]) -> Bool {
   if turns.size == 0 { was_rogue } else { turns[turns.size - 1].is_rogue }
 }
 
-// The same, counting only the turns up to `end`.
-pub spec fn is_rogue_at(was_rogue: Bool, turns: [Turn], end: Int) -> Bool {
+// The same, counting only the turns up to this position among the frames.
+pub spec fn is_rogue_at_position(was_rogue: Bool, turns: [Turn], end: Int) -> Bool {
   last = turns.last() else return was_rogue
-  if last.end <= end { last.is_rogue } else { is_rogue_at(was_rogue, turns[..turns.size - 1], end) }
+  if last.end <= end {
+    last.is_rogue
+  } else {
+    is_rogue_at_position(was_rogue, turns[..turns.size - 1], end)
+  }
+}
+
+pub spec fn turns_alternate(was_rogue: Bool, turns: [Turn]) -> Bool {
+  every i, turn in turns { turn.is_rogue != is_rogue_after_turns(was_rogue, turns[..i]) }
 }
 
 // Whether a unit is rogue once these are its frames. Between tripping and recovering, it stays as
@@ -98,30 +120,21 @@ pub fn Rule.turns(self, frames: [Frame], first_end: Size, was_rogue: Bool) -> Li
   require first_end <= frames.size
 
   // A unit trips only on N bad frames of its last M, and recovers only on M good ones in a row.
-  claim every turn in result {
-    first_end <= turn.end
-      and if turn.is_rogue {
-        has_n_bad_of_last_m(self, frames, turn.end)
-      } else {
-        has_m_in_window(self, frames, turn.end)
-      }
-  }
+  claim every turn in result { first_end <= turn.end and is_true_turn(turn, self, frames) }
 
   // Trips and recoveries take turns, so one spell of bad frames is one incident.
-  claim every i, turn in result { turn.is_rogue != is_rogue_after(was_rogue, result[..i]) }
+  claim turns_alternate(was_rogue, result)
 
   // The turns come in order, and no frame has two.
-  claim every j in 0..result.size {
-    every i in 0..j { result[i].end < result[j].end }
-  }
+  claim are_turns_in_order(result)
 
   // No trip or recovery is missed or put off, wherever it falls among the frames.
   claim every end in first_end..=frames.size {
-    if has_n_bad_of_last_m(self, frames, end) { is_rogue_at(was_rogue, result, end) }
+    if has_n_bad_of_last_m(self, frames, end) { is_rogue_at_position(was_rogue, result, end) }
   }
 
   claim every end in first_end..=frames.size {
-    if has_m_in_window(self, frames, end) { not is_rogue_at(was_rogue, result, end) }
+    if has_m_in_window(self, frames, end) { not is_rogue_at_position(was_rogue, result, end) }
   }
 
   // A trip lasts until the next turn, which is the first recovery after it.
@@ -132,8 +145,13 @@ pub fn Rule.turns(self, frames: [Frame], first_end: Size, was_rogue: Bool) -> Li
   }
 
   // A unit that's jamming its tree now is never left alone, and a healthy one isn't left accused.
-  claim if has_n_bad_of_last_m(self, frames, frames.size) { is_rogue_after(was_rogue, result) }
-  claim if has_m_in_window(self, frames, frames.size) { not is_rogue_after(was_rogue, result) }
+  claim if has_n_bad_of_last_m(self, frames, frames.size) {
+    is_rogue_after_turns(was_rogue, result)
+  }
+
+  claim if has_m_in_window(self, frames, frames.size) {
+    not is_rogue_after_turns(was_rogue, result)
+  }
 
   // A unit that has always kept to its window is never blamed.
   claim if frames.all(frame => is_in_window(self, frame)) { not result.any(turn => turn.is_rogue) }

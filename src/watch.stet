@@ -1,9 +1,10 @@
-// What an upload shows about one unit.
-part proofs/watch
+// What an upload shows about one unit. specs/watch.stet defines the words that the claims use.
+part specs/watch, proofs/watch
 
 import ./history { Frame, History, Sequence }
-import ./rule as rules {
-  Rule, Turn, has_m_in_window, has_n_bad_of_last_m, is_in_window, stays_rogue_until,
+import ./rule {
+  Rule, Turn, are_turns_in_order, has_m_in_window, has_n_bad_of_last_m, is_in_window,
+  is_rogue_after_turns, is_rogue_at_position, is_true_turn, stays_rogue_until, turns_alternate,
 }
 
 // How many offsets an incident keeps, and its mail shows.
@@ -30,108 +31,8 @@ pub type Finding = tripped(Trip) | recovered(Recovery) | recovery_undone
 // had.
 pub data Observation { added: Int, findings: List<Finding>, bad_while_open: List<Frame> }
 
-// ## What findings mean
-
-// The last M frames, as of the moment when `frames[end - 1]` was the unit's latest.
-pub spec fn last_m(rule: Rule, frames: [Frame], end: Int) -> [Frame] {
-  if 0 <= end <= frames.size { frames[max(end - rule.m, 0)..end] } else { [] }
-}
-
-pub spec fn is_span_of(span: Span, window: [Frame]) -> Bool {
-  window.size > 0
-    and span.first == window[0].sequence
-    and span.last == window[window.size - 1].sequence
-}
-
-pub spec fn is_trip_at(trip: Trip, rule: Rule, frames: [Frame], end: Int) -> Bool {
-  window = last_m(rule, frames, end)
-  has_n_bad_of_last_m(rule, frames, end)
-    and is_span_of(trip.span, window)
-    and trip.bad_frames == window.count(frame => not is_in_window(rule, frame))
-    and any until in end..=frames.size {
-      since_window = frames[max(end - rule.m, 0)..until]
-      stays_rogue_until(rule, frames, end, until)
-        and are_worst_of(trip.worst, since_window.filter(frame => not is_in_window(rule, frame)))
-    }
-}
-
-// Of two offsets of one size, the one with the lower number counts as worse.
-pub spec fn is_as_bad(frame: Frame, other: Frame) -> Bool {
-  (size, other_size) = (frame.offset_ns.abs(), other.offset_ns.abs())
-  size > other_size or (size == other_size and frame.sequence <= other.sequence)
-}
-
-// Five of the bad frames, or all if there are fewer. They're worst first, and none that's left out
-// is worse.
-pub spec fn are_worst_of(worst: [Frame], bad: [Frame]) -> Bool {
-  worst.size == min(bad.size, 5)
-    and every frame in worst { worst.count_of(frame) <= bad.count_of(frame) }
-    and every i in 1..worst.size { is_as_bad(worst[i - 1], worst[i]) }
-    and every frame in bad {
-      worst.has(frame) or every shown in worst { is_as_bad(shown, frame) }
-    }
-}
-
-pub spec fn is_recovery_at(recovery: Recovery, rule: Rule, frames: [Frame], end: Int) -> Bool {
-  window = last_m(rule, frames, end)
-  has_m_in_window(rule, frames, end)
-    and is_span_of(recovery.run, window)
-    and recovery.numbers == window.map(frame => frame.sequence)
-}
-
-pub spec fn is_in_run(standing: Standing, frame: Frame) -> Bool {
-  standing is :recovered(run) and run.first <= frame.sequence <= run.last
-}
-
-// Whether this is a bad frame that the upload adds.
-pub spec fn is_new_bad(
-  frame: Frame,
-  reported: [Frame],
-  rule: Rule,
-  held: History,
-  standing: Standing,
-  gaps: Set<Sequence>,
-) -> Bool {
-  history.is_first_report(frame, reported)
-    and not is_in_window(rule, frame)
-    and if frame.sequence <= (held.forgotten_through else -1) {
-      is_in_run(standing, frame) and gaps.has(frame.sequence)
-    } else {
-      every other in held.frames { other.sequence != frame.sequence }
-    }
-}
-
-pub spec fn holds_last_m(held: History, rule: Rule) -> Bool {
-  held.forgotten_through is none or held.frames.size >= rule.m
-}
-
-// The frame at which a finding takes effect. A recovery is undone before any is judged.
-pub spec fn sequence_of(finding: Finding) -> Int {
-  match finding {
-    :tripped(trip) => trip.span.last
-    :recovered(recovery) => recovery.run.last
-    :recovery_undone => -1
-  }
-}
-
-pub spec fn precedes_any_recovery(frame: Frame, findings: [Finding]) -> Bool {
-  every finding in findings {
-    if finding is :recovered(recovery) { frame.sequence <= recovery.run.last }
-  }
-}
-
-// Whether the unit has an open incident once these findings are saved.
-pub spec fn is_rogue_after(standing: Standing, findings: [Finding]) -> Bool {
-  last = findings.last() else return standing is :rogue
-  last is not :recovered(_)
-}
-
-// The same, counting only the findings up to the frame with this number.
-pub spec fn is_rogue_at(standing: Standing, findings: [Finding], sequence: Int) -> Bool {
-  last = findings.last() else return standing is :rogue
-  if sequence_of(last) <= sequence { return last is not :recovered(_) }
-  is_rogue_at(standing, findings[..findings.size - 1], sequence)
-}
+// One of an upload's trips, and the recovery that ends it if the upload has that too.
+pub data Spell { trip: Trip, recovery: Recovery? }
 
 // ## Judging an upload
 
@@ -170,13 +71,13 @@ pub fn observe(
   // Every such window is judged, so no trip or recovery is missed or put off.
   claim every i, frame in frames {
     if frame.sequence >= latest and has_n_bad_of_last_m(rule, frames, i + 1) {
-      is_rogue_at(standing, result.findings, frame.sequence)
+      is_rogue_at_sequence(standing, result.findings, frame.sequence)
     }
   }
 
   claim every i, frame in frames {
     if frame.sequence >= latest and has_m_in_window(rule, frames, i + 1) {
-      not is_rogue_at(standing, result.findings, frame.sequence)
+      not is_rogue_at_sequence(standing, result.findings, frame.sequence)
     }
   }
 
@@ -208,15 +109,8 @@ pub fn observe(
 
   // Findings come in order. Only a unit with an open incident recovers, and no such unit gets
   // another.
-  claim every j in 0..result.findings.size {
-    every i in 0..j {
-      sequence_of(result.findings[i]) < sequence_of(result.findings[j])
-    }
-  }
-
-  claim every i, finding in result.findings {
-    (finding is :recovered(_)) == is_rogue_after(standing, result.findings[..i])
-  }
+  claim are_in_order(result.findings)
+  claim findings_alternate(standing, result.findings)
 
   // The last M frames are kept for the next upload, and the unit is left as they say.
   claim held.frames == frames.last_items(rule.m)
@@ -266,10 +160,7 @@ pub fn observe(
     findings.push(finding_at(turn, until, rule, held.frames))
   }
 
-  prove every j in 0..frames.size {
-    every i in 0..j { frames[i].sequence < frames[j].sequence }
-  }
-
+  prove is_ascending(frames)
   prove every i, frame in frames { (frame.sequence >= latest) == (i + 1 >= first_end) }
   proof findings_follow_turns(standing, findings, is_undone, turns, rule, frames)
   proof rogue_at_agrees(standing, findings, is_undone, turns, rule, frames)
@@ -361,27 +252,6 @@ pub fn worst_of(take bad: List<Frame>) -> List<Frame> {
 }
 
 // ## New incidents
-
-// One of an upload's trips, and the recovery that ends it if the upload has that too.
-pub data Spell { trip: Trip, recovery: Recovery? }
-
-pub spec fn trips_in(findings: [Finding]) -> [Trip] {
-  findings.filter_map(finding => if finding is :tripped(trip) { some(trip) } else { none })
-}
-
-// Whether the spell's trip is this finding, and its recovery is the next, if that's a recovery.
-pub spec fn is_spell_at(spell: Spell, findings: [Finding], at: Int) -> Bool {
-  findings.get(at) == some(:tripped(spell.trip)) and match findings.get(at + 1) {
-    some(:recovered(recovery)) => spell.recovery == some(recovery)
-    else => spell.recovery is none
-  }
-}
-
-pub spec fn are_spells_of(spells: [Spell], findings: [Finding]) -> Bool {
-  spells.map(spell => spell.trip) == trips_in(findings) and every spell in spells {
-    any at in 0..findings.size { is_spell_at(spell, findings, at) }
-  }
-}
 
 pub fn spells_of(findings: [Finding]) -> List<Spell> {
   claim are_spells_of(result, findings)

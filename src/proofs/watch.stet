@@ -1,14 +1,6 @@
 // Carries what's proved of a rule's turns over to the findings that are made from them.
 part of watch
 
-spec fn is_true_turn(turn: Turn, rule: Rule, frames: [Frame]) -> Bool {
-  if turn.is_rogue {
-    has_n_bad_of_last_m(rule, frames, turn.end)
-  } else {
-    has_m_in_window(rule, frames, turn.end)
-  }
-}
-
 spec fn is_finding_of(finding: Finding, turn: Turn, rule: Rule, frames: [Frame]) -> Bool {
   1 <= turn.end <= frames.size
     and sequence_of(finding) == frames[turn.end - 1].sequence
@@ -35,18 +27,6 @@ spec fn are_findings_of(
     }
 }
 
-spec fn is_ascending(frames: [Frame]) -> Bool {
-  every j in 0..frames.size {
-    every i in 0..j { frames[i].sequence < frames[j].sequence }
-  }
-}
-
-spec fn are_in_order(findings: [Finding]) -> Bool {
-  every j in 0..findings.size {
-    every i in 0..j { sequence_of(findings[i]) < sequence_of(findings[j]) }
-  }
-}
-
 proof fn findings_follow_turns(
   standing: Standing,
   findings: [Finding],
@@ -59,18 +39,11 @@ proof fn findings_follow_turns(
 
   require are_findings_of(findings, is_undone, turns, rule, frames), is_ascending(frames)
   require if is_undone { standing is :recovered(_) }
-  require every j in 0..turns.size {
-    every i in 0..j { turns[i].end < turns[j].end }
-  }
-
-  require every i, turn in turns { turn.is_rogue != rules.is_rogue_after(was_rogue, turns[..i]) }
+  require are_turns_in_order(turns), turns_alternate(was_rogue, turns)
 
   claim are_in_order(findings)
-  claim every i, finding in findings {
-    (finding is :recovered(_)) == is_rogue_after(standing, findings[..i])
-  }
-
-  claim is_rogue_after(standing, findings) == rules.is_rogue_after(was_rogue, turns)
+  claim findings_alternate(standing, findings)
+  claim is_rogue_after(standing, findings) == is_rogue_after_turns(was_rogue, turns)
 }
 
 proof fn rogue_at_agrees(
@@ -83,8 +56,8 @@ proof fn rogue_at_agrees(
 ) {
   require are_findings_of(findings, is_undone, turns, rule, frames), is_ascending(frames)
   claim every i, frame in frames {
-    is_rogue_at(standing, findings, frame.sequence)
-      == rules.is_rogue_at(standing is :rogue or is_undone, turns, i + 1)
+    is_rogue_at_sequence(standing, findings, frame.sequence)
+      == is_rogue_at_position(standing is :rogue or is_undone, turns, i + 1)
   }
 
   if turns.size > 0 {
