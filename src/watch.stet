@@ -51,96 +51,37 @@ pub fn observe(
   spec frames = all.frames
   spec latest = (old held).frames.last()?.sequence else -1
   spec firsts = History().with_added(reported).frames
+  spec added_late = count_added_late(firsts, reported, rule, old held, standing, gaps)
 
-  // Each trip and recovery is true of the window that it records, and that window was the unit's
-  // last M: it doesn't end before the frame that was already the latest.
-  claim every finding in result.findings {
-    if finding is :tripped(trip) {
-      trip.span.last >= latest
-        and any end in 1..=frames.size { is_trip_at(trip, rule, frames, end) }
-    }
-  }
+  // The first four claims carry the rules of SPEC.md, with `frames` in order of sequence number.
+  // A unit is declared rogue only when N of its last M frames were bad.
+  claim are_trips_true(result.findings, rule, frames, latest)
 
-  claim every finding in result.findings {
-    if finding is :recovered(recovery) {
-      recovery.run.last >= latest
-        and any end in 1..=frames.size { is_recovery_at(recovery, rule, frames, end) }
-    }
-  }
+  // Its incident recovers, and so can be closed, only after M in-window frames in a row.
+  claim are_recoveries_true(result.findings, rule, frames, latest)
 
-  // Every such window is judged, so no trip or recovery is missed or put off.
-  claim every i, frame in frames {
-    if frame.sequence >= latest and has_n_bad_of_last_m(rule, frames, i + 1) {
-      is_rogue_at_sequence(standing, result.findings, frame.sequence)
-    }
-  }
-
-  claim every i, frame in frames {
-    if frame.sequence >= latest and has_m_in_window(rule, frames, i + 1) {
-      not is_rogue_at_sequence(standing, result.findings, frame.sequence)
-    }
-  }
-
-  // A recovery is undone exactly when the upload has a new bad frame in its run, however late.
-  claim result.findings.has(:recovery_undone) == any frame in reported {
-    is_new_bad(frame, reported, rule, old held, standing, gaps) and is_in_run(standing, frame)
-  }
-
-  // The incident that the unit had is given each new bad frame that comes while it's open, and no
-  // other.
-  claim every frame: Frame {
-    result.bad_while_open.has(frame)
-      == (is_new_bad(frame, reported, rule, old held, standing, gaps)
-        and (standing is :rogue or any undoing in reported {
-          is_new_bad(undoing, reported, rule, old held, standing, gaps)
-            and is_in_run(standing, undoing)
-            and undoing.sequence <= frame.sequence
-        })
-        and precedes_any_recovery(frame, result.findings))
-  }
-
-  // No relapse goes unreported, however the rule has changed: frames from after a recovery can only
-  // make the unit rogue by a new trip.
-  claim if standing is :recovered(run)
-      and reported.all(frame => frame.sequence > run.last)
-      and is_rogue_after(standing, result.findings) {
-    result.findings.last() is some(:tripped(_))
-  }
-
-  // Findings come in order. Only a unit with an open incident recovers, and no such unit gets
-  // another.
-  claim are_in_order(result.findings)
+  // It has one incident for each spell of bad frames, and a later trip opens a new one.
   claim findings_alternate(standing, result.findings)
+  claim is_relapse_a_trip(standing, result.findings, reported)
 
-  // The last M frames are kept for the next upload, and the unit is left as they say.
+  // The rest are finer points. Nothing is missed or put off, and no healthy unit is blamed.
+  claim are_in_order(result.findings)
+  claim misses_no_trip(standing, result.findings, rule, frames, latest)
+  claim misses_no_recovery(standing, result.findings, rule, frames, latest)
+  claim is_left_as_frames_say(standing, result.findings, rule, held.frames)
+  claim blames_no_healthy_unit(result.findings, rule, old held.frames + reported)
+
+  // Each new frame counts where it should, however late it is.
+  claim result.findings.has(:recovery_undone)
+    == spoils_run(reported, rule, old held, standing, gaps)
+  claim has_right_bad_while_open(result, reported, rule, old held, standing, gaps)
+  claim result.added == frames.size - (old held).frames.size + added_late
+
+  // The last M frames are kept, which is enough to judge the next upload.
   claim held.frames == frames.last_items(rule.m)
   claim held.forgotten_through == history.forgotten_after(all, rule.m)
-  claim if has_n_bad_of_last_m(rule, held.frames, held.frames.size) {
-    is_rogue_after(standing, result.findings)
-  }
-
-  claim if has_m_in_window(rule, held.frames, held.frames.size) {
-    not is_rogue_after(standing, result.findings)
-  }
-
-  // A frame that's too old to be held is only added if it undoes a recovery.
-  claim result.added
-    == frames.size
-      - (old held).frames.size
-      + firsts
-        .filter(frame => is_new_bad(frame, reported, rule, old held, standing, gaps))
-        .count(frame => frame.sequence <= (all.forgotten_through else -1))
-
-  // Unless M has been raised, no window that's judged is cut short by forgetting.
   claim if holds_last_m(old held, rule) {
-    holds_last_m(held, rule) and every i, frame in frames {
-      frame.sequence < latest or all.forgotten_through is none or i + 1 >= rule.m
-    }
-  }
-
-  // A unit that has kept to its window is never blamed, nor its recovery taken away.
-  claim if (old held.frames + reported).all(frame => is_in_window(rule, frame)) {
-    result.findings.all(finding => finding is :recovered(_))
+    holds_last_m(held, rule) and are_windows_whole(all, rule, latest)
   }
 
   latest_before = held.frames.last()?.sequence else -1

@@ -117,10 +117,147 @@ pub spec fn is_rogue_at_sequence(standing: Standing, findings: [Finding], sequen
   is_rogue_at_sequence(standing, findings[..findings.size - 1], sequence)
 }
 
+// ## What `observe` claims
+// `latest` is the number of the frame that was already the unit's latest. A window that ends before
+// that one isn't the unit's last M.
+
+spec fn are_trips_true(findings: [Finding], rule: Rule, frames: [Frame], latest: Int) -> Bool {
+  every finding in findings {
+    if finding is :tripped(trip) {
+      trip.span.last >= latest
+        and any end in 1..=frames.size { is_trip_at(trip, rule, frames, end) }
+    }
+  }
+}
+
+spec fn are_recoveries_true(findings: [Finding], rule: Rule, frames: [Frame], latest: Int) -> Bool {
+  every finding in findings {
+    if finding is :recovered(recovery) {
+      recovery.run.last >= latest
+        and any end in 1..=frames.size { is_recovery_at(recovery, rule, frames, end) }
+    }
+  }
+}
+
 // Only a unit with an open incident recovers, and no such unit gets another.
 spec fn findings_alternate(standing: Standing, findings: [Finding]) -> Bool {
   every i, finding in findings {
     (finding is :recovered(_)) == is_rogue_after(standing, findings[..i])
+  }
+}
+
+// However the rule has changed, frames from after a recovery can only make the unit rogue by a new
+// trip.
+spec fn is_relapse_a_trip(standing: Standing, findings: [Finding], reported: [Frame]) -> Bool {
+  if standing is :recovered(run)
+      and reported.all(frame => frame.sequence > run.last)
+      and is_rogue_after(standing, findings) {
+    findings.last() is some(:tripped(_))
+  }
+}
+
+spec fn misses_no_trip(
+  standing: Standing,
+  findings: [Finding],
+  rule: Rule,
+  frames: [Frame],
+  latest: Int,
+) -> Bool {
+  every i, frame in frames {
+    if frame.sequence >= latest and has_n_bad_of_last_m(rule, frames, i + 1) {
+      is_rogue_at_sequence(standing, findings, frame.sequence)
+    }
+  }
+}
+
+spec fn misses_no_recovery(
+  standing: Standing,
+  findings: [Finding],
+  rule: Rule,
+  frames: [Frame],
+  latest: Int,
+) -> Bool {
+  every i, frame in frames {
+    if frame.sequence >= latest and has_m_in_window(rule, frames, i + 1) {
+      not is_rogue_at_sequence(standing, findings, frame.sequence)
+    }
+  }
+}
+
+// The unit ends up rogue if the frames that are kept break the rule, and not if they're M good
+// ones.
+spec fn is_left_as_frames_say(
+  standing: Standing,
+  findings: [Finding],
+  rule: Rule,
+  kept: [Frame],
+) -> Bool {
+  is_rogue = is_rogue_after(standing, findings)
+  (is_rogue or not has_n_bad_of_last_m(rule, kept, kept.size))
+    and not (is_rogue and has_m_in_window(rule, kept, kept.size))
+}
+
+// A unit that has kept to its window is never blamed, nor its recovery taken away.
+spec fn blames_no_healthy_unit(findings: [Finding], rule: Rule, frames: [Frame]) -> Bool {
+  if frames.all(frame => is_in_window(rule, frame)) {
+    findings.all(finding => finding is :recovered(_))
+  }
+}
+
+// Whether the upload has a new bad frame in the run that the unit's recovery rests on.
+spec fn spoils_run(
+  reported: [Frame],
+  rule: Rule,
+  held: History,
+  standing: Standing,
+  gaps: Set<Sequence>,
+) -> Bool {
+  any frame in reported {
+    is_new_bad(frame, reported, rule, held, standing, gaps) and is_in_run(standing, frame)
+  }
+}
+
+// The incident that the unit had is given each new bad frame that comes while it's open, and no
+// other.
+spec fn has_right_bad_while_open(
+  seen: Observation,
+  reported: [Frame],
+  rule: Rule,
+  held: History,
+  standing: Standing,
+  gaps: Set<Sequence>,
+) -> Bool {
+  every frame: Frame {
+    seen.bad_while_open.has(frame)
+      == (is_new_bad(frame, reported, rule, held, standing, gaps)
+        and (standing is :rogue or any undoing in reported {
+          is_new_bad(undoing, reported, rule, held, standing, gaps)
+            and is_in_run(standing, undoing)
+            and undoing.sequence <= frame.sequence
+        })
+        and precedes_any_recovery(frame, seen.findings))
+  }
+}
+
+// A frame that's too old to be held is only added if it undoes a recovery. `firsts` has the first
+// report of each number.
+spec fn count_added_late(
+  firsts: [Frame],
+  reported: [Frame],
+  rule: Rule,
+  held: History,
+  standing: Standing,
+  gaps: Set<Sequence>,
+) -> Int {
+  firsts
+    .filter(frame => is_new_bad(frame, reported, rule, held, standing, gaps))
+    .count(frame => frame.sequence <= (held.forgotten_through else -1))
+}
+
+// No window that's judged is cut short by forgetting. That can only fail after M has been raised.
+spec fn are_windows_whole(all: History, rule: Rule, latest: Int) -> Bool {
+  every i, frame in all.frames {
+    frame.sequence < latest or all.forgotten_through is none or i + 1 >= rule.m
   }
 }
 
