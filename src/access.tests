@@ -5,7 +5,7 @@ with scenarios
 
 test "neither a stranger nor a collector can read anything" {
   desk.with_storms(at => {
-    _ = desk.report(at.collector, "a", 1, "xx")
+    _ = desk.upload_picture(at.collector, "a", 1, "xx")
     paths: List<Str> = [
       "/terminals", "/trees", "/trees/1", "/trees/1/units", "/trees/1/units/a", "/incidents",
       "/incidents/1", "/incidents/1/notes", "/storms", "/storms/1",
@@ -82,7 +82,7 @@ test "no password, session token or key is logged, mailed or saved, even when it
 
     // A reply is saved if its request has an idempotency key.
     added = desk.add_key(olga.with_header("idempotency-key", "once"), "olga", terminal)
-    expect desk.report(desk.with_key(added), "a", 1, "xx").status() == 200
+    expect desk.upload_picture(desk.with_key(added), "a", 1, "xx").status() == 200
     expect desk.with_key(added).get("/trees").status() == 401
     expect scenarios.becomes_true(5s, () => since.outgoing_calls("MAIL").size == 1)
 

@@ -40,7 +40,7 @@ test "an admin can remove another, who stays out, but can't remove themselves" {
     expect ann.delete("/accounts/nobody").status() == 404
     expect ann.delete(path_of(ann, "root")).status() == 204
     expect root.get("/trees").status() == 401
-    expect desk.report(collector, "a", 1, ".").status() == 200
+    expect desk.upload_picture(collector, "a", 1, ".").status() == 200
 
     kill()
     start([])

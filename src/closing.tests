@@ -3,7 +3,7 @@ import sql
 import server/scenarios
 import server/test_db
 import ./database
-import ./desk { unplug, upload_units, with_storms }
+import ./desk { unplug, upload_reports, with_storms }
 
 with scenarios
 
@@ -14,7 +14,7 @@ test "`left` only counts the unit's or the storm's own incidents" {
       frames += [(unit, 1, 500), (unit, 2, 500), (unit, 3, 0), (unit, 4, 0), (unit, 5, 0)]
     }
 
-    _ = upload_units(at, frames)
+    _ = upload_reports(at.collector, frames)
     expect unplug(at.staff, "a").body == `{"closed":1,"left":0}`
     expect at.staff.get("/incidents/2").text_at("status") == "recovered"
     expect at.staff.post("/storms/1/close", "").body == `{"closed":1,"open":0,"left":0}`

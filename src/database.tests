@@ -6,7 +6,7 @@ import server/scenarios { kill, set_peer }
 import server/session
 import server/test_db
 import ./access
-import ./desk { report, with_desk }
+import ./desk { upload_picture, with_desk }
 
 with scenarios
 
@@ -14,7 +14,7 @@ with scenarios
 fn with_mail(status: Str, scene: fn()) {
   with_desk(at => {
     set_peer("smtp", :down, optional: true)
-    _ = report(at.collector, "a", 1, "xx")
+    _ = upload_picture(at.collector, "a", 1, "xx")
     kill()
     expect refusal_of("update {access.alerts()} set status = {status}, tries = 1, tries_left = 7")
       is none
@@ -92,7 +92,7 @@ test "the last admin can't be deleted" {
 
 test "a storm's incident can't be moved to another mail, or be left with none" {
   desk.with_storms(at => {
-    _ = desk.trip(at, [("a", 130), ("b", 130)])
+    _ = desk.upload_trips(at.collector, [("a", 130), ("b", 130)])
     kill()
     tree = with db.Pool = db.new_pool(), db.Db = test_db.of_scene() {
       db.transaction(tx => access.lock_tree(edit tx, 1))

@@ -8,6 +8,8 @@ import server/test_db
 import ./database
 import ./main
 
+// ## Setting up
+
 pub fn with_server(scene: fn()) { with_server_on(database.Migrations.steps, [], scene) }
 
 // The database starts with just these migrations and rows, and the server runs the other
@@ -99,27 +101,52 @@ pub fn with_storms(scene: fn(Desk)) {
   })
 }
 
+// ## Uploading
+// Each of these sends one upload, and they differ in how its frames are written.
+
 data Report is Json { unit: Text, sequence: Int, offset_ns: Int }
 data Upload is Json { port: Text, boot: Int?, reports: List<Report> }
 
-// Reports frames of the unit "a" on port 0/1, each as its number and its offset.
-pub fn upload(by: TestClient, frames: [(Int, Int)], boot: Int? = none) -> Reply {
-  reports = frames.map(((sequence, offset_ns)) => Report { unit: "a", sequence, offset_ns })
-  by.post("/reports", json.encode(Upload { port: "0/1", boot, reports }))
+// Each report is a unit, a frame's number and its offset.
+pub fn upload_reports(
+  by: TestClient,
+  given: [(Str, Int, Int)],
+  port: Str = "0/1",
+  boot: Int? = none,
+) -> Reply {
+  reports = given.map(((unit, sequence, offset_ns)) => Report { unit, sequence, offset_ns })
+  by.post("/reports", json.encode(Upload { port, boot, reports }))
 }
 
-// Reports frames in one upload, each as its unit, its number and its offset.
-pub fn upload_units(at: Desk, frames: [(Str, Int, Int)], port: Str = "0/1") -> Reply {
-  reports = frames.map(((unit, sequence, offset_ns)) => Report { unit, sequence, offset_ns })
-  at.collector.post("/reports", json.encode(Upload { port, boot: none, reports }))
+// Each frame is a number and an offset, as `good` and `bad` make them.
+pub fn upload_unit_a(by: TestClient, frames: [(Int, Int)], boot: Int? = none) -> Reply {
+  upload_reports(
+    by,
+    frames.map(((sequence, offset_ns)) => ("a"[..], sequence, offset_ns)),
+    boot: boot,
+  )
 }
 
-// Reports frames 1 and 2 of each unit at its offset, in one upload.
-pub fn trip(at: Desk, units: [(Str, Int)], port: Str = "0/1") -> Reply {
-  var frames = List<(Str, Int, Int)>()
-  for (unit, offset_ns) in units { frames += [(unit, 1, offset_ns), (unit, 2, offset_ns)] }
-  upload_units(at, frames, port)
+pub fn good(numbers: [Int]) -> List<(Int, Int)> { numbers.map(number => (number, 0)) }
+pub fn bad(numbers: [Int]) -> List<(Int, Int)> { numbers.map(number => (number, 500)) }
+
+// Each unit is given frames 1 and 2, at its offset.
+pub fn upload_trips(by: TestClient, units: [(Str, Int)], port: Str = "0/1") -> Reply {
+  var reports = List<(Str, Int, Int)>()
+  for (unit, offset_ns) in units { reports += [(unit, 1, offset_ns), (unit, 2, offset_ns)] }
+  upload_reports(by, reports, port)
 }
+
+// Each character is a frame, numbered from `first`. A "." is on time, and an "x" is late by 500 ns
+// plus its number.
+pub fn upload_picture(by: TestClient, unit: Str, first: Int, picture: Str) -> Reply {
+  upload_reports(by, List.filled_by(picture.size, i => {
+    sequence = first + i
+    (unit, sequence, if picture[i] == 'x' { 500 + sequence } else { 0 })
+  }))
+}
+
+// ## What staff do and see
 
 pub fn unplug(by: TestClient, unit: Str, tree_id: Int = 1) -> Reply {
   by.post("/trees/{tree_id}/unplug", json.object().put("unit", unit).finish())
@@ -140,20 +167,6 @@ pub fn listed_unit(at: Desk, name: Str, tree_id: Int = 1) -> ListedUnit {
 pub fn each_incidents(at: Desk, field: Str) -> List<Text> {
   listed = at.staff.get("/incidents")
   List.filled_by(listed.int_at("items.size"), i => listed.json_at("items.{i}.{field}")).reversed()
-}
-
-pub fn good(numbers: [Int]) -> List<(Int, Int)> { numbers.map(number => (number, 0)) }
-pub fn bad(numbers: [Int]) -> List<(Int, Int)> { numbers.map(number => (number, 500)) }
-
-// Reports a frame on port 0/1 for each character, numbered from `first`. A "." is on time, and an
-// "x" is late by 500 ns plus its number.
-pub fn report(by: TestClient, unit: Str, first: Int, picture: Str) -> Reply {
-  reports = List.filled_by(picture.size, i => {
-    sequence = first + i
-    Report { unit, sequence, offset_ns: if picture[i] == 'x' { 500 + sequence } else { 0 } }
-  })
-
-  by.post("/reports", json.object().put("port", "0/1").put("reports", reports).finish())
 }
 
 // The numbers of the frames that tree 1 holds for the unit.

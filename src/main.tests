@@ -1,6 +1,6 @@
 import tasks
 import server/scenarios { anonymous, checkpoint, set_peer, wait }
-import ./desk { report, with_desk }
+import ./desk { upload_picture, with_desk }
 
 with scenarios
 
@@ -11,7 +11,7 @@ test "/healthz says ok just when an upload would be taken, however the database 
 
     set_peer("sql", each(:down, :stall, :drop))
     _ = tasks.all(
-      () => tasks.map_index(waiting, i => report(at.collector, "b", i, ".")),
+      () => tasks.map_index(waiting, i => upload_picture(at.collector, "b", i, ".")),
       () => {
         for pause in [500ms, outage] {
           wait(pause)
@@ -23,7 +23,7 @@ test "/healthz says ok just when an upload would be taken, however the database 
         since = checkpoint()
         expect scenarios.becomes_true(10s, () => anonymous().get("/healthz").body == "ok")
         expect checkpoint().at - since.at < 10_000
-        expect report(at.collector, "a", 1, ".").int_at("added") == 1
+        expect upload_picture(at.collector, "a", 1, ".").int_at("added") == 1
       },
     )
   })

@@ -1,11 +1,11 @@
 import server/scenarios
-import ./desk { report, with_desk }
+import ./desk { upload_picture, with_desk }
 
 with scenarios
 
 test "staff annotate open and closed incidents, and a retry adds no second note" {
   with_desk(at => {
-    _ = report(at.collector, "a", 1, "xx...xx")
+    _ = upload_picture(at.collector, "a", 1, "xx...xx")
     expect at.staff.post("/incidents/1/close", "").status() == 204
     expect at.operator.post("/incidents/2/notes", `{"text":"Van sent"}`).status() == 201
 
@@ -23,7 +23,7 @@ test "staff annotate open and closed incidents, and a retry adds no second note"
 
 test "a note needs a person, an incident and some text" {
   with_desk(at => {
-    _ = report(at.collector, "a", 1, "xx")
+    _ = upload_picture(at.collector, "a", 1, "xx")
     expect at.collector.post("/incidents/1/notes", `{"text":"Hi"}`).status() == 401
     expect at.staff.post("/incidents/2/notes", `{"text":"Hi"}`).status() == 404
     expect at.staff.post("/incidents/1/notes", `{"text":" "}`).status() == 400
@@ -33,7 +33,7 @@ test "a note needs a person, an incident and some text" {
 
 test "a note has at most 10,000 characters" {
   with_desk(at => {
-    _ = report(at.collector, "a", 1, "xx")
+    _ = upload_picture(at.collector, "a", 1, "xx")
     for (size, status) in [(10_000, 201), (10_001, 400)] {
       body = json.object().put("text", "é".repeat(size)).finish()
       expect at.staff.post("/incidents/1/notes", body).status() == status

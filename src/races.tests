@@ -3,7 +3,7 @@
 // each of the first one's statements.
 import tasks
 import server/scenarios { Reply, set_peer, wait }
-import ./desk { Desk, held_by, report, with_desk }
+import ./desk { Desk, held_by, upload_picture, with_desk }
 
 with scenarios
 
@@ -41,8 +41,8 @@ fn incidents_of(at: Desk, unit: Str) -> Reply { at.staff.get("/incidents?unit={u
 
 // Leaves the unit recovered on frames 3, 5 and 6, so that a bad frame 4 would undo that.
 fn recover_around_a_gap(at: Desk, unit: Str) -> Int {
-  id = report(at.collector, unit, 1, "xx.").int_at("opened.0")
-  _ = report(at.collector, unit, 5, "..")
+  id = upload_picture(at.collector, unit, 1, "xx.").int_at("opened.0")
+  _ = upload_picture(at.collector, unit, 5, "..")
   id
 }
 
@@ -52,7 +52,7 @@ test "an upload is judged wholly by one rule, and never by one whose change has 
     unit = "u{round}"
     (upload, seen_after_change) = race(
       round,
-      () => report(at.collector, unit, 1, "xx...xx...xx"),
+      () => upload_picture(at.collector, unit, 1, "xx...xx...xx"),
       () => {
         expect at.operator.patch("/trees/1", `{"rule":{"tolerance_ns":1000,"m":2}}`).status() == 200
         incidents_of(at, unit).int_at("items.size")
@@ -76,12 +76,12 @@ test "an upload that races a change of storm_seconds leaves no storm going on fr
     desk.set_storm_seconds(at, 60)
     (upload, _) = race(
       round,
-      () => report(at.collector, "u{round}", 1, "xx"),
+      () => upload_picture(at.collector, "u{round}", 1, "xx"),
       () => at.operator.patch("/trees/1", `{"storm_seconds":0}`),
     )
 
     desk.set_storm_seconds(at, 60)
-    [raced, later] = [upload, report(at.collector, "v{round}", 1, "xx")].map(reply => {
+    [raced, later] = [upload, upload_picture(at.collector, "v{round}", 1, "xx")].map(reply => {
       at.staff.get("/incidents/{reply.int_at("opened.0")}").json_at("storm_id")
     }) else panic("there are two")
 
@@ -96,7 +96,7 @@ test "an upload brings back no frame that's being forgotten, and its incident is
     id = recover_around_a_gap(at, unit)
     (upload, forgetting) = race(
       round,
-      () => report(at.collector, unit, 4, "x"),
+      () => upload_picture(at.collector, unit, 4, "x"),
       () => at.operator.delete("/trees/1/frames"),
     )
 
@@ -105,7 +105,7 @@ test "an upload brings back no frame that's being forgotten, and its incident is
     expect held_by(at, unit) == if was_first { [] } else { [4] }
 
     // An incident that's open is still the unit's own, so it gets no second one.
-    expect report(at.collector, unit, 5, "xx").int_at("opened.size")
+    expect upload_picture(at.collector, unit, 5, "xx").int_at("opened.size")
       == if was_first { 0 } else { 1 }
     was_first
   })
@@ -116,8 +116,8 @@ test "frames of two boots that are uploaded at once are never judged together" {
     boot = 2 * round + 1
     (earlier, later) = race(
       round,
-      () => desk.upload(at.collector, desk.bad([1]), boot),
-      () => desk.upload(at.collector, desk.bad([2]), boot + 1),
+      () => desk.upload_unit_a(at.collector, desk.bad([1]), boot),
+      () => desk.upload_unit_a(at.collector, desk.bad([2]), boot + 1),
     )
 
     expect earlier.status() is 200 | 409
@@ -134,7 +134,7 @@ test "an upload that undoes a recovery either stops a close or finds the inciden
     id = recover_around_a_gap(at, unit)
     (upload, closing) = race(
       round,
-      () => report(at.collector, unit, 4, "x"),
+      () => upload_picture(at.collector, unit, 4, "x"),
       () => at.staff.post("/incidents/{id}/close", ""),
     )
 
@@ -152,7 +152,7 @@ test "so does one that races the closing of a storm" {
     id = recover_around_a_gap(at, unit)
     (upload, closing) = race(
       round,
-      () => report(at.collector, unit, 4, "x"),
+      () => upload_picture(at.collector, unit, 4, "x"),
       () => at.staff.post("/storms/{round + 1}/close", ""),
     )
 
@@ -167,13 +167,13 @@ test "a unit whose upload races its marking is only left marked if the upload ca
   (was_marked, has_key) = (each(false, true), each(false, true))
   sweep((at, round) => {
     unit = "u{round}"
-    _ = report(at.collector, unit, 1, "xx..")
+    _ = upload_picture(at.collector, unit, 1, "xx..")
     if was_marked { _ = desk.unplug(at.operator, unit) }
 
     // A key adds statements between the start of the transaction and the tree's lock.
     staff = if has_key { at.staff.with_header("idempotency-key", unit) } else { copy at.staff }
     (upload, marking) =
-      race(round, () => report(at.collector, unit, 5, "."), () => desk.unplug(staff, unit))
+      race(round, () => upload_picture(at.collector, unit, 5, "."), () => desk.unplug(staff, unit))
 
     // The frame is the one that recovers the incident, so `closed` tells which came first.
     expect upload.int_at("added") == 1
@@ -191,8 +191,11 @@ test "an upload that undoes a recovery either keeps a marking from closing it, o
   sweep((at, round) => {
     unit = "u{round}"
     id = recover_around_a_gap(at, unit)
-    (upload, marking) =
-      race(round, () => report(at.collector, unit, 4, "x"), () => desk.unplug(at.staff, unit))
+    (upload, marking) = race(
+      round,
+      () => upload_picture(at.collector, unit, 4, "x"),
+      () => desk.unplug(at.staff, unit),
+    )
 
     shown = at.staff.get("/incidents/{id}")
     outcome = (marking.int_at("closed"), shown.text_at("status"), shown.json_at("unplugged"))
@@ -208,7 +211,7 @@ test "no upload is saved after its key's revocation has been answered" {
     key = desk.add_key(at.operator, "olga", 1)
     (upload, seen_after_revoking) = race(
       round,
-      () => report(desk.with_key(key), unit, 1, "xx...xx...xx"),
+      () => upload_picture(desk.with_key(key), unit, 1, "xx...xx...xx"),
       () => {
         expect at.operator.delete("/terminals/1/keys/{key.text_at("id")}").status() == 204
         incidents_of(at, unit).int_at("items.size")

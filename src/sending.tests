@@ -6,7 +6,7 @@ import server/scenarios {
 }
 import server/test_db
 import ./database
-import ./desk { Desk, good, report, upload, with_desk, worst_of }
+import ./desk { Desk, good, upload_picture, upload_unit_a, with_desk, worst_of }
 
 with scenarios
 
@@ -16,7 +16,7 @@ test "an incident mails everyone on the list once, with the unit, its port and t
   with_desk(at => {
     _ = at.operator.patch("/trees/1", `{"mailing_list":["a@example.com","b@example.com"]}`)
     since = checkpoint()
-    _ = report(at.collector, "ALCL0001", 1, "x.x")
+    _ = upload_picture(at.collector, "ALCL0001", 1, "x.x")
     expect becomes_true(5s, () => mail_status(at, 1) == "sent")
 
     sent = last_as_reply(since.outgoing_calls("MAIL a@example.com"))
@@ -30,14 +30,14 @@ test "an incident mails everyone on the list once, with the unit, its port and t
       "  501 ns in frame 1",
     ]
 
-    _ = report(at.collector, "ALCL0001", 4, "xxx...")
+    _ = upload_picture(at.collector, "ALCL0001", 4, "xxx...")
     expect at.staff.post("/incidents/1/close", "").status() == 204
     wait(1m)
     for name in ["a", "b"] {
       expect since.outgoing_calls("MAIL {name}@example.com").size == 1
     }
 
-    _ = report(at.collector, "ALCL0001", 10, "xx")
+    _ = upload_picture(at.collector, "ALCL0001", 10, "xx")
     expect becomes_true(5s, () => mail_status(at, 2) == "sent")
     expect since.outgoing_calls("MAIL a@example.com").size == 2
   })
@@ -46,7 +46,7 @@ test "an incident mails everyone on the list once, with the unit, its port and t
 test "a mail comes from the desk, and begins by saying what has happened" {
   with_desk(at => {
     since = checkpoint()
-    _ = desk.trip(at, [("a", 500)])
+    _ = desk.upload_trips(at.collector, [("a", 500)])
     expect becomes_true(5s, () => mail_status(at, 1) == "sent")
     expect last_as_reply(since.outgoing_calls("MAIL")).body.lines().first_items(6) == [
       "A unit is transmitting outside its window.",
@@ -58,7 +58,7 @@ test "a mail comes from the desk, and begins by saying what has happened" {
     ]
 
     desk.set_storm_seconds(at, 60)
-    _ = desk.trip(at, [("b", 500), ("c", 500)])
+    _ = desk.upload_trips(at.collector, [("b", 500), ("c", 500)])
     expect becomes_true(5s, () => mail_status(at, 2) == "sent")
     expect last_as_reply(since.outgoing_calls("MAIL")).body.lines()[0]
       == "This tree has a storm of incidents, which one rogue unit may have caused."
@@ -71,7 +71,7 @@ test "an incident's worst offsets go on past its trip, as far as its recovery" {
   with_desk(at => {
     _ = at.operator.patch("/trees/1", `{"rule":{"m":5}}`)
     since = checkpoint()
-    _ = upload(at.collector, [(1, 101), (2, 102), (3, 9000), (4, -12000)])
+    _ = upload_unit_a(at.collector, [(1, 101), (2, 102), (3, 9000), (4, -12000)])
     shown = at.staff.get("/incidents/1")
     expect ["tripped_from", "tripped_through", "bad_frames"].map(name => shown.int_at(name))
       == [1, 2, 2]
@@ -84,11 +84,11 @@ test "an incident's worst offsets go on past its trip, as far as its recovery" {
       "  101 ns in frame 1",
     ]
 
-    _ = upload(at.collector, [(5, -9000), (6, 300)])
+    _ = upload_unit_a(at.collector, [(5, -9000), (6, 300)])
     worst = [(4, -12000), (3, 9000), (5, -9000), (6, 300), (2, 102)]
     expect worst_of(at, 1) == worst
 
-    _ = upload(at.collector, good([7, 8, 9, 10, 11]) + [(12, 50000)])
+    _ = upload_unit_a(at.collector, good([7, 8, 9, 10, 11]) + [(12, 50000)])
     expect at.staff.get("/incidents/1").text_at("status") == "recovered"
     expect worst_of(at, 1) == worst
     wait(1m)
@@ -100,9 +100,9 @@ test "a mail that has had to wait gives the worst offsets as they are when it's 
   with_desk(at => {
     since = checkpoint()
     set_peer("smtp", :down)
-    _ = report(at.collector, "a", 1, "xx")
+    _ = upload_picture(at.collector, "a", 1, "xx")
     wait(5s)
-    _ = upload(at.collector, [(3, 9000)])
+    _ = upload_unit_a(at.collector, [(3, 9000)])
     set_peer("smtp", :ok)
     expect becomes_true(1m, () => mail_status(at, 1) == "sent")
     expect last_as_reply(since.outgoing_calls("MAIL")).body.contains("9000 ns in frame 3")
@@ -113,7 +113,7 @@ test "a mail waits out a relay that's down and a restart" {
   with_desk(at => {
     since = checkpoint()
     set_peer("smtp", :down)
-    _ = report(at.collector, "a", 1, "xx")
+    _ = upload_picture(at.collector, "a", 1, "xx")
     wait(15s)
     expect mail_status(at, 1) == "pending"
 
@@ -129,7 +129,7 @@ test "a mail that the relay took isn't sent again if the server dies before the 
   with_desk(at => {
     since = checkpoint()
     set_peer("smtp", :stall)
-    _ = report(at.collector, "a", 1, "xx")
+    _ = upload_picture(at.collector, "a", 1, "xx")
     expect becomes_true(5s, () => since.outgoing_calls("MAIL").size == 1)
 
     kill()
@@ -147,7 +147,7 @@ test "nor is it sent again if the relay hangs up or never answers" {
   with_desk(at => {
     since = checkpoint()
     set_peer("smtp", each(:drop, :stall))
-    _ = report(at.collector, "a", 1, "xx")
+    _ = upload_picture(at.collector, "a", 1, "xx")
     expect becomes_true(5s, () => since.outgoing_calls("MAIL").size == 1)
 
     set_peer("smtp", :ok)
@@ -161,7 +161,7 @@ test "an answer that was heard counts, however long the database is then away" {
   with_desk(at => {
     since = checkpoint()
     set_peer("smtp", :slow(2s))
-    _ = report(at.collector, "a", 1, "xx")
+    _ = upload_picture(at.collector, "a", 1, "xx")
     expect becomes_true(5s, () => mail_status(at, 1) == "unconfirmed")
 
     set_peer("sql", each(:down, :stall))
@@ -175,7 +175,7 @@ test "an answer that was heard counts, however long the database is then away" {
 test "an answer that's waiting for the database doesn't keep the server from stopping" {
   with_desk(at => {
     set_peer("smtp", :slow(2s))
-    _ = report(at.collector, "a", 1, "xx")
+    _ = upload_picture(at.collector, "a", 1, "xx")
     expect becomes_true(5s, () => mail_status(at, 1) == "unconfirmed")
     set_peer("sql", :down)
     wait(5s)
@@ -190,7 +190,7 @@ test "a mail fails after eight tries, and staff can then send it to the list as 
   with_desk(at => {
     since = checkpoint()
     set_peer("smtp", :down)
-    _ = report(at.collector, "a", 1, "xx")
+    _ = upload_picture(at.collector, "a", 1, "xx")
     expect at.staff.post("/incidents/1/mail/retry", "").status() == 409
     for _ in 0..10 {
       wait(3s)
@@ -219,7 +219,7 @@ test "a tree's only mail doesn't wait for other trees' backlogs, which still go 
     if cause is :storm { desk.set_storm_seconds(at, 60) }
     if cause is :deferral | :staff_retry {
       set_peer("smtp", if cause is :deferral { :down } else { :status(550) })
-      _ = report(at.collector, "lone", 1, "xx")
+      _ = upload_picture(at.collector, "lone", 1, "xx")
       wait(2s)
     }
 
@@ -230,12 +230,12 @@ test "a tree's only mail doesn't wait for other trees' backlogs, which still go 
     for i in 0..busy_trees {
       _ = desk.add_tree(at.operator, 1, "1/{i}")
       for some_names in names.chunks(per_upload) {
-        _ = desk.trip(at, some_names.map(name => (name[..], 500)), "1/{i}")
+        _ = desk.upload_trips(at.collector, some_names.map(name => (name[..], 500)), "1/{i}")
       }
     }
 
     match cause {
-      :trip | :storm => _ = report(at.collector, "lone", 1, "xx")
+      :trip | :storm => _ = upload_picture(at.collector, "lone", 1, "xx")
       :deferral => wait(9s)
       :staff_retry => expect at.staff.post("/incidents/1/mail/retry", "").status() == 204
     }
@@ -300,12 +300,12 @@ test "whatever fails, a trip makes one incident and at most one mail, and its st
   with_desk(at => {
     since = checkpoint()
     simulate(() => {
-      _ = report(at.collector, "a", 1, "xx")
+      _ = upload_picture(at.collector, "a", 1, "xx")
       wait(2s)  // The mail goes in this time.
     })
 
     // The upload may have been cut off, so the collector sends it again.
-    expect becomes_true(1m, () => report(at.collector, "a", 1, "xx").status() == 200)
+    expect becomes_true(1m, () => upload_picture(at.collector, "a", 1, "xx").status() == 200)
     expect_one_incident_and_a_true_status(at, since)
   })
 }
@@ -317,7 +317,7 @@ test "a crash at any point of a slow delivery sends no second mail" {
   with_desk(at => {
     since = checkpoint()
     set_peer("smtp", :slow(2s), optional: true)
-    _ = report(at.collector, "a", 1, "xx")
+    _ = upload_picture(at.collector, "a", 1, "xx")
     simulate(only: [:crash], () => wait(3s))
     expect_one_incident_and_a_true_status(at, since)
   })
@@ -345,7 +345,7 @@ test "the server starts even if its connections are reset as it does" {
         },
       )
 
-      expect becomes_true(1m, () => report(at.collector, "a", 1, "xx").end is :status(200))
+      expect becomes_true(1m, () => upload_picture(at.collector, "a", 1, "xx").end is :status(200))
       if was_up { break }
       delay += 10ms
     }
@@ -357,7 +357,7 @@ test "mail goes through a relay that takes a login" {
     (host, _) = scenarios.mail_relay_address("smtp").cut_last(':')
     kill()
     start(["SMTP_LOGIN=desk:secret@{host}"])
-    _ = report(at.collector, "a", 1, "xx")
+    _ = upload_picture(at.collector, "a", 1, "xx")
     expect becomes_true(5s, () => mail_status(at, 1) == "sent")
   })
 }

@@ -8,11 +8,13 @@ import server/scenarios {
 }
 import server/test_db
 import ./database
-import ./desk { Desk, report, trip, upload_units, with_storms }
+import ./desk { Desk, upload_picture, upload_reports, upload_trips, with_storms }
 
 with scenarios
 
-fn trip_three(at: Desk) { _ = trip(at, [("a", 130), ("b", -5000), ("c", 130)]) }
+fn trip_three(at: Desk) {
+  _ = upload_trips(at.collector, [("a", 130), ("b", -5000), ("c", 130)])
+}
 
 // Each incident's `mail` and `mail_tries`, oldest first.
 fn mail_states(at: Desk) -> Text {
@@ -43,9 +45,9 @@ test "a storm's first mail goes at once, and later incidents wait for the next" 
     expect mail_states(at) == "sent 1, sent 1, sent 1"
 
     wait(10s)
-    _ = desk.upload(at.collector, desk.good([3, 4, 5]) + [(6, 200), (7, 200)])
+    _ = desk.upload_unit_a(at.collector, desk.good([3, 4, 5]) + [(6, 200), (7, 200)])
     wait(10s)
-    _ = trip(at, [("d", 150)])
+    _ = upload_trips(at.collector, [("d", 150)])
     expect mail_states(at) == "sent 1, sent 1, sent 1, pending 0, pending 0"
     expect at.staff.get("/incidents?mail=pending&storm_id=1").int_at("items.size") == 2
 
@@ -74,7 +76,7 @@ test "a storm's first mail goes at once, and later incidents wait for the next" 
 
     opened_at = json.decode<Moment>(at.staff.get("/incidents/5").json_at("opened_at"))
     wait(opened_at + 61s - Moment.from_ms(checkpoint().at))
-    _ = trip(at, [("e", 300)])
+    _ = upload_trips(at.collector, [("e", 300)])
     expect at.staff.get("/storms/2").json_at("suspects")
       == `[{"unit":"e","offset_ns":300,"incident_id":6}]`
     third = mail_number(3, since)
@@ -100,10 +102,10 @@ test "without storms, the same upload makes a mail for each incident" {
 test "a mail names a culprit that tripped before the storm, but has no line for it" {
   with_storms(at => {
     since = checkpoint()
-    _ = trip(at, [("x", 150)])
+    _ = upload_trips(at.collector, [("x", 150)])
     expect mail_number(1, since).header("subject") == "Rogue ONU x on olt-1 port 0/1 (incident 1)"
     move_clock(5m)
-    _ = upload_units(at, [
+    _ = upload_reports(at.collector, [
       ("y", 1, 120),
       ("y", 2, 120),
       ("z", 1, 120),
@@ -125,10 +127,10 @@ test "a mail names a culprit that tripped before the storm, but has no line for 
 test "a lone unit's mail is a storm's if it has several incidents, and only counts its own" {
   with_storms(at => {
     since = checkpoint()
-    _ = trip(at, [("a", 9000)])
+    _ = upload_trips(at.collector, [("a", 9000)])
     _ = mail_number(1, since)
-    _ = report(at.collector, "a", 3, "...xx...xx")
-    _ = upload_units(at, [("a", 13, -700)])
+    _ = upload_picture(at.collector, "a", 3, "...xx...xx")
+    _ = upload_reports(at.collector, [("a", 13, -700)])
     mail = mail_number(2, since, 61s)
     expect mail.header("subject") == "Rogue ONU a on olt-1 port 0/1 (storm 1, 2 new)"
     expect mail.body.lines().last_items(4) == [
@@ -145,7 +147,7 @@ test "a mail's incidents are fixed at its first try, and its later tries don't p
     set_peer("smtp", :down)
     trip_three(at)
     wait(15s)
-    _ = trip(at, [("d", 9000)])
+    _ = upload_trips(at.collector, [("d", 9000)])
     expect mail_states(at) == "pending 2, pending 2, pending 2, pending 0"
 
     since = checkpoint()
@@ -163,7 +165,7 @@ test "a failed mail is retried once, by any of its incidents" {
     set_peer("smtp", :status(550))
     trip_three(at)
     expect becomes_true(2s, () => mail_states(at) == "failed 1, failed 1, failed 1")
-    _ = trip(at, [("d", 150)])
+    _ = upload_trips(at.collector, [("d", 150)])
     expect at.staff.get("/incidents?mail=failed").int_at("items.size") == 3
     expect at.staff.post("/incidents/4/mail/retry", "").status() == 409
     expect at.staff.post("/incidents/5/mail/retry", "").status() == 404
@@ -189,12 +191,12 @@ test "a waiting mail outlasts its storm and a restart" {
     since = checkpoint()
     trip_three(at)
     _ = mail_number(1, since)
-    _ = trip(at, [("d", 150)])
+    _ = upload_trips(at.collector, [("d", 150)])
     desk.set_storm_seconds(at, 0)
     kill()
     start([])
 
-    _ = trip(at, [("e", 300)])
+    _ = upload_trips(at.collector, [("e", 300)])
     expect at.staff.get("/incidents/5").json_at("storm_id") == "null"
     expect mail_number(2, since).header("subject") == "Rogue ONU e on olt-1 port 0/1 (incident 5)"
     expect mail_number(3, since, 1m).header("subject")
@@ -210,7 +212,10 @@ test "a mail has lines for 200 units, and says how many are left" {
     since = checkpoint()
     count = each(200, 201)
     names = List.filled_by(count, i => "u{i.zero_pad(3)}")
-    _ = trip(at, names.map(name => (name[..], if name == "u199" { 900 } else { 500 })))
+    _ = upload_trips(
+      at.collector,
+      names.map(name => (name[..], if name == "u199" { 900 } else { 500 })),
+    )
     lines = mail_number(1, since).body
       .lines()
       .filter(line => line.contains("worst offset ") or line.contains("left"))
@@ -269,10 +274,10 @@ test "an incident that opens as its storm's mail is tried is in just one mail, w
       desk.set_storm_seconds(at, 2 + round % 2)
       since = checkpoint()
       (first, second) = tasks.all(
-        () => report(at.collector, "a{round}", 1, "xx"),
+        () => upload_picture(at.collector, "a{round}", 1, "xx"),
         () => {
           wait(20ms * round)
-          report(at.collector, "b{round}", 1, "xx")
+          upload_picture(at.collector, "b{round}", 1, "xx")
         },
       )
 
@@ -316,15 +321,18 @@ test "whatever fails in a storm, no incident is mailed twice, and its status is 
     desk.set_storm_seconds(at, 2)
     since = checkpoint()
     set_peer("smtp", :slow(500ms), optional: true)
-    _ = trip(at, [("a", 130), ("b", 130)])
+    _ = upload_trips(at.collector, [("a", 130), ("b", 130)])
     simulate(() => {
       wait(1s)  // The first mail is tried in this time.
-      _ = trip(at, [("c", 130), ("d", 130)])
+      _ = upload_trips(at.collector, [("c", 130), ("d", 130)])
       wait(3s)
     })
 
     // The upload may have been cut off, so the collector sends it again.
-    expect becomes_true(1m, () => trip(at, [("c", 130), ("d", 130)]).end is :status(200))
+    expect becomes_true(
+      1m,
+      () => upload_trips(at.collector, [("c", 130), ("d", 130)]).end is :status(200),
+    )
     expect becomes_true(30m, is_all_mail_done)
     statuses = desk.each_incidents(at, "mail")
     expect statuses.size == 4

@@ -1,5 +1,5 @@
 import server/scenarios { move_clock }
-import ./desk { Desk, report, set_storm_seconds, trip, with_desk, with_storms }
+import ./desk { Desk, set_storm_seconds, upload_picture, upload_trips, with_desk, with_storms }
 
 with scenarios
 
@@ -18,17 +18,17 @@ fn ids_listed(at: Desk, path: Str) -> List<Int> {
 
 test "one upload's incidents share a storm, which counts them" {
   with_storms(at => {
-    _ = report(at.collector, "a", 0, ".")
+    _ = upload_picture(at.collector, "a", 0, ".")
     expect at.staff.get("/storms/1").status() == 404
 
-    _ = trip(at, [("a", 130), ("b", -5000), ("c", 130)])
+    _ = upload_trips(at.collector, [("a", 130), ("b", -5000), ("c", 130)])
     expect storm_ids(at) == "1 1 1" and counts_of(at, 1) == [3, 0, 0]
     shown = at.staff.get("/storms/1")
     expect ["id", "tree_id", "terminal", "port"].map(name => shown.json_at(name))
       == ["1", "1", `"olt-1"`, `"0/1"`]
     expect shown.text_at("began_at") == at.staff.get("/incidents/1").text_at("opened_at")
 
-    _ = report(at.collector, "a", 3, "...xx...xx...")
+    _ = upload_picture(at.collector, "a", 3, "...xx...xx...")
     expect at.staff.post("/incidents/1/close", "").status() == 204
     expect counts_of(at, 1) == [2, 2, 1]
   })
@@ -36,7 +36,7 @@ test "one upload's incidents share a storm, which counts them" {
 
 test "a tree with no storm_seconds has no storms" {
   with_desk(at => {
-    _ = trip(at, [("a", 130), ("b", -5000), ("c", 130)])
+    _ = upload_trips(at.collector, [("a", 130), ("b", -5000), ("c", 130)])
     expect storm_ids(at) == "null null null" and ids_listed(at, "/storms") == []
   })
 }
@@ -50,7 +50,7 @@ test "a storm goes on for less than storm_seconds after its newest incident" {
   with_storms(at => {
     for i, pause in [0s, 59s, 59s, 61s, 1s] {
       move_clock(pause)
-      _ = report(at.collector, "u{i}", 1, "xx")
+      _ = upload_picture(at.collector, "u{i}", 1, "xx")
     }
 
     expect storm_ids(at) == "1 1 1 2 2"
@@ -62,12 +62,12 @@ test "each tree has its own storms, which are listed newest first" {
   with_storms(at => {
     _ = desk.add_tree(at.operator, 1, "0/2")
     set_storm_seconds(at, 60, tree_id: 2)
-    _ = trip(at, [("a", 130)])
-    _ = trip(at, [("a", 130)], "0/2")
-    _ = trip(at, [("b", 130)])
+    _ = upload_trips(at.collector, [("a", 130)])
+    _ = upload_trips(at.collector, [("a", 130)], "0/2")
+    _ = upload_trips(at.collector, [("b", 130)])
     set_storm_seconds(at, 30)
-    _ = trip(at, [("b", 130)], "0/2")
-    _ = trip(at, [("c", 130)])
+    _ = upload_trips(at.collector, [("b", 130)], "0/2")
+    _ = upload_trips(at.collector, [("c", 130)])
     expect storm_ids(at) == "1 2 1 2 3"
 
     expect ids_listed(at, "/storms") == [3, 2, 1] and ids_listed(at, "/storms?tree_id=1") == [3, 1]
@@ -79,46 +79,46 @@ test "each tree has its own storms, which are listed newest first" {
 
 test "another storm_seconds ends a storm, even if it's changed back" {
   with_storms(at => {
-    _ = trip(at, [("a", 130)])
+    _ = upload_trips(at.collector, [("a", 130)])
     set_storm_seconds(at, each(0, 30, 3600))
     set_storm_seconds(at, 60)
-    _ = trip(at, [("b", 130)])
+    _ = upload_trips(at.collector, [("b", 130)])
     expect storm_ids(at) == "1 2"
   })
 }
 
 test "no other change to a tree ends its storm, and nor does closing or forgetting" {
   with_storms(at => {
-    _ = report(at.collector, "a", 1, "xx...")
+    _ = upload_picture(at.collector, "a", 1, "xx...")
     set_storm_seconds(at, 60)
     body: Str = `{"rule":{"m":4},"mailing_list":["b@example.com"]}`
     expect at.operator.patch("/trees/1", body).status() == 200
     expect at.staff.post("/incidents/1/close", "").status() == 204
     expect at.operator.delete("/trees/1/frames").status() == 204
-    _ = desk.upload(at.collector, desk.bad([1, 2]), boot: 7)
+    _ = desk.upload_unit_a(at.collector, desk.bad([1, 2]), boot: 7)
     expect storm_ids(at) == "1 1"
   })
 }
 
 test "taking a recovery back doesn't prolong a storm" {
   with_storms(at => {
-    _ = desk.upload(at.collector, desk.bad([1, 2]) + desk.good([3, 5, 6]))
+    _ = desk.upload_unit_a(at.collector, desk.bad([1, 2]) + desk.good([3, 5, 6]))
     move_clock(40s)
-    _ = report(at.collector, "a", 4, "x")
+    _ = upload_picture(at.collector, "a", 4, "x")
     expect counts_of(at, 1) == [1, 0, 0]
     move_clock(40s)
-    _ = trip(at, [("b", 130)])
+    _ = upload_trips(at.collector, [("b", 130)])
     expect storm_ids(at) == "1 2"
   })
 }
 
 test "closing a storm closes its recovered incidents as if by hand, and no others" {
   with_storms(at => {
-    _ = report(at.collector, "older", 1, "xx")
+    _ = upload_picture(at.collector, "older", 1, "xx")
     move_clock(5m)
-    _ = desk.upload_units(at, [("older", 3, 900), ("b", 1, 130), ("b", 2, 130)])
-    _ = report(at.collector, "older", 4, "...")
-    _ = desk.upload(at.collector, desk.bad([1, 2, 6, 7]) + desk.good([3, 4, 5, 8, 10, 11]))
+    _ = desk.upload_reports(at.collector, [("older", 3, 900), ("b", 1, 130), ("b", 2, 130)])
+    _ = upload_picture(at.collector, "older", 4, "...")
+    _ = desk.upload_unit_a(at.collector, desk.bad([1, 2, 6, 7]) + desk.good([3, 4, 5, 8, 10, 11]))
     expect at.operator.post("/incidents/3/close", "").status() == 204
 
     closing = at.staff.post("/storms/2/close", "")
@@ -129,8 +129,8 @@ test "closing a storm closes its recovered incidents as if by hand, and no other
     expect at.staff.post("/storms/3/close", "").status() == 404
 
     // The recovery can no longer be taken back, and the storm goes on.
-    _ = report(at.collector, "a", 9, "x")
-    _ = report(at.collector, "a", 12, "xx")
+    _ = upload_picture(at.collector, "a", 9, "x")
+    _ = upload_picture(at.collector, "a", 12, "xx")
     expect counts_of(at, 2) == [2, 0, 2]
   })
 }

@@ -2,7 +2,8 @@
 import tasks
 import server/scenarios { checkpoint, kill, start, wait }
 import ./desk {
-  Desk, each_incidents, good, listed_unit, report, unplug, upload, upload_units, with_desk,
+  Desk, each_incidents, good, listed_unit, unplug, upload_picture, upload_reports, upload_unit_a,
+  with_desk,
 }
 
 with scenarios
@@ -31,8 +32,8 @@ fn twelve_frames() -> List<(Str, Int, Int)> {
 fn with_a_marked(scene: fn(Desk)) {
   with_desk(at => {
     expect desk.add_tree(at.operator, 1, "0/2").status() == 201
-    expect upload_units(at, twelve_frames()).json_at("opened") == "[1,2,3]"
-    expect upload_units(at, twelve_frames(), "0/2").json_at("opened") == "[4,5,6]"
+    expect upload_reports(at.collector, twelve_frames()).json_at("opened") == "[1,2,3]"
+    expect upload_reports(at.collector, twelve_frames(), "0/2").json_at("opened") == "[4,5,6]"
     marking = unplug(desk.hire("ann", "staff"), "a")
     expect marking.status() == 200 and marking.body == `{"closed":2,"left":0}`
     scene(at)
@@ -77,7 +78,8 @@ test "a mark outlasts another, ignored frames, its author's account and a restar
     first = listed_unit(at, "a")
     wait(1s)
     expect unplug(desk.hire("bob", "staff"), "a").body == `{"closed":0,"left":0}`
-    expect upload_units(at, twelve_frames()).body == `{"added":0,"ignored":12,"opened":[]}`
+    expect upload_reports(at.collector, twelve_frames()).body
+      == `{"added":0,"ignored":12,"opened":[]}`
     root = desk.logged_in("root")
     expect root.delete(desk.path_of(root, "ann")).status() == 204
     kill()
@@ -89,10 +91,10 @@ test "a mark outlasts another, ignored frames, its author's account and a restar
 test "a marking that's sent again with its idempotency key marks and closes nothing" {
   with_desk(at => {
     retrying = at.staff.with_header("idempotency-key", "first")
-    _ = upload(at.collector, desk.bad([1, 2]) + good([3, 4, 5]))
+    _ = upload_unit_a(at.collector, desk.bad([1, 2]) + good([3, 4, 5]))
     expect unplug(retrying, "a").body == `{"closed":1,"left":0}`
 
-    _ = upload(at.collector, desk.bad([6, 7]) + good([8, 9, 10]))
+    _ = upload_unit_a(at.collector, desk.bad([6, 7]) + good([8, 9, 10]))
     expect unplug(retrying, "a").body == `{"closed":1,"left":0}`
     expect statuses(at) == "closed recovered" and marked_by(at, "a") is none
 
@@ -106,10 +108,10 @@ test "a unit that comes back loses its mark, and its next trip is a new incident
   with_a_marked(at => {
     wait(5s)  // for the earlier mails to go
     since = checkpoint()
-    _ = upload(at.collector, good([11]))
+    _ = upload_unit_a(at.collector, good([11]))
     expect marked_by(at, "a") is none and ids_listed(at, "tree_id=1&unplugged=false") == [3, 2, 1]
     expect each_incidents(at, "unplugged").all(shown => shown == "false")
-    expect upload(at.collector, [(12, 300), (13, 300)]).json_at("opened") == "[7]"
+    expect upload_unit_a(at.collector, [(12, 300), (13, 300)]).json_at("opened") == "[7]"
     expect statuses(at) == "closed closed open recovered recovered open open"
     wait(1m)
     expect since.outgoing_calls("MAIL").size == 1
@@ -118,9 +120,9 @@ test "a unit that comes back loses its mark, and its next trip is a new incident
 
 test "a late frame ends a mark, and forgetting the tree's frames doesn't" {
   with_desk(at => {
-    _ = upload_units(at, [("c", 1, 0), ("c", 3, 0)])
+    _ = upload_reports(at.collector, [("c", 1, 0), ("c", 3, 0)])
     expect unplug(at.staff, "c").body == `{"closed":0,"left":0}` and marked_by(at, "c") == "sam"
-    _ = report(at.collector, "c", 2, ".")
+    _ = upload_picture(at.collector, "c", 2, ".")
     expect marked_by(at, "c") is none
 
     _ = unplug(at.operator, "c")
@@ -135,14 +137,14 @@ test "a late frame ends a mark, and forgetting the tree's frames doesn't" {
 test "a marked unit's open incident stays open until it has sent M in-window frames" {
   with_desk(at => {
     since = checkpoint()
-    _ = report(at.collector, "a", 1, "xx...xx")
+    _ = upload_picture(at.collector, "a", 1, "xx...xx")
     expect unplug(at.staff, "a").body == `{"closed":1,"left":0}` and marked_by(at, "a") == "sam"
     expect statuses(at) == "closed open" and at.staff.post("/incidents/2/close", "").status() == 409
 
     // It's plugged in again, and is still rogue.
-    expect report(at.collector, "a", 8, "xx").json_at("opened") == "[]"
+    expect upload_picture(at.collector, "a", 8, "xx").json_at("opened") == "[]"
     expect marked_by(at, "a") is none
-    _ = report(at.collector, "a", 10, "...")
+    _ = upload_picture(at.collector, "a", 10, "...")
     expect unplug(at.staff, "a").body == `{"closed":1,"left":0}` and statuses(at) == "closed closed"
     wait(1m)
     expect since.outgoing_calls("MAIL").size == 2
@@ -151,13 +153,14 @@ test "a marked unit's open incident stays open until it has sent M in-window fra
 
 test "ignored frames leave a mark even if a new rule has them open or recover an incident" {
   with_desk(at => {
-    _ = upload(at.collector, [(1, 60), (2, 60), (3, 60)])
+    _ = upload_unit_a(at.collector, [(1, 60), (2, 60), (3, 60)])
     _ = unplug(at.staff, "a")
     _ = at.operator.patch("/trees/1", `{"rule":{"tolerance_ns":50}}`)
-    expect upload(at.collector, [(3, 60)]).body == `{"added":0,"ignored":1,"opened":[1]}`
+    expect upload_unit_a(at.collector, [(3, 60)]).body == `{"added":0,"ignored":1,"opened":[1]}`
     expect each_incidents(at, "unplugged") == ["true"]
     _ = at.operator.patch("/trees/1", `{"rule":{"tolerance_ns":100}}`)
-    expect upload(at.collector, [(3, 60)]).int_at("added") == 0 and statuses(at) == "recovered"
+    expect upload_unit_a(at.collector, [(3, 60)]).int_at("added") == 0
+      and statuses(at) == "recovered"
     expect unplug(at.operator, "a").body == `{"closed":1,"left":0}` and marked_by(at, "a") == "sam"
     expect each_incidents(at, "closed_by") == [`"olga"`]
   })
@@ -166,9 +169,9 @@ test "ignored frames leave a mark even if a new rule has them open or recover an
 test "a marked unit is still a suspect, and its waiting mail still goes" {
   desk.with_storms(at => {
     since = checkpoint()
-    _ = desk.trip(at, [("b", 130)])
+    _ = desk.upload_trips(at.collector, [("b", 130)])
     wait(10s)
-    _ = upload(at.collector, [(1, 5000), (2, 5000)] + good([3, 4, 5]))
+    _ = upload_unit_a(at.collector, [(1, 5000), (2, 5000)] + good([3, 4, 5]))
     expect unplug(at.staff, "a").body == `{"closed":1,"left":0}`
     storm = at.staff.get("/storms/1")
     expect ["open", "recovered", "closed"].map(status => storm.int_at(status)) == [1, 0, 1]
@@ -184,7 +187,7 @@ test "a marked unit is still a suspect, and its waiting mail still goes" {
 test "only a person can mark a unit, and only one that has reported on that tree" {
   with_desk(at => {
     _ = desk.add_tree(at.operator, 1, "0/2")
-    _ = upload_units(at, [("a", 1, 0), ("0/1/..", 1, 0)])
+    _ = upload_reports(at.collector, [("a", 1, 0), ("0/1/..", 1, 0)])
     expect unplug(at.collector, "a").status() == 401
     expect unplug(at.staff, "a", tree_id: 3).status() == 404
     expect unplug(at.staff, "a", tree_id: 2).status() == 404 and desk.units_of(at, 2) == []
@@ -200,7 +203,7 @@ test "only a person can mark a unit, and only one that has reported on that tree
 
 test "when two people mark a unit at once, the one who closes its incidents is the one it shows" {
   with_desk(at => {
-    _ = upload_units(at, twelve_frames())
+    _ = upload_reports(at.collector, twelve_frames())
     (by_sam, by_olga) = simulate(only: [], () => {
       tasks.all(() => unplug(at.staff, "a"), () => unplug(at.operator, "a"))
     })
