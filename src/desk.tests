@@ -146,6 +146,14 @@ pub fn upload_picture(by: TestClient, unit: Str, first: Int, picture: Str) -> Re
   }))
 }
 
+// Leaves the unit recovered on frames 3, 5 and 6, so that a bad frame 4 would undo that. Returns
+// its incident's id.
+pub fn recover_around_a_gap(at: Desk, unit: Str) -> Int {
+  id = upload_picture(at.collector, unit, 1, "xx.").int_at("opened.0")
+  _ = upload_picture(at.collector, unit, 5, "..")
+  id
+}
+
 // ## What staff do and see
 
 pub fn unplug(by: TestClient, unit: Str, tree_id: Int = 1) -> Reply {
@@ -167,6 +175,18 @@ pub fn listed_unit(at: Desk, name: Str, tree_id: Int = 1) -> ListedUnit {
 pub fn each_incidents(at: Desk, field: Str) -> List<Text> {
   listed = at.staff.get("/incidents")
   List.filled_by(listed.int_at("items.size"), i => listed.json_at("items.{i}.{field}")).reversed()
+}
+
+// Each incident's status, oldest first.
+pub fn statuses(at: Desk) -> List<Text> {
+  listed = at.staff.get("/incidents")
+  List.filled_by(listed.int_at("items.size"), i => listed.text_at("items.{i}.status")).reversed()
+}
+
+// The ids in the list at this path, in its order.
+pub fn ids_listed(at: Desk, path: Str) -> List<Int> {
+  listed = at.staff.get(path)
+  List.filled_by(listed.int_at("items.size"), i => listed.int_at("items.{i}.id"))
 }
 
 // The numbers of the frames that tree 1 holds for the unit.

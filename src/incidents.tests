@@ -1,15 +1,12 @@
 import tasks
 import server/scenarios { becomes_true, checkpoint, wait }
 import server/test_db
-import ./desk { Desk, bad, good, upload_picture, upload_unit_a, with_desk, worst_of }
+import ./desk {
+  Desk, bad, good, recover_around_a_gap, statuses, upload_picture, upload_unit_a, with_desk,
+  worst_of,
+}
 
 with scenarios
-
-// Each incident's status, oldest first.
-fn statuses(at: Desk) -> List<Text> {
-  listed = at.staff.get("/incidents")
-  List.filled_by(listed.int_at("items.size"), i => listed.text_at("items.{i}.status")).reversed()
-}
 
 test "N bad frames of the last M open one incident, which says what was seen" {
   with_desk(at => {
@@ -41,8 +38,7 @@ test "a relapse after M good frames is a new incident, even within one upload" {
 
 test "a late bad frame takes a recovery back" {
   with_desk(at => {
-    _ = upload_picture(at.collector, "a", 1, "xx.")
-    _ = upload_picture(at.collector, "a", 5, "..")
+    _ = recover_around_a_gap(at, "a")
     expect statuses(at) == ["recovered"]
     _ = upload_picture(at.collector, "a", 4, "x")
     expect statuses(at) == ["open"]
@@ -217,8 +213,7 @@ test "an incident closes only after M in-window frames in a row" {
 
 test "a trip after closing opens a new incident, and leaves the closed one as it was" {
   with_desk(at => {
-    _ = upload_picture(at.collector, "a", 1, "xx.")
-    _ = upload_picture(at.collector, "a", 5, "..")
+    _ = recover_around_a_gap(at, "a")
     expect try_close(at, 1) == 204
     wait(5s)  // for its mail to go
     closed = at.staff.get("/incidents/1").body
@@ -233,8 +228,7 @@ test "a trip after closing opens a new incident, and leaves the closed one as it
 
 test "when a close races a late bad frame, whichever is first decides" {
   with_desk(at => {
-    _ = upload_picture(at.collector, "a", 1, "xx.")
-    _ = upload_picture(at.collector, "a", 5, "..")
+    _ = recover_around_a_gap(at, "a")
     (closing, uploading) = simulate(only: [], () => {
       tasks.all(() => try_close(at, 1), () => upload_picture(at.collector, "a", 4, "x").status())
     })

@@ -3,7 +3,7 @@
 // each of the first one's statements.
 import tasks
 import server/scenarios { Reply, set_peer, wait }
-import ./desk { Desk, held_by, upload_picture, with_desk }
+import ./desk { Desk, held_by, recover_around_a_gap, upload_picture, with_desk }
 
 with scenarios
 
@@ -38,13 +38,6 @@ fn race<T: Owned>(
 }
 
 fn incidents_of(at: Desk, unit: Str) -> Reply { at.staff.get("/incidents?unit={unit}") }
-
-// Leaves the unit recovered on frames 3, 5 and 6, so that a bad frame 4 would undo that.
-fn recover_around_a_gap(at: Desk, unit: Str) -> Int {
-  id = upload_picture(at.collector, unit, 1, "xx.").int_at("opened.0")
-  _ = upload_picture(at.collector, unit, 5, "..")
-  id
-}
 
 test "an upload is judged wholly by one rule, and never by one whose change has been answered" {
   sweep((at, round) => {

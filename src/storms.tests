@@ -1,5 +1,7 @@
 import server/scenarios { move_clock }
-import ./desk { Desk, set_storm_seconds, upload_picture, upload_trips, with_desk, with_storms }
+import ./desk {
+  Desk, ids_listed, set_storm_seconds, upload_picture, upload_trips, with_desk, with_storms,
+}
 
 with scenarios
 
@@ -9,11 +11,6 @@ fn storm_ids(at: Desk) -> Text { desk.each_incidents(at, "storm_id").join(" ") }
 fn counts_of(at: Desk, id: Int) -> List<Int> {
   shown = at.staff.get("/storms/{id}")
   ["open", "recovered", "closed"].map(status => shown.int_at(status))
-}
-
-fn ids_listed(at: Desk, path: Str) -> List<Int> {
-  listed = at.staff.get(path)
-  List.filled_by(listed.int_at("items.size"), i => listed.int_at("items.{i}.id"))
 }
 
 test "one upload's incidents share a storm, which counts them" {

@@ -2,8 +2,8 @@
 import tasks
 import server/scenarios { checkpoint, kill, start, wait }
 import ./desk {
-  Desk, each_incidents, good, listed_unit, unplug, upload_picture, upload_reports, upload_unit_a,
-  with_desk,
+  Desk, each_incidents, good, ids_listed, listed_unit, statuses, unplug, upload_picture,
+  upload_reports, upload_unit_a, with_desk,
 }
 
 with scenarios
@@ -12,14 +12,6 @@ fn marked_by(at: Desk, unit: Str, tree_id: Int = 1) -> Text? {
   listed = listed_unit(at, unit, tree_id)
   expect (listed.unplugged_at is none) == (listed.unplugged_by is none)
   copy listed.unplugged_by
-}
-
-// Each incident's status, oldest first.
-fn statuses(at: Desk) -> Text { each_incidents(at, "status").join(" ").replace(`"`, "") }
-
-fn ids_listed(at: Desk, query: Str) -> List<Int> {
-  listed = at.staff.get("/incidents?{query}")
-  List.filled_by(listed.int_at("items.size"), i => listed.int_at("items.{i}.id"))
 }
 
 // These leave a with two recovered incidents, and b with an open one.
@@ -42,7 +34,7 @@ fn with_a_marked(scene: fn(Desk)) {
 
 test "marking a unit closes its recovered incidents, and changes nothing for any other unit" {
   with_a_marked(at => {
-    expect statuses(at) == "closed closed open recovered recovered open"
+    expect statuses(at) == ["closed", "closed", "open", "recovered", "recovered", "open"]
     expect each_incidents(at, "closed_by") == [`"ann"`, `"ann"`, "null", "null", "null", "null"]
     expect marked_by(at, "a") == "ann" and marked_by(at, "a", tree_id: 2) is none
     units = at.staff.get("/trees/1/units")
@@ -55,21 +47,21 @@ test "incidents show whether their unit is marked, and can be filtered by that" 
   with_a_marked(at => {
     expect each_incidents(at, "unplugged").join(" ") == "true true false false false false"
     expect at.staff.get("/incidents/1").json_at("unplugged") == "true"
-    expect ids_listed(at, "tree_id=1") == [3, 2, 1]
-    expect ids_listed(at, "tree_id=1&unplugged=true") == [2, 1]
-    expect ids_listed(at, "tree_id=1&unplugged=false") == [3]
-    expect ids_listed(at, "unplugged=true") == [2, 1]
-    expect ids_listed(at, "unplugged=false&unit=a") == [5, 4]
+    expect ids_listed(at, "/incidents?tree_id=1") == [3, 2, 1]
+    expect ids_listed(at, "/incidents?tree_id=1&unplugged=true") == [2, 1]
+    expect ids_listed(at, "/incidents?tree_id=1&unplugged=false") == [3]
+    expect ids_listed(at, "/incidents?unplugged=true") == [2, 1]
+    expect ids_listed(at, "/incidents?unplugged=false&unit=a") == [5, 4]
     expect at.staff.get("/incidents?unplugged=maybe").status() == 400
 
     // This is README.md's list of the incidents that still need work.
-    expect ids_listed(at, "status=open&unplugged=false") == [6, 3]
+    expect ids_listed(at, "/incidents?status=open&unplugged=false") == [6, 3]
     _ = unplug(at.staff, "b")
-    expect ids_listed(at, "status=open&unplugged=false") == [6]
-    expect ids_listed(at, "status=open&unplugged=true") == [3]
+    expect ids_listed(at, "/incidents?status=open&unplugged=false") == [6]
+    expect ids_listed(at, "/incidents?status=open&unplugged=true") == [3]
 
     next = at.staff.get("/incidents?unplugged=true&limit=2").text_at("next")
-    expect ids_listed(at, "unplugged=true&limit=2&after={next}") == [1]
+    expect ids_listed(at, "/incidents?unplugged=true&limit=2&after={next}") == [1]
   })
 }
 
@@ -96,11 +88,11 @@ test "a marking that's sent again with its idempotency key marks and closes noth
 
     _ = upload_unit_a(at.collector, desk.bad([6, 7]) + good([8, 9, 10]))
     expect unplug(retrying, "a").body == `{"closed":1,"left":0}`
-    expect statuses(at) == "closed recovered" and marked_by(at, "a") is none
+    expect statuses(at) == ["closed", "recovered"] and marked_by(at, "a") is none
 
     afresh = at.staff.with_header("idempotency-key", "second")
     expect unplug(afresh, "a").body == `{"closed":1,"left":0}`
-    expect statuses(at) == "closed closed" and marked_by(at, "a") == "sam"
+    expect statuses(at) == ["closed", "closed"] and marked_by(at, "a") == "sam"
   })
 }
 
@@ -109,10 +101,11 @@ test "a unit that comes back loses its mark, and its next trip is a new incident
     wait(5s)  // for the earlier mails to go
     since = checkpoint()
     _ = upload_unit_a(at.collector, good([11]))
-    expect marked_by(at, "a") is none and ids_listed(at, "tree_id=1&unplugged=false") == [3, 2, 1]
+    expect marked_by(at, "a") is none
+      and ids_listed(at, "/incidents?tree_id=1&unplugged=false") == [3, 2, 1]
     expect each_incidents(at, "unplugged").all(shown => shown == "false")
     expect upload_unit_a(at.collector, [(12, 300), (13, 300)]).json_at("opened") == "[7]"
-    expect statuses(at) == "closed closed open recovered recovered open open"
+    expect statuses(at) == ["closed", "closed", "open", "recovered", "recovered", "open", "open"]
     wait(1m)
     expect since.outgoing_calls("MAIL").size == 1
   })
@@ -139,13 +132,15 @@ test "a marked unit's open incident stays open until it has sent M in-window fra
     since = checkpoint()
     _ = upload_picture(at.collector, "a", 1, "xx...xx")
     expect unplug(at.staff, "a").body == `{"closed":1,"left":0}` and marked_by(at, "a") == "sam"
-    expect statuses(at) == "closed open" and at.staff.post("/incidents/2/close", "").status() == 409
+    expect statuses(at) == ["closed", "open"]
+      and at.staff.post("/incidents/2/close", "").status() == 409
 
     // It's plugged in again, and is still rogue.
     expect upload_picture(at.collector, "a", 8, "xx").json_at("opened") == "[]"
     expect marked_by(at, "a") is none
     _ = upload_picture(at.collector, "a", 10, "...")
-    expect unplug(at.staff, "a").body == `{"closed":1,"left":0}` and statuses(at) == "closed closed"
+    expect unplug(at.staff, "a").body == `{"closed":1,"left":0}`
+      and statuses(at) == ["closed", "closed"]
     wait(1m)
     expect since.outgoing_calls("MAIL").size == 2
   })
@@ -160,7 +155,7 @@ test "ignored frames leave a mark even if a new rule has them open or recover an
     expect each_incidents(at, "unplugged") == ["true"]
     _ = at.operator.patch("/trees/1", `{"rule":{"tolerance_ns":100}}`)
     expect upload_unit_a(at.collector, [(3, 60)]).int_at("added") == 0
-      and statuses(at) == "recovered"
+      and statuses(at) == ["recovered"]
     expect unplug(at.operator, "a").body == `{"closed":1,"left":0}` and marked_by(at, "a") == "sam"
     expect each_incidents(at, "closed_by") == [`"olga"`]
   })
