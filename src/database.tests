@@ -23,10 +23,7 @@ fn with_mail(status: Str, scene: fn()) {
 }
 
 fn refusal_of(statement: sql.Statement) -> Text? {
-  with db.Pool = db.new_pool(), db.Db = test_db.of_scene() {
-    db.transaction(tx => tx.must_change(statement)) catch e { return "{e}" }
-  }
-
+  desk.change_rows(statement) catch e { return "{e}" }
   none
 }
 
@@ -46,11 +43,7 @@ test "a mail that has gone can't be given another status, or be deleted" {
     }
 
     expect breaks("mail_is_kept", "delete from {access.alerts()} where id = 1")
-    tree = with db.Pool = db.new_pool(), db.Db = test_db.of_scene() {
-      db.transaction(tx => access.lock_tree(edit tx, 1))
-    }
-
-    expect refusal_of("delete from {access.incidents_of(tree)} where id = 1") is not none
+    expect refusal_of("delete from {desk.incident_rows()} where id = 1") is not none
   })
 }
 
@@ -94,11 +87,7 @@ test "a storm's incident can't be moved to another mail, or be left with none" {
   desk.with_storms(at => {
     _ = desk.upload_trips(at.collector, [("a", 130), ("b", 130)])
     kill()
-    tree = with db.Pool = db.new_pool(), db.Db = test_db.of_scene() {
-      db.transaction(tx => access.lock_tree(edit tx, 1))
-    }
-
-    incidents = access.incidents_of(tree)
+    incidents = desk.incident_rows()
     expect breaks("storm_and_mail_are_fixed", "update {incidents} set alert_id = 2")
     expect breaks(
       "storm_and_mail_are_fixed",

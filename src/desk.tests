@@ -5,6 +5,7 @@ import sql
 import server/db { Schema }
 import server/scenarios { Reply, TestClient, anonymous, as_user, mail_relay_address }
 import server/test_db
+import ./access
 import ./database
 import ./main
 
@@ -201,4 +202,21 @@ pub fn worst_of(at: Desk, id: Int) -> List<(Int, Int)> {
   List.filled_by(shown.int_at("worst_frames.size"), i => {
     (shown.int_at("worst_frames.{i}.sequence"), shown.int_at("worst_frames.{i}.offset_ns"))
   })
+}
+
+// ## Going straight to the database
+// Neither of these can take a closure, since a `with` doesn't apply to one that's passed in.
+
+// Fails if the database refuses the statement, or it changes no row.
+pub fn change_rows(statement: sql.Statement) {
+  with db.Pool = db.new_pool(), db.Db = test_db.of_scene() {
+    db.transaction(tx => tx.must_change(statement))
+  }
+}
+
+// Tree 1's incidents, for `change_rows`. The lock has ended by the time that this returns.
+pub fn incident_rows() -> sql.Writable<access.Incidents, sql.Everyone> {
+  with db.Pool = db.new_pool(), db.Db = test_db.of_scene() {
+    access.incidents_of(db.transaction(tx => access.lock_tree(edit tx, 1)))
+  }
 }

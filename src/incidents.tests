@@ -1,6 +1,5 @@
 import tasks
 import server/scenarios { becomes_true, checkpoint, wait }
-import server/test_db
 import ./desk {
   Desk, bad, good, recover_around_a_gap, statuses, upload_picture, upload_unit_a, with_desk,
   worst_of,
@@ -130,13 +129,7 @@ test "the numbers of an earlier numbering's run aren't repeats in a later one's"
 test "a recovery that was saved without its numbers is only taken back by a frame that's held" {
   with_desk(at => {
     _ = upload_unit_a(at.collector, bad([1, 2]) + good([10, 20, 30, 31]))
-    with db.Pool = db.new_pool(), db.Db = test_db.of_scene() {
-      db.transaction(tx => {
-        tree = access.lock_tree(edit tx, 1)
-        tx.must_change("update {access.incidents_of(tree)} set run_numbers = null")
-      })
-    }
-
+    desk.change_rows("update {desk.incident_rows()} set run_numbers = null")
     expect upload_unit_a(at.collector, bad([10])).body == one_ignored and run_of(at) == (10, 30)
     expect upload_unit_a(at.collector, bad([25])).body == one_added and statuses(at) == ["open"]
   })
@@ -242,27 +235,25 @@ test "the database refuses to reopen an incident, close one early, or have two o
   with_desk(at => {
     _ = upload_picture(at.collector, "a", 1, "xx...xx...xx")
     expect try_close(at, 1) == 204
-    with db.Pool = db.new_pool(), db.Db = test_db.of_scene() {
-      tree = db.transaction(tx => access.lock_tree(edit tx, 1))
-      incidents = access.incidents_of(tree)
-      expect db.transaction(tx => tx.execute("""
-        update {incidents} set status = 'recovered', closed_at = null, closed_by = null
-        where id = 1
-        """)) fails e
-        and "{e}".contains("closed_is_final")
+    incidents = desk.incident_rows()
+    expect desk.change_rows("""
+      update {incidents} set status = 'recovered', closed_at = null, closed_by = null
+      where id = 1
+      """) fails e
+      and "{e}".contains("closed_is_final")
 
-      expect db.transaction(tx => tx.execute("""
-        update {incidents} set status = 'closed', closed_at = now(), closed_by = 'x',
-          recovered_at = now(), recovered_from = 1, recovered_through = 3
-        where id = 3
-        """)) fails e
-        and "{e}".contains("closes_after_recovery")
+    expect desk.change_rows("""
+      update {incidents} set status = 'closed', closed_at = now(), closed_by = 'x',
+        recovered_at = now(), recovered_from = 1, recovered_through = 3
+      where id = 3
+      """) fails e
+      and "{e}".contains("closes_after_recovery")
 
-      expect db.transaction(tx => undo_recovery(edit tx, tree, 2)) fails error.Error {
-        status: 409,
-        ..,
-      }
-    }
+    expect desk.change_rows("""
+      update {incidents} set status = 'open', recovered_at = null,
+        recovered_from = null, recovered_through = null, run_numbers = null
+      where id = 2
+      """) fails error.Error { status: 409, .. }
 
     expect statuses(at) == ["closed", "recovered", "open"]
   })

@@ -263,12 +263,10 @@ test "mails from a build that didn't save their trees still go, even one that it
 
   desk.with_server_on(steps, [rows], () => {
     (root, since) = (desk.logged_in("root"), checkpoint())
-    with db.Pool = db.new_pool(), db.Db = test_db.of_scene() {
-      _ = db.execute("""
-        insert into {access.alerts()} (id, status, tries, tries_left, due_at)
-        values (4, 'pending', 0, 8, now())
-        """)
-    }
+    desk.change_rows("""
+      insert into {access.alerts()} (id, status, tries, tries_left, due_at)
+      values (4, 'pending', 0, 8, now())
+      """)
 
     expect [2, 3].map(id => root.post("/incidents/{id}/mail/retry", "").status()) == [204, 409]
     wait(2m)
