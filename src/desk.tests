@@ -3,7 +3,10 @@
 import json { Json }
 import sql
 import server/db { Schema }
-import server/scenarios { Reply, TestClient, anonymous, as_user, mail_relay_address }
+import server/scenarios {
+  Checkpoint, Reply, TestClient, anonymous, as_user, becomes_true, last_as_reply,
+  mail_relay_address, wait,
+}
 import server/test_db
 import ./access
 import ./database
@@ -202,6 +205,24 @@ pub fn worst_of(at: Desk, id: Int) -> List<(Int, Int)> {
   List.filled_by(shown.int_at("worst_frames.size"), i => {
     (shown.int_at("worst_frames.{i}.sequence"), shown.int_at("worst_frames.{i}.offset_ns"))
   })
+}
+
+// ## Mail
+
+pub fn subjects(since: Checkpoint) -> List<Text> {
+  since.outgoing_calls("MAIL").map(mail => mail.header("subject"))
+}
+
+// Waits until there have been just this many mails, and returns the last.
+pub fn mail_number(number: Int, since: Checkpoint, limit: Duration = 2s) -> Reply {
+  expect becomes_true(limit, () => since.outgoing_calls("MAIL").size >= number)
+  wait(100ms)  // The relay's answer is saved in this time.
+  expect since.outgoing_calls("MAIL").size == number
+  last_as_reply(since.outgoing_calls("MAIL"))
+}
+
+pub fn is_all_mail_done() -> Bool {
+  test_db.rows("select id from alert where due_at is not null") == []
 }
 
 // ## Going straight to the database

@@ -1,5 +1,5 @@
 import tasks
-import server/scenarios { anonymous, checkpoint, set_peer, wait }
+import server/scenarios { anonymous, becomes_true, checkpoint, kill, set_peer, start, wait }
 import ./desk { upload_picture, with_desk }
 
 with scenarios
@@ -21,10 +21,39 @@ test "/healthz says ok just when an upload would be taken, however the database 
 
         set_peer("sql", :ok)
         since = checkpoint()
-        expect scenarios.becomes_true(10s, () => anonymous().get("/healthz").body == "ok")
+        expect becomes_true(10s, () => anonymous().get("/healthz").body == "ok")
         expect checkpoint().at - since.at < 10_000
         expect upload_picture(at.collector, "a", 1, ".").int_at("added") == 1
       },
     )
+  })
+}
+
+// A reset once ended the server while it was adding the first admin. The database is slowed, and
+// the reset comes a little later each round, until it has met each statement of the start.
+test "the server starts even if its connections are reset as it does" {
+  set_time_limit(120s)
+  with_desk(at => {
+    set_peer("sql", :slow(10ms))
+    var delay = 5ms
+    loop {
+      kill()
+      since = checkpoint()
+      (_, was_up) = tasks.all(
+        () => start([]),
+        () => {
+          wait(delay)
+          is_up = since.was_logged("listening on")
+          set_peer("sql", :down, optional: true)
+          wait(5ms)
+          set_peer("sql", :slow(10ms))
+          is_up
+        },
+      )
+
+      expect becomes_true(1m, () => upload_picture(at.collector, "a", 1, "xx").end is :status(200))
+      if was_up { break }
+      delay += 10ms
+    }
   })
 }

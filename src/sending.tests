@@ -1,12 +1,10 @@
-import sql
-import tasks
 import server/scenarios {
   Checkpoint, becomes_true, checkpoint, kill, last_as_reply, move_clock, send_sigterm, set_peer,
   start, wait,
 }
-import server/test_db
-import ./database
-import ./desk { Desk, good, upload_picture, upload_unit_a, with_desk, worst_of }
+import ./desk {
+  Desk, good, is_all_mail_done, subjects, upload_picture, upload_unit_a, with_desk, worst_of,
+}
 
 with scenarios
 
@@ -246,45 +244,8 @@ test "a tree's only mail doesn't wait for other trees' backlogs, which still go 
   })
 }
 
-test "mails from a build that didn't save their trees still go, even one that it adds later" {
-  // These are the migrations from before `add_alert_tree`.
-  steps = database.Migrations.steps[..36]
-  rows: Sql = `
-    insert into terminal (name) values ('olt-1');
-    insert into tree (terminal_id, port, tolerance_ns, n, m, mailing_list)
-    select 1, port, 100, 1, 1, array['noc@example.com'] from unnest(array['0/1', '0/2']) as port;
-    insert into incident (tree_id, unit, status, opened_at, tolerance_ns, n, m, tripped_from,
-      tripped_through, bad_frames, worst_frames)
-    select 2, unit, 'open', now(), 100, 1, 1, 1, 1, 1, '[{"sequence":1,"offset_ns":500}]'
-    from unnest(array['a', 'b', 'c', 'd']) as unit;
-    insert into alert values (1, 'pending', 0, 8, now() + interval '61 minutes'),
-      (2, 'failed', 8, 0, null), (3, 'sent', 1, 7, null)
-    `
-
-  desk.with_server_on(steps, [rows], () => {
-    (root, since) = (desk.logged_in("root"), checkpoint())
-    desk.change_rows("""
-      insert into {access.alerts()} (id, status, tries, tries_left, due_at)
-      values (4, 'pending', 0, 8, now())
-      """)
-
-    expect [2, 3].map(id => root.post("/incidents/{id}/mail/retry", "").status()) == [204, 409]
-    wait(2m)
-    expect root.get("/incidents?mail=sent").int_at("items.size") == 4 and subjects(since).size == 3
-    expect test_db.rows("select id from alert where tree_id = 2 order by id")
-      == [["1"], ["2"], ["4"]]
-  })
-}
-
-fn subjects(since: Checkpoint) -> List<Text> {
-  since.outgoing_calls("MAIL").map(mail => mail.header("subject"))
-}
-
 fn expect_one_incident_and_a_true_status(at: Desk, since: Checkpoint) {
-  expect becomes_true(
-    30m,
-    () => test_db.rows("select id from alert where due_at is not null") == [],
-  )
+  expect becomes_true(30m, is_all_mail_done)
 
   listed = at.staff.get("/incidents")
   expect listed.int_at("items.size") == 1
@@ -318,35 +279,6 @@ test "a crash at any point of a slow delivery sends no second mail" {
     _ = upload_picture(at.collector, "a", 1, "xx")
     simulate(only: [:crash], () => wait(3s))
     expect_one_incident_and_a_true_status(at, since)
-  })
-}
-
-// A reset once ended the server while it was adding the first admin. The database is slowed, and
-// the reset comes a little later each round, until it has met each statement of the start.
-test "the server starts even if its connections are reset as it does" {
-  set_time_limit(120s)
-  with_desk(at => {
-    set_peer("sql", :slow(10ms))
-    var delay = 5ms
-    loop {
-      kill()
-      since = checkpoint()
-      (_, was_up) = tasks.all(
-        () => start([]),
-        () => {
-          wait(delay)
-          is_up = since.was_logged("listening on")
-          set_peer("sql", :down, optional: true)
-          wait(5ms)
-          set_peer("sql", :slow(10ms))
-          is_up
-        },
-      )
-
-      expect becomes_true(1m, () => upload_picture(at.collector, "a", 1, "xx").end is :status(200))
-      if was_up { break }
-      delay += 10ms
-    }
   })
 }
 

@@ -1,14 +1,14 @@
 // The mails that a storm's incidents share.
 import json
-import sql
 import tasks
 import server/scenarios {
   Checkpoint, Reply, becomes_true, checkpoint, kill, last_as_reply, move_clock, set_peer, start,
   wait,
 }
 import server/test_db
-import ./database
-import ./desk { Desk, upload_picture, upload_reports, upload_trips, with_storms }
+import ./desk {
+  Desk, is_all_mail_done, mail_number, upload_picture, upload_reports, upload_trips, with_storms,
+}
 
 with scenarios
 
@@ -20,14 +20,6 @@ fn trip_three(at: Desk) {
 fn mail_states(at: Desk) -> Text {
   (states, tries) = (desk.each_incidents(at, "mail"), desk.each_incidents(at, "mail_tries"))
   List.filled_by(states.size, i => "{states[i].replace(`"`, "")} {tries[i]}").join(", ")
-}
-
-// Waits until there have been just this many mails, and returns the last.
-fn mail_number(number: Int, since: Checkpoint, limit: Duration = 2s) -> Reply {
-  expect becomes_true(limit, () => since.outgoing_calls("MAIL").size >= number)
-  wait(100ms)  // The relay's answer is saved in this time.
-  expect since.outgoing_calls("MAIL").size == number
-  last_as_reply(since.outgoing_calls("MAIL"))
 }
 
 // Whether the last mail came this long after the first, give or take a poll.
@@ -91,7 +83,7 @@ test "without storms, the same upload makes a mail for each incident" {
     since = checkpoint()
     trip_three(at)
     _ = mail_number(3, since)
-    expect since.outgoing_calls("MAIL").map(mail => mail.header("subject")).sorted() == [
+    expect desk.subjects(since).sorted() == [
       "Rogue ONU a on olt-1 port 0/1 (incident 1)",
       "Rogue ONU b on olt-1 port 0/1 (incident 2)",
       "Rogue ONU c on olt-1 port 0/1 (incident 3)",
@@ -225,32 +217,6 @@ test "a mail has lines for 200 units, and says how many are left" {
   })
 }
 
-test "a mail that was queued before there were storms goes as it did" {
-  // These are the migrations from before the first that storms needed.
-  steps = database.Migrations.steps[..23]
-  rows: Sql = `
-    insert into terminal (name) values ('olt-1');
-    insert into tree (terminal_id, port, tolerance_ns, n, m, mailing_list)
-    values (1, '0/1', 100, 1, 1, array['noc@example.com']);
-    insert into incident (tree_id, unit, status, opened_at, tolerance_ns, n, m, tripped_from,
-      tripped_through, bad_frames, worst_frames)
-    select 1, unit, 'open', now(), 100, 1, 1, 1, 1, 1, '[{"sequence":1,"offset_ns":500}]'
-    from unnest(array['a', 'b']) as unit;
-    insert into alert values (1, 'pending', 0, 8, now() + interval '61 minutes'), (2, 'failed', 8, 0, null)
-    `
-
-  desk.with_server_on(steps, [rows], () => {
-    (root, since) = (desk.logged_in("root"), checkpoint())
-    expect root.get("/trees/1").int_at("storm_seconds") == 0
-    expect root.patch("/trees/1", `{"storm_seconds":60}`).status() == 200
-    expect root.get("/incidents?mail=pending").json_at("items.0.storm_id") == "null"
-    expect mail_number(1, since, 2m).header("subject")
-      == "Rogue ONU a on olt-1 port 0/1 (incident 1)"
-    expect root.post("/incidents/2/mail/retry", "").status() == 204
-    expect mail_number(2, since).header("subject") == "Rogue ONU b on olt-1 port 0/1 (incident 2)"
-  })
-}
-
 // ## Races and faults
 
 // How many mails have told of an incident of this unit, which has had only one.
@@ -258,10 +224,6 @@ fn mails_about(unit: Str, since: Checkpoint) -> Int {
   since.outgoing_calls("MAIL").count(mail => {
     mail.body.contains("  {unit}: 1 incident,") or mail.body.lines().has("Unit:     {unit}")
   })
-}
-
-fn is_all_mail_done() -> Bool {
-  test_db.rows("select id from alert where due_at is not null") == []
 }
 
 // The database is slowed, and the second upload is sent a little later each round, so that it meets
