@@ -9,7 +9,7 @@ import pathlib, re, sys, time
 
 sys.dont_write_bytecode = True
 sys.path.insert(0, str(pathlib.Path(__file__).parents[1] / "test"))
-from desk import Relay, add_tree, ok, server, set_up, upload, wait_until
+from desk import Relay, add_tree, flapping_frames, ok, server, set_up, upload, wait_until
 
 
 class SlowRelay(Relay):
@@ -23,7 +23,7 @@ with server(relay):
     admin, key = set_up()
     add_tree(admin, "flapping", 1, 1)
     add_tree(admin, "quiet", 2, 3)
-    ok("POST", "/reports", key, upload("flapping", [("a", i, 0 if i % 2 else 500) for i in range(4000)]))
+    ok("POST", "/reports", key, upload("flapping", flapping_frames("a", 4000)))
     began = time.monotonic()
     ok("POST", "/reports", key, upload("quiet", [("b", 1, 500), ("b", 2, 500)]))
     wait_until(lambda: any("Rogue ONU b " in mail for mail in relay.mails), 5)

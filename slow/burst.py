@@ -8,14 +8,9 @@ from concurrent.futures import ThreadPoolExecutor
 
 sys.dont_write_bytecode = True
 sys.path.insert(0, str(pathlib.Path(__file__).parents[1] / "test"))
-from desk import Relay, add_tree, ok, server, set_up, upload, wait_until
+from desk import Relay, add_recovered, add_tree, ok, server, set_up, upload, wait_until
 
 relay = Relay()
-
-
-def flap(port):
-    for first in range(0, 50_000, 10_000):
-        ok("POST", "/reports", key, upload(port, [("a", first + i, 0 if i % 2 else 500) for i in range(10_000)]))
 
 
 def expect_a_prompt_mail(unit):
@@ -33,7 +28,7 @@ with server(relay):
     for port in ports:
         add_tree(admin, port, 1, 1)
     with ThreadPoolExecutor(len(ports)) as pool:
-        list(pool.map(flap, ports))
+        list(pool.map(lambda port: add_recovered(key, port, 25_000), ports))
     expect_a_prompt_mail("after-the-burst")
 
 with server(relay):

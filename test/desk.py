@@ -4,6 +4,7 @@ import urllib.error, urllib.parse, urllib.request
 
 PORT = int(os.environ["PORT"])
 PASSWORD = "a password for the scripts"
+LARGEST = 2**53 - 1  # The limit on a sequence number, a boot or an offset.
 
 
 def call(method, path, token=None, body=None, port=PORT):
@@ -27,6 +28,14 @@ def ok(*arguments, **options):
     status, body = call(*arguments, **options)
     assert status < 300, (status, body)
     return body
+
+
+def timed(what, method, path, token, body=None):
+    """Like `ok`, and prints how long the request took."""
+    began = time.monotonic()
+    reply = ok(method, path, token, body)
+    print(f"{what}: {time.monotonic() - began:.2f} s")
+    return reply
 
 
 def health(port=PORT):
@@ -169,10 +178,15 @@ def upload(port, reports):
     return {"port": port, "reports": [dict(zip(("unit", "sequence", "offset_ns"), r)) for r in reports]}
 
 
+def flapping_frames(unit, count, first=0):
+    """Reports that are bad and good by turns. Under 1 of 1, each pair is a recovered incident."""
+    return [(unit, first + i, 0 if i % 2 else 500) for i in range(count)]
+
+
 def add_recovered(key, port, count):
     """Under 1 of 1, gives unit a this many recovered incidents, in whole uploads. Returns their ids."""
     ids = []
     for first in range(0, 2 * count, 10_000):
-        reports = [("a", first + i, 0 if i % 2 else 500) for i in range(10_000)]
+        reports = flapping_frames("a", 10_000, first)
         ids += ok("POST", "/reports", key, upload(port, reports))["opened"]
     return ids

@@ -4,7 +4,7 @@ import itertools, re, sys, time
 from concurrent.futures import ThreadPoolExecutor
 
 sys.dont_write_bytecode = True
-from desk import Relay, add_tree, health, ok, server, set_up, upload, wait_until
+from desk import Relay, add_tree, flapping_frames, health, ok, server, set_up, upload, wait_until
 
 relay = Relay()
 with server(relay):
@@ -36,7 +36,7 @@ with server(relay):
         """Returns the trees' ids."""
         ports = [f"{name}/{i}" for i in range(16)]
         trees = [add_tree(admin, port, 1, 1, storm_seconds=storm_seconds) for port in ports]
-        bodies = [upload(port, [("a", i, 0 if i % 2 else 500) for i in range(10_000)]) for port in ports]
+        bodies = [upload(port, flapping_frames("a", 10_000)) for port in ports]
         began = time.monotonic()
         with ThreadPoolExecutor(19) as pool:
             saving = [pool.submit(ok, "POST", "/reports", key, body) for body in bodies]

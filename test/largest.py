@@ -1,25 +1,19 @@
 #!/usr/bin/env python3
 """The largest requests that the limits allow."""
-import sys, time
+import sys
 
 sys.dont_write_bytecode = True
-from desk import Relay, add_tree, call, ok, server, set_up, upload, wait_until
+from desk import LARGEST, Relay, add_tree, call, flapping_frames, ok, server, set_up, timed, upload, wait_until
 
-LARGEST = 2**53 - 1
 relay = Relay()
 with server(relay) as process:
     admin, key = set_up()
 
-    def timed(what, port, reports, **more):
-        body, began = upload(port, reports) | more, time.monotonic()
-        receipt = ok("POST", "/reports", key, body)
-        print(f"{what}: {time.monotonic() - began:.2f} s")
-        return receipt
-
     # One unit's 10,000 frames, backward, against the longest window and the longest list.
     add_tree(admin, "deep", 1000, 1000, [f"{i:064}@example.com" for i in range(100)])
     reports = [("a", LARGEST - i, -LARGEST) for i in range(10_000)]
-    assert timed("one unit", "deep", reports) == {"added": 10_000, "ignored": 0, "opened": [1]}
+    receipt = timed("one unit", "POST", "/reports", key, upload("deep", reports))
+    assert receipt == {"added": 10_000, "ignored": 0, "opened": [1]}
     assert call("POST", "/reports", key, upload("deep", reports + [("a", 0, 0)]))[0] == 400
     wait_until(lambda: ok("GET", "/incidents/1", admin)["mail"] == "sent")
     ok("POST", "/incidents/1/notes", admin, {"text": "\N{ELECTRIC PLUG}" * 10_000})
@@ -32,15 +26,16 @@ with server(relay) as process:
         some = units[first : first + 10]
         ok("POST", "/reports", key, upload("wide", [(u, base + i, 0) for u in some for i in range(1000)]))
     reports = [(units[i % 1024], base + 1000 + i // 1024, LARGEST) for i in range(10_000)]
-    assert len(timed("1,024 full units", "wide", reports)["opened"]) == 1024
+    assert len(timed("1,024 full units", "POST", "/reports", key, upload("wide", reports))["opened"]) == 1024
     assert call("POST", "/reports", key, upload("wide", [(u, 0, 0) for u in units + ["more"]]))[0] == 400
     assert len(ok("GET", f"/trees/{wide}/units/{units[0]}", admin)["frames"]) == 1000
 
     # They all go on sending bad frames, and then a new boot has their histories forgotten.
     reports = [(units[i % 1024], base + i // 1024 + 1500, LARGEST) for i in range(10_000)]
-    assert timed("1,024 open incidents", "wide", reports)["added"] == 10_000
+    assert timed("1,024 open incidents", "POST", "/reports", key, upload("wide", reports))["added"] == 10_000
     reports = [(units[i % 1024], i // 1024, LARGEST) for i in range(10_000)]
-    assert timed("a new boot", "wide", reports, boot=LARGEST)["added"] == 10_000
+    body = upload("wide", reports) | {"boot": LARGEST}
+    assert timed("a new boot", "POST", "/reports", key, body)["added"] == 10_000
     assert ok("GET", "/incidents/2", admin)["worst_frames"][0] == {"sequence": 0, "offset_ns": LARGEST}
     ok("DELETE", f"/trees/{wide}/frames", admin)
 
@@ -52,19 +47,19 @@ with server(relay) as process:
     for first in range(0, 100_000, 10_000):
         ok("POST", "/reports", key, upload("gaps", [("a", n, 0) for n in gaps[first : first + 10_000]]))
     reports = [("a", n, 500) for n in gaps[95_000:105_000]]
-    assert timed("late frames", "gaps", reports) == {"added": 5000, "ignored": 5000, "opened": []}
+    receipt = timed("late frames", "POST", "/reports", key, upload("gaps", reports))
+    assert receipt == {"added": 5000, "ignored": 5000, "opened": []}
     assert ok("GET", f"/incidents/{incident}", admin)["recovered_from"] == 1_001_000
 
     # The most incidents that one upload can open.
     flapping = add_tree(admin, "flapping", 1, 1)
-    reports = [("a", i, 0 if i % 2 else 500) for i in range(10_000)]
-    assert len(timed("5,000 incidents", "flapping", reports)["opened"]) == 5000
+    reports = flapping_frames("a", 10_000)
+    assert len(timed("5,000 incidents", "POST", "/reports", key, upload("flapping", reports))["opened"]) == 5000
     assert len(ok("GET", "/incidents", admin)["items"]) == 100
 
     # Marking that unit closes them all.
-    began = time.monotonic()
-    assert ok("POST", f"/trees/{flapping}/unplug", admin, {"unit": "a"}) == {"closed": 5000, "left": 0}
-    print(f"marking: {time.monotonic() - began:.2f} s")
+    reply = timed("marking", "POST", f"/trees/{flapping}/unplug", admin, {"unit": "a"})
+    assert reply == {"closed": 5000, "left": 0}
 
     # The most marks that one upload can end.
     def count_open(unplugged):
@@ -75,5 +70,5 @@ with server(relay) as process:
         assert ok("POST", f"/trees/{wide}/unplug", admin, {"unit": unit}) == {"closed": 0, "left": 0}
     assert (count_open("true"), count_open("false")) == (100, 0)
     reports = [(units[i % 1024], i // 1024, LARGEST) for i in range(10_000)]
-    assert timed("1,024 marked units", "wide", reports)["added"] == 10_000
+    assert timed("1,024 marked units", "POST", "/reports", key, upload("wide", reports))["added"] == 10_000
     assert (count_open("true"), count_open("false")) == (0, 100)

@@ -4,7 +4,7 @@ import os, sys
 from concurrent.futures import ThreadPoolExecutor
 
 sys.dont_write_bytecode = True
-from desk import Relay, add_tree, ok, server, set_up, upload
+from desk import Relay, add_tree, flapping_frames, ok, server, set_up, upload
 
 os.environ["STET_CORES"] = "1"
 with server(Relay()):
@@ -14,7 +14,7 @@ with server(Relay()):
         add_tree(admin, port, 1, 1)
 
     # 1,000 units that each trip and recover five times.
-    reports = [(f"unit-{u}", i, 0 if i % 2 else 500) for u in range(1000) for i in range(10)]
+    reports = [report for u in range(1000) for report in flapping_frames(f"unit-{u}", 10)]
     with ThreadPoolExecutor(len(ports)) as pool:
         receipts = list(pool.map(lambda port: ok("POST", "/reports", key, upload(port, reports)), ports))
     assert [len(receipt["opened"]) for receipt in receipts] == [5000] * len(ports)

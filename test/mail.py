@@ -4,7 +4,7 @@ import sys
 from concurrent.futures import ThreadPoolExecutor
 
 sys.dont_write_bytecode = True
-from desk import PORT, Relay, add_tree, call, ok, server, set_up, upload, wait_until
+from desk import PORT, Relay, add_tree, call, flapping_frames, ok, server, set_up, upload, wait_until
 
 relay = Relay()
 with server(relay), server(relay, PORT + 1):
@@ -56,7 +56,7 @@ with server(relay), server(relay, PORT + 1):
     # A retry is of just one mail, even if that's past its upload's first ten.
     relay.mails.clear()
     tree = add_tree(admin, "twelve", 1, 1, ["nobody@example.com"])
-    reports = [("a", i, 0 if i % 2 else 500) for i in range(24)]
+    reports = flapping_frames("a", 24)
     *others, twelfth = ok("POST", "/reports", key, upload("twelve", reports))["opened"]
     assert [settled(incident) for incident in others + [twelfth]] == [("failed", 1)] * 12
     ok("PATCH", f"/trees/{tree}", admin, {"mailing_list": ["noc@example.com"]})

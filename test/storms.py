@@ -4,18 +4,11 @@ import email, email.policy, re, sys, time
 from concurrent.futures import ThreadPoolExecutor
 
 sys.dont_write_bytecode = True
-from desk import PORT, Relay, add_tree, ok, server, set_up, upload, wait_until
+from desk import LARGEST, PORT, Relay, add_tree, flapping_frames, ok, server, set_up, timed, upload, wait_until
 
-LARGEST = 2**53 - 1
 relay = Relay()
 with server(relay), server(relay, PORT + 1):
     admin, key = set_up()
-
-    def timed(what, *arguments):
-        began = time.monotonic()
-        reply = ok(*arguments)
-        print(f"{what}: {time.monotonic() - began:.2f} s")
-        return reply
 
     def take_mails():
         """Waits for every mail to be sent, and returns each new one's subject and lines."""
@@ -27,7 +20,7 @@ with server(relay), server(relay, PORT + 1):
 
     # The most incidents that one upload can open.
     add_tree(admin, "0/1", 1, 1, storm_seconds=60)
-    reports = [(f"u{u:03}", i, 500 if i % 2 else 0) for u in range(1000) for i in range(1, 11)]
+    reports = [report for u in range(1000) for report in flapping_frames(f"u{u:03}", 10, first=1)]
     opened = timed("5,000 incidents", "POST", "/reports", key, upload("0/1", reports))["opened"]
     [storm] = timed("the list of storms", "GET", "/storms", admin)["items"]
     assert len(opened) == storm["recovered"] == 5000
