@@ -16,11 +16,9 @@
 These are the ones that neither SPEC.md nor README.md gives.
 
 ### Frames
-- An offset is in whole nanoseconds, early or late. One of exactly the tolerance is in the window.
-- An upload is saved whole or not at all. It has at most 10,000 reports, 1,024 units and 4 MiB. M is at most 1,000, a mailing list has 1 to 100 addresses, a name has at most 100 bytes, a note has at most 10,000 characters, and sequence numbers, boots and offsets are under 2^53.
+- An upload is saved whole or not at all.
 - A unit is known by its tree and its exact name, and appears with its first report. If the name is `.` or `..`, or has one of those between slashes, its frames can't be shown, but it's judged like any other.
 - A unit can trip before it has sent M frames, as soon as N of them are bad. A trip stands even if good frames later fill gaps in its numbering.
-- If N is M, a unit that holds a good frame with a wrongly high number can't trip at all.
 - A new rule applies to each unit from its next report, and to the frames that are still held. Raising M doesn't bring back forgotten ones. It takes no recovery back, so a recovered unit that breaks it gets a new incident.
 - When a tree's frames are forgotten, an open incident stays open, and a recovered one can still be closed but can no longer be taken back. After an operator's forgetting any `boot` is taken, so an earlier upload that's sent again counts afresh.
 
